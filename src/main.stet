@@ -1,0 +1,43 @@
+// Keeps bond trades with their amendments, and a ledger of the interest accrued on each. Any number
+// of copies can share the database. NOTES.md lists the rules that must always hold.
+
+import cores
+import settings
+import system
+import server/config
+import server/db { Db }
+import server/http
+import server/members
+import server/session
+import server/session_sql
+import ./access { Role }
+import ./accounts
+import ./database
+
+fn add_routes(edit router: http.Router<Text>) {
+  accounts.add_routes(edit router)
+  router.health("/healthz", () => true)
+}
+
+// HOSTS lists the names that the server answers to, and DATABASE_URL names the database.
+fn main() {
+  system.private_file_modes()
+  host = settings.host("HOST") else "127.0.0.1"
+  port = settings.port("PORT") else 8080
+  http_config = http.Config { max_body: 65_536, staff_role: Int(Role.admin) }
+
+  // Check the settings first, since a migration can't be undone.
+  http_config.validate(host)
+
+  var opened = db.open_from_settings(db.all_read_committed())
+  opened.migrate<database.Migrations>()
+  with Db = opened {
+    members.add_admin_from_env("ADMIN_NAME", "ADMIN_PASSWORD", access.accounts, Int(Role.admin))
+  }
+
+  cores.each(config.core_count(port), _ => {
+    with Db = opened, session.Sessions = session_sql.in_db() {
+      http.serve(host, port, http_config, access.sign_in, http.json_errors, add_routes)
+    }
+  })
+}
