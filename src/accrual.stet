@@ -1,0 +1,91 @@
+// The interest that a buyer pays the seller at settlement.
+import json { Json }
+import sql { Row }
+import time { Date }
+import ./bond { Bond, Period, Rate }
+
+pub type Money = Decimal(2)
+
+// The face amount, in whole units of the bond's currency. At this limit, any accrual has at most 15
+// digits, which every reader of JSON keeps exactly.
+pub type Quantity = Int where 1 <= it <= 1_000_000_000_000
+
+// The clean price, for each 100 of face amount. Eight places can hold 256ths.
+pub type Price = Decimal(8) where 0 < it <= 1_000_000
+
+// What an amendment can change.
+pub data Terms { quantity: Quantity, price: Price, settlement_date: Date }
+pub Terms is Json
+pub Terms is Row
+
+pub type Refusal = not_outstanding | rounds_to_zero
+
+pub fn accrued(bond: Bond, terms: Terms) -> Money {
+  spec day = terms.settlement_date
+  claim (fails :not_outstanding) == (day < bond.issue_date or day >= bond.maturity_date)
+  claim if succeeds { (result < 0) == is_ex_coupon(bond, day) }
+  claim if bond.is_outstanding(day) {
+    if is_ex_coupon(bond, day) and is_interest(0, bond, terms, bond.period_of(day)) {
+      fails :rounds_to_zero
+    } else {
+      succeeds and is_interest(result.units, bond, terms, bond.period_of(day))
+    }
+  }
+
+  settles = terms.settlement_date
+  if not bond.is_outstanding(settles) { fail Refusal.not_outstanding }
+
+  period = bond.period_of(settles)
+  misses_coupon = time.days_between(settles, period.end) <= bond.ex_coupon_days
+  days = if misses_coupon {
+    -bond.day_count.days(settles, period.end)
+  } else {
+    bond.day_count.days(max(period.start, bond.issue_date), settles)
+  }
+
+  period_days = time.days_between(period.start, period.end)
+  year = bond.day_count.days_in_year(period_days, 12 / bond.frequency.months)
+  cents = interest_in_cents(terms.quantity, bond.coupon_rate, days, year)
+
+  // No amount would be both rightly rounded and negative. See the open questions in NOTES.md.
+  if misses_coupon and cents == 0 { fail Refusal.rounds_to_zero }
+  Money.units(cents)
+}
+
+// A rate's units are millionths of a percent, and one percent of a whole unit is a cent.
+fn interest_in_cents(quantity: Quantity, rate: Rate, days: Int, year: Int) -> Int {
+  require year > 0
+  claim is_rounded_half_even(result, quantity * rate.units * days, 1_000_000 * year)
+  claim (result == 0) == is_rounded_half_even(0, quantity * rate.units * days, 1_000_000 * year)
+
+  quantity.mul_div(rate.units * days, 1_000_000 * year, :half_even)
+    else panic("a year's interest on the largest quantity fits in an Int")
+}
+
+// ## What the claims mean
+
+spec fn is_ex_coupon(bond: Bond, day: Date) -> Bool {
+  any coupon: Date {
+    bond.is_on_schedule(coupon) and 0 < time.days_between(day, coupon) <= bond.ex_coupon_days
+  }
+}
+
+spec fn is_interest(cents: Int, bond: Bond, terms: Terms, period: Period) -> Bool {
+  day = terms.settlement_date
+  since = if period.start < bond.issue_date { bond.issue_date } else { period.start }
+  days = if is_ex_coupon(bond, day) {
+    -bond.day_count.days(day, period.end)
+  } else {
+    bond.day_count.days(since, day)
+  }
+
+  period_days = time.days_between(period.start, period.end)
+  year = bond.day_count.days_in_year(period_days, 12 / bond.frequency.months)
+  is_rounded_half_even(cents, terms.quantity * bond.coupon_rate.units * days, 1_000_000 * year)
+}
+
+spec fn is_rounded_half_even(whole: Int, numerator: Int, denominator: Int) -> Bool {
+  twice_error = 2 * (whole * denominator - numerator)
+  -denominator < twice_error < denominator
+    or (whole % 2 == 0 and (twice_error == denominator or twice_error == -denominator))
+}
