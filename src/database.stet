@@ -1,5 +1,6 @@
 // The tables.
 import server/db
+import server/db_rules
 import server/idempotency_sql
 import server/members_sql
 import server/session_sql
@@ -14,5 +15,21 @@ pub Migrations is db.Schema {
     idempotency_sql.create_table,
     members_sql.create_table,
     session_sql.create_table,
+    db.step(
+      "create_bond",
+      """
+        create table bond (
+          id bigserial primary key,
+          code text not null unique,
+          coupon_rate numeric(9, 6) not null,
+          frequency text not null,
+          day_count text not null,
+          issue_date date not null,
+          maturity_date date not null,
+          coupon_day integer not null,
+          ex_coupon_days integer not null)
+        """,
+    ),
+    db_rules.on_update("bond_is_final", "bond", "false"),
   ]
 }

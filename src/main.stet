@@ -12,10 +12,12 @@ import server/session
 import server/session_sql
 import ./access { Role }
 import ./accounts
+import ./bonds
 import ./database
 
 fn add_routes(edit router: http.Router<Text>) {
   accounts.add_routes(edit router)
+  bonds.add_routes(edit router)
   router.health("/healthz", () => true)
 }
 

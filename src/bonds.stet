@@ -1,0 +1,72 @@
+// The bonds that the desk trades. A bond's terms never change, since its trades' accruals rest on
+// them.
+import error
+import format { Flat }
+import json { Json }
+import sql { Row }
+import server/db { Page, Tx }
+import server/http { Created, SignedIn }
+import server/owned
+import server/row_ids { Id }
+import server/tables
+import server/verbs { Verbs }
+import ./access { Clerk }
+import ./bond { Bond }
+
+pub fn add_routes(edit router: http.Router<Text>) {
+  router.change("POST /bonds", add_bond)
+  router.read("GET /bonds", list_bonds)
+  router.query("GET /bonds/:code", show_bond)
+  router.change("DELETE /bonds/:code", delete_bond)
+}
+
+const code_chars = ascii_set_where(c => c is 'A'..='Z' | '0'..='9' | '-')
+
+// An ISIN, or the desk's own code.
+pub type Code = Text
+  where 1 <= it.size <= 40 and it.bytes.all(c => code_chars.has(c)),
+    "must be 1 to 40 capital letters, digits and hyphens"
+
+pub type Bonds {}
+Bonds is tables.Shared { name = "bond" }
+
+pub Bonds is row_ids.Table {
+  Key = Int
+  fn column() -> row_ids.Column { Bonds.whole().ids_in("id") }
+}
+
+pub data Listed is Json, Row { id: Id<Bonds>, code: Code, terms: Flat<Bond> }
+
+pub fn find(edit tx: Tx, code: Str) -> Listed? {
+  tx.one<Listed>("select * from {Bonds.rows()} where code = {code}")
+}
+
+data NewBond is Json { code: Code, terms: Flat<Bond> }
+
+fn add_bond(_: Clerk, edit tx: Tx, new: NewBond) -> Created<Listed> {
+  terms = new.terms.value
+  Created(
+    tx.execute_one<Listed>("""
+      insert into {Bonds.rows()}
+        (code, coupon_rate, frequency, day_count, issue_date, maturity_date, coupon_day, ex_coupon_days)
+      values (
+        {new.code}, {terms.coupon_rate}, {terms.frequency}, {terms.day_count}, {terms.issue_date},
+        {terms.maturity_date}, {terms.coupon_day}, {terms.ex_coupon_days})
+      on conflict (code) do nothing returning *
+      """)
+      else fail error.conflict("a bond already has that code", code: "code_taken")
+  )
+}
+
+fn list_bonds(_: SignedIn<Text>, paging: owned.Wanted<100>) -> Page<Listed> {
+  db.page<Listed>(Bonds.rows(), "code", paging.page())
+}
+
+fn show_bond(_: SignedIn<Text>, edit tx: Tx, code: Code) -> Listed {
+  error.found(find(edit tx, code))
+}
+
+// This frees the code of a bond that was entered wrongly.
+fn delete_bond(_: Clerk, edit tx: Tx, code: Code) {
+  tx.must_change("delete from {Bonds.rows()} where code = {code}")
+}

@@ -1,0 +1,38 @@
+// What the scenes share. They run the real server beside an empty database, on a simulated network
+// and clock.
+import json
+import server/db { Schema }
+import server/scenarios { Reply, TestClient, anonymous, as_user }
+import server/test_db
+import ./database
+import ./main
+
+pub fn with_server(scene: fn()) {
+  settings: List<Text> = ["ADMIN_NAME=admin", "ADMIN_PASSWORD={password_of("admin")}"]
+  test_db.run(main.main, database.Migrations.steps, settings: settings, scene)
+}
+
+pub fn password_of(name: Str) -> Text { "the password of {name}" }
+
+pub fn try_password(name: Str, password: Str) -> Reply {
+  anonymous().post("/login", json.object().put("name", name).put("password", password).finish())
+}
+
+pub fn signed_in(name: Str) -> TestClient {
+  as_user(name).with_login(try_password(name, password_of(name)))
+}
+
+pub fn new_account(name: Str, role: Str) -> Text {
+  json.object().put("name", name).put("password", password_of(name)).put("role", role).finish()
+}
+
+pub fn hire(name: Str, role: Str) -> TestClient {
+  expect signed_in("admin").post("/accounts", new_account(name, role)).status() == 201
+  signed_in(name)
+}
+
+// It has the terms of `samples.five_percent`.
+pub const sample_bond: Str = """
+  \{"code":"DESK-2035","coupon_rate":5,"frequency":"semiannual","day_count":"actual_actual",
+  "issue_date":"2025-03-15","maturity_date":"2035-03-15","coupon_day":15,"ex_coupon_days":7}
+  """
