@@ -1,9 +1,12 @@
 // Who is calling, and what they may do.
+import error
 import json { Json }
 import server/auth
-import server/http
+import server/db { Tx }
+import server/http { SignedIn }
 import server/members
 import server/members_sql
+import server/row
 import server/verbs
 
 // In order of rank, since the library stores a role as its number. Each includes those before it.
@@ -20,3 +23,15 @@ pub fn sign_in(request: http.SignInRequest) -> auth.SignIn<Text> {
 pub type Clerk = verbs.HasRole<Text, clerk_rank>
 const clerk_rank = 1
 expect clerk_rank == Int(Role.clerk)
+
+// Someone who may book, amend and cancel trades. The ledger records them by `name`.
+pub check Booker { pub readonly name: Text }
+
+pub Booker is verbs.Caller<Text> {
+  checks = ["clerk"]
+  fn admit(take by: SignedIn<Text>, _given: (), edit tx: Tx) -> Booker {
+    if by.role < Int(Role.clerk) { fail error.forbidden("an auditor can't change a trade") }
+    name = tx.one<Text>("select name from {members_sql.member_names()} where id = {by.id}")
+    Booker { name: row.required(name) }
+  }
+}

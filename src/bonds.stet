@@ -37,6 +37,8 @@ pub Bonds is row_ids.Table {
 
 pub data Listed is Json, Row { id: Id<Bonds>, code: Code, terms: Flat<Bond> }
 
+pub fn all() -> sql.Rows<Bonds> { Bonds.rows().read_only() }
+
 pub fn find(edit tx: Tx, code: Str) -> Listed? {
   tx.one<Listed>("select * from {Bonds.rows()} where code = {code}")
 }
@@ -66,7 +68,8 @@ fn show_bond(_: SignedIn<Text>, edit tx: Tx, code: Code) -> Listed {
   error.found(find(edit tx, code))
 }
 
-// This frees the code of a bond that was entered wrongly.
+// This frees the code of a bond that was entered wrongly. Once it has a trade, the foreign key
+// refuses with 409.
 fn delete_bond(_: Clerk, edit tx: Tx, code: Code) {
   tx.must_change("delete from {Bonds.rows()} where code = {code}")
 }

@@ -1,5 +1,6 @@
 // The tables.
 import server/db
+import server/db_group
 import server/db_rules
 import server/idempotency_sql
 import server/members_sql
@@ -15,6 +16,7 @@ pub Migrations is db.Schema {
     idempotency_sql.create_table,
     members_sql.create_table,
     session_sql.create_table,
+    db_group.create_table,
     db.step(
       "create_bond",
       """
@@ -31,5 +33,35 @@ pub Migrations is db.Schema {
         """,
     ),
     db_rules.on_update("bond_is_final", "bond", "false"),
+    db.step(
+      "create_trade_and_entry",
+      """
+        create table trade (
+          id bigserial primary key,
+          reference text not null unique,
+          bond_id bigint not null references bond,
+          quantity bigint not null,
+          price numeric(15, 8) not null,
+          settlement_date date not null,
+          recorded_by text not null,
+          recorded_at timestamptz not null);
+        create index trade_by_bond on trade (bond_id);
+        create table entry (
+          trade_id bigint not null references trade,
+          number bigint not null,
+          event text not null,
+          kind text not null,
+          quantity bigint not null,
+          price numeric(15, 8) not null,
+          settlement_date date not null,
+          amount numeric(15, 2) not null,
+          recorded_by text not null,
+          recorded_at timestamptz not null,
+          primary key (trade_id, number))
+        """,
+    ),
+    db_rules.on_update("trade_is_final", "trade", "false"),
+    db_rules.on_update("entry_is_final", "entry", "false"),
+    db_rules.on_delete("entry_is_kept", "entry", "false"),
   ]
 }

@@ -36,3 +36,16 @@ pub const sample_bond: Str = """
   \{"code":"DESK-2035","coupon_rate":5,"frequency":"semiannual","day_count":"actual_actual",
   "issue_date":"2025-03-15","maturity_date":"2035-03-15","coupon_day":15,"ex_coupon_days":7}
   """
+
+// Returns a clerk, who has entered the sample bond.
+pub fn open_desk() -> TestClient {
+  clerk = hire("ann", "clerk")
+  expect clerk.post("/bonds", sample_bond).status() == 201
+  clerk
+}
+
+// It accrues 15,745.86.
+pub const sample_trade: Str = """
+  \{"reference":"T-1","bond":"DESK-2035","quantity":1000000,"price":99.5,
+  "settlement_date":"2027-01-07"}
+  """

@@ -14,10 +14,12 @@ import ./access { Role }
 import ./accounts
 import ./bonds
 import ./database
+import ./trades
 
 fn add_routes(edit router: http.Router<Text>) {
   accounts.add_routes(edit router)
   bonds.add_routes(edit router)
+  trades.add_routes(edit router)
   router.health("/healthz", () => true)
 }
 

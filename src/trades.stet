@@ -1,0 +1,59 @@
+// The routes for trades.
+import error
+import format { Flat }
+import json { Json }
+import server/db { Page, Tx }
+import server/http { Created, SignedIn }
+import server/owned
+import server/verbs { Verbs }
+import ./access { Booker }
+import ./accrual { Terms }
+import ./bonds
+import ./history { Stamp, Trade }
+import ./ledger { Summary }
+
+pub fn add_routes(edit router: http.Router<Text>) {
+  router.change("POST /trades", book)
+  router.query("GET /trades", list_trades)
+  router.query("GET /trades/:id", show_trade)
+}
+
+fn stamp_by(booker: Booker) -> Stamp {
+  Stamp { recorded_by: booker.name, recorded_at: Clock.now() }
+}
+
+// The desk's own name for a trade. It has no spaces, so that two can't differ by one unseen.
+type Reference = Text
+  where 1 <= it.size <= 100 and it.bytes.all(c => c is '!'..='~'),
+    "must be 1 to 100 ASCII characters, with no spaces"
+
+data NewTrade is Json { reference: Reference, bond: bonds.Code, terms: Flat<Terms> }
+
+// The table's unique key refuses a reference that's already booked, with 409.
+fn book(booker: Booker, edit tx: Tx, new: NewTrade) -> Created<Summary> {
+  bond = bonds.find(edit tx, new.bond)
+    else fail error.new(422, "no bond has that code", code: "unknown_bond")
+  trade = Trade {
+    reference: new.reference,
+    bond_id: bond.id.value,
+    terms: new.terms.value,
+    stamp: stamp_by(booker),
+  }
+
+  id = ledger.new_trade_id(edit tx)
+  ledger.update(edit tx, id, bond.terms.value, history => history.book(trade))
+  Created(ledger.summary(edit tx, id))
+}
+
+data Filter is http.Query { reference: Reference? = none }
+
+fn list_trades(
+  _: SignedIn<Text>,
+  edit tx: Tx,
+  filter: Filter,
+  paging: owned.Wanted<100>,
+) -> Page<Summary> {
+  ledger.list(edit tx, filter.reference, paging.page())
+}
+
+fn show_trade(_: SignedIn<Text>, edit tx: Tx, id: Int) -> Summary { ledger.summary(edit tx, id) }

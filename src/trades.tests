@@ -1,0 +1,57 @@
+import keys { FakeKeys }
+import server/scenarios
+import server/test_db
+import ./desk { hire, open_desk, sample_trade, with_server }
+
+with scenarios, Keys, KeyChecks = FakeKeys.with_keys([("DATABASE_URL", "".bytes)])
+
+// Each stored entry, in order.
+fn entries() -> List<Text> {
+  test_db.rows("select concat_ws(' ', event, kind, amount) from entry order by trade_id, number")
+    .map(columns => columns[0] else panic("concat_ws is never null"))
+}
+
+test "booking a trade posts its accrual" {
+  with_server(() => {
+    clerk = open_desk()
+    booked = clerk.post("/trades", sample_trade)
+    expect booked.status() == 201 and booked.json_at("net_accrued") == "15745.86"
+    expect clerk.get("/trades/{booked.int_at("id")}").body == booked.body
+    expect entries() == ["booking accrual 15745.86"]
+    expect clerk.get("/trades/99").status() == 404
+    expect clerk.delete("/bonds/DESK-2035").status() == 409
+  })
+}
+
+test "a reference is booked once, and finds its trade" {
+  with_server(() => {
+    clerk = open_desk()
+    expect clerk.post("/trades", sample_trade).status() == 201
+    expect clerk.post("/trades", sample_trade).status() == 409
+    expect clerk.post("/trades", sample_trade.replace("T-1", "T-2")).status() == 201
+    expect clerk.get("/trades").int_at("items.size") == 2
+
+    found = clerk.get("/trades?reference=T-2")
+    expect found.int_at("items.size") == 1 and found.text_at("items.0.reference") == "T-2"
+  })
+}
+
+test "a trade that's refused posts nothing" {
+  with_server(() => {
+    clerk = open_desk()
+    for (good, bad, status) in [
+      ("T-1", "T 1", 400),
+      ("1000000", "0", 400),
+      ("1000000", "1000000000001", 400),
+      ("99.5", "0", 400),
+      ("2027-01-07", "2027-02-29", 400),
+      ("2027-01-07", "2035-03-15", 422),
+      ("DESK-2035", "DESK-2036", 422),
+    ] {
+      expect clerk.post("/trades", sample_trade.replace(good, bad)).status() == status
+    }
+
+    expect hire("bo", "auditor").post("/trades", sample_trade).status() == 403
+    expect entries().is_empty() and clerk.get("/trades").int_at("items.size") == 0
+  })
+}
