@@ -63,5 +63,23 @@ pub Migrations is db.Schema {
     db_rules.on_update("trade_is_final", "trade", "false"),
     db_rules.on_update("entry_is_final", "entry", "false"),
     db_rules.on_delete("entry_is_kept", "entry", "false"),
+    db.step(
+      "create_amendment",
+      """
+        create table amendment (
+          trade_id bigint not null references trade,
+          number bigint not null,
+          quantity bigint not null,
+          price numeric(15, 8) not null,
+          settlement_date date not null,
+          recorded_by text not null,
+          recorded_at timestamptz not null,
+          primary key (trade_id, number));
+        alter table entry add column amendment bigint,
+          add foreign key (trade_id, amendment) references amendment
+        """,
+    ),
+    db_rules.on_update("amendment_is_final", "amendment", "false"),
+    db_rules.on_delete("amendment_is_kept", "amendment", "false"),
   ]
 }

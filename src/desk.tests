@@ -49,3 +49,8 @@ pub const sample_trade: Str = """
   \{"reference":"T-1","bond":"DESK-2035","quantity":1000000,"price":99.5,
   "settlement_date":"2027-01-07"}
   """
+
+// Returns the trade's path.
+pub fn book_sample(booker: TestClient) -> Text {
+  "/trades/{booker.post("/trades", sample_trade).int_at("id")}"
+}

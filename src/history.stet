@@ -4,7 +4,8 @@ import error
 import json { Json }
 import maps
 import sql { Row }
-import ./accrual { Money, Refusal, Terms }
+import time { Date }
+import ./accrual { Money, Price, Quantity, Refusal, Terms }
 import ./bond { Bond }
 
 // Who did something, and when.
@@ -13,16 +14,40 @@ pub data Stamp is Json, Row { recorded_by: Text, recorded_at: Moment }
 // A trade as it was first booked.
 pub data Trade is Row { reference: Text, bond_id: Int, terms: Terms, stamp: Stamp }
 
-pub type Event = booking
+// It has all of the terms that it left the trade with, and not only those that it changed.
+pub data Amendment is Row { terms: Terms, stamp: Stamp }
+
+// What posted an entry.
+pub type Event = booking | amendment
 pub Event is Row
 
-pub type Kind = accrual
+pub type Kind = accrual | reversal
 pub Kind is Row
 
-pub data Entry is Row { event: Event, kind: Kind, terms: Terms, amount: Money, stamp: Stamp }
+pub data Entry is Row {
+  event: Event,
+  amendment: Int? = none,  // The number of the amendment that posted it.
+  kind: Kind,
+  terms: Terms,  // For a reversal, the terms whose accrual it takes back.
+  amount: Money,
+  stamp: Stamp,
+}
 
 // Each Map is keyed by its rows' numbers within the trade.
-pub data History { bond: Bond, trade: Trade? = none, entries: Map<Int, Entry> = Map() }
+pub data History {
+  bond: Bond,
+  trade: Trade? = none,
+  amendments: Map<Int, Amendment> = Map(),
+  entries: Map<Int, Entry> = Map(),
+}
+
+// This is none if the trade hasn't been booked.
+fn History.latest_terms(self) -> Terms? {
+  if @amendments.get(@amendments.size) is some(last) { return last.terms }
+  @trade?.terms
+}
+
+fn History.net_cents(self) -> i128 { maps.sum(@entries, entry => entry.amount.units) }
 
 // ## Edits
 
@@ -32,6 +57,51 @@ pub fn History.book(edit self, trade: Trade) {
   amount = accrued_or_refuse(@bond, trade.terms)
   @trade = trade
   @post(Entry { event: :booking, kind: :accrual, terms: trade.terms, amount, stamp: trade.stamp })
+}
+
+// Each edit loads the whole history, so there has to be a limit on it.
+pub const max_amendments = 1_000
+
+// A term that's left out stays as it is. A sender who gives a `number` is refused unless it's the
+// next, so an amendment that arrives twice or out of order can't undo a later one.
+pub data Changes {
+  number: Int? = none,
+  quantity: Quantity? = none,
+  price: Price? = none,
+  settlement_date: Date? = none,
+}
+  where @quantity is not none or @price is not none or @settlement_date is not none,
+    "must have a quantity, a price or a settlement_date"
+
+pub Changes is Json { null_is_none = false }
+
+pub fn History.amend(edit self, changes: Changes, stamp: Stamp) {
+  was = error.found(@latest_terms())
+  number = @amendments.size + 1
+  if changes.number is some(sent) and sent != number {
+    fail error.conflict("the next amendment is number {number}", code: "wrong_number")
+  }
+
+  if number > max_amendments {
+    fail error.conflict("a trade can have {max_amendments} amendments", code: "too_many_amendments")
+  }
+
+  terms = Terms {
+    quantity: changes.quantity else was.quantity,
+    price: changes.price else was.price,
+    settlement_date: changes.settlement_date else was.settlement_date,
+  }
+
+  amount = accrued_or_refuse(@bond, terms)
+  maps.insert(edit @amendments, number, Amendment { terms, stamp })
+  @reverse(:amendment, number, was, stamp)
+  @post(Entry { event: :amendment, amendment: number, kind: :accrual, terms, amount, stamp })
+}
+
+// Takes back what the ledger holds, which is the accrual for `terms`.
+fn History.reverse(edit self, event: Event, amendment: Int?, terms: Terms, stamp: Stamp) {
+  amount = Money.units(Int(-@net_cents()))
+  @post(Entry { event, amendment, kind: :reversal, terms, amount, stamp })
 }
 
 fn History.post(edit self, entry: Entry) { maps.insert(edit @entries, @entries.size + 1, entry) }
@@ -57,13 +127,16 @@ fn explain(refusal: Refusal) -> error.Error {
 
 // ## Rules
 
-pub fn History.is_valid(self) -> Bool { @adds_up() and is_numbered_from_one(@entries) }
+pub fn History.is_valid(self) -> Bool {
+  @adds_up() and is_numbered_from_one(@amendments) and is_numbered_from_one(@entries)
+}
 
-// The entries add up to one accrual for the trade's terms.
+// The entries add up to one accrual for the latest terms.
 fn History.adds_up(self) -> Bool {
-  trade = @trade else return @entries.is_empty()
-  due = accrual.accrued(@bond, trade.terms) catch _ { return false }
-  maps.sum(@entries, entry => entry.amount.units) == due.units
+  if @trade is none { return @amendments.is_empty() and @entries.is_empty() }
+  terms = @latest_terms() else return false
+  due = accrual.accrued(@bond, terms) catch _ { return false }
+  @net_cents() == due.units
 }
 
 fn is_numbered_from_one<V>(rows: Map<Int, V>) -> Bool {
@@ -78,10 +151,14 @@ pub fn History.keep_rules(edit self, change: pure fn(edit History) fails error.E
   claim @bond == old @bond
   claim if (old @trade) is not none { @trade == old @trade }
   claim every number: Int {
-    if (old @entries).get(number) is some(entry) { @entries.get(number) == some(entry) }
+    if (old @amendments).get(number) is some(kept) { @amendments.get(number) == some(kept) }
+  }
+
+  claim every number: Int {
+    if (old @entries).get(number) is some(kept) { @entries.get(number) == some(kept) }
   }
 
   // A new field won't compile until it's listed here. Decide what its rules are then.
-  History { bond: _, trade: _, entries: _ } = self
+  History { bond: _, trade: _, amendments: _, entries: _ } = self
   change(edit self)
 }

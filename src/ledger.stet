@@ -10,7 +10,7 @@ import server/tables
 import ./accrual { Money, Terms }
 import ./bond { Bond }
 import ./bonds
-import ./history { History, Stamp, Trade }
+import ./history { History, Stamp }
 
 pub type Trades {}
 Trades is tables.Shared { name = "trade" }
@@ -20,6 +20,9 @@ pub Trades is row_ids.Table {
   fn column() -> row_ids.Column { Trades.whole().ids_in("id") }
 }
 
+type Amendments {}
+Amendments is tables.Shared { name = "amendment" }
+
 type Entries {}
 Entries is tables.Shared { name = "entry" }
 
@@ -27,6 +30,7 @@ Entries is tables.Shared { name = "entry" }
 
 fn tables_of(edit history: History, edit group: db_group.Tables) {
   group.row("trade (id)", edit history.trade)
+  group.rows("amendment (trade_id, number)", edit history.amendments)
   group.rows("entry (trade_id, number)", edit history.entries)
 }
 
@@ -41,6 +45,14 @@ pub fn update(edit tx: Tx, id: Int, bond: Bond, change: pure fn(edit History) fa
 
 pub fn new_trade_id(edit tx: Tx) -> Int { db_group.next_id(edit tx, "trade (id)") }
 
+// This needs no lock, since a trade keeps its bond, and a bond its terms.
+pub fn bond_of(edit tx: Tx, id: Int) -> Bond {
+  error.found(tx.one<Bond>("""
+    select bond.* from {Trades.rows()} join {bonds.all()} on bond.id = trade.bond_id
+    where trade.id = {id}
+    """))
+}
+
 // ## Reading
 
 // A trade as it stands. `net_accrued` is the sum of its entries.
@@ -49,16 +61,23 @@ pub data Summary is Json, Row {
   reference: Text,
   bond: Text,
   terms: Flat<Terms>,
+  amendments: Int,
   net_accrued: Money,
 }
 
 fn summaries() -> sql.Rows<Summary> {
   """
     select trade.id, trade.reference, bond.code as bond,
-      trade.quantity, trade.price, trade.settlement_date,
+      coalesce(latest.quantity, trade.quantity) as quantity,
+      coalesce(latest.price, trade.price) as price,
+      coalesce(latest.settlement_date, trade.settlement_date) as settlement_date,
+      coalesce(latest.number, 0) as amendments,
       (select coalesce(sum(entry.amount), 0) from {Entries.rows()} where entry.trade_id = trade.id)
         as net_accrued
     from {Trades.rows()} join {bonds.all()} on bond.id = trade.bond_id
+    left join lateral (
+      select * from {Amendments.rows()} where amendment.trade_id = trade.id
+      order by amendment.number desc limit 1) latest on true
     """
 }
 
@@ -68,4 +87,12 @@ pub fn list(edit tx: Tx, reference: Str?, wanted: db.PageRequest) -> Page<Summar
   var rows = summaries()
   if reference is some(text) { rows = rows.where("reference = {text}") }
   tx.page<Summary>(rows, "id", wanted)
+}
+
+pub data NumberedAmendment is Json, Row { number: Int, terms: Flat<Terms>, stamp: Flat<Stamp> }
+
+pub fn amendments(edit tx: Tx, id: Int) -> List<NumberedAmendment> {
+  tx.all<NumberedAmendment>(
+    "select * from {Amendments.rows()} where trade_id = {id} order by number"
+  )
 }

@@ -9,13 +9,15 @@ import server/verbs { Verbs }
 import ./access { Booker }
 import ./accrual { Terms }
 import ./bonds
-import ./history { Stamp, Trade }
-import ./ledger { Summary }
+import ./history { Changes, Stamp, Trade }
+import ./ledger { NumberedAmendment, Summary }
 
 pub fn add_routes(edit router: http.Router<Text>) {
   router.change("POST /trades", book)
   router.query("GET /trades", list_trades)
   router.query("GET /trades/:id", show_trade)
+  router.change("POST /trades/:id/amendments", amend)
+  router.query("GET /trades/:id/amendments", list_amendments)
 }
 
 fn stamp_by(booker: Booker) -> Stamp {
@@ -57,3 +59,16 @@ fn list_trades(
 }
 
 fn show_trade(_: SignedIn<Text>, edit tx: Tx, id: Int) -> Summary { ledger.summary(edit tx, id) }
+
+fn amend(booker: Booker, edit tx: Tx, id: Int, changes: Changes) -> Created<Summary> {
+  (bond, stamp) = (ledger.bond_of(edit tx, id), stamp_by(booker))
+  ledger.update(edit tx, id, bond, history => history.amend(changes, stamp))
+  Created(ledger.summary(edit tx, id))
+}
+
+data Amendments is Json { items: List<NumberedAmendment> }
+
+fn list_amendments(_: SignedIn<Text>, edit tx: Tx, id: Int) -> Amendments {
+  _ = ledger.summary(edit tx, id)  // An unknown trade gets 404, and not an empty list.
+  Amendments { items: ledger.amendments(edit tx, id) }
+}

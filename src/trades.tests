@@ -1,7 +1,7 @@
 import keys { FakeKeys }
 import server/scenarios
 import server/test_db
-import ./desk { hire, open_desk, sample_trade, with_server }
+import ./desk { book_sample, hire, open_desk, sample_trade, with_server }
 
 with scenarios, Keys, KeyChecks = FakeKeys.with_keys([("DATABASE_URL", "".bytes)])
 
@@ -53,5 +53,58 @@ test "a trade that's refused posts nothing" {
 
     expect hire("bo", "auditor").post("/trades", sample_trade).status() == 403
     expect entries().is_empty() and clerk.get("/trades").int_at("items.size") == 0
+  })
+}
+
+test "each amendment reverses the last accrual, and posts one for the new terms" {
+  with_server(() => {
+    clerk = open_desk()
+    trade = book_sample(clerk)
+    expect clerk.post("{trade}/amendments", `{"quantity":2000000}`).status() == 201
+    expect clerk.post("{trade}/amendments", `{"settlement_date":"2027-03-08"}`).status() == 201
+    last = clerk.post("{trade}/amendments", `{"price":101.25}`)
+    expect last.body
+      == `{"id":1,"reference":"T-1","bond":"DESK-2035","quantity":2000000,"price":101.25000000,`
+        + `"settlement_date":"2027-03-08","amendments":3,"net_accrued":-1933.70}`
+    expect entries() == [
+      "booking accrual 15745.86",
+      "amendment reversal -15745.86",
+      "amendment accrual 31491.71",
+      "amendment reversal -31491.71",
+      "amendment accrual -1933.70",
+      "amendment reversal 1933.70",
+      "amendment accrual -1933.70",
+    ]
+
+    listed = clerk.get("{trade}/amendments")
+    expect every at in 0..3 { listed.int_at("items.{at}.number") == at + 1 }
+    expect listed.text_at("items.0.settlement_date") == "2027-01-07"
+    expect listed.text_at("items.0.recorded_by") == "ann"
+  })
+}
+
+test "an amendment that's refused posts nothing, and uses no number" {
+  with_server(() => {
+    clerk = open_desk()
+    amendments = "{book_sample(clerk)}/amendments"
+    for (body, status) in [
+      (`{}`, 400),
+      (`{"quantity":null,"price":99}`, 400),
+      (`{"quantity":-5}`, 400),
+      (`{"bond":"DESK-2036","price":99}`, 400),
+      (`{"settlement_date":"2025-03-14"}`, 422),
+      (`{"settlement_date":"2027-03-14","quantity":1}`, 422),
+      (`{"number":2,"price":99}`, 409),
+    ] {
+      expect clerk.post(amendments, body).status() == status
+    }
+
+    expect hire("bo", "auditor").post(amendments, `{"price":99}`).status() == 403
+    expect clerk.post("/trades/99/amendments", `{"price":99}`).status() == 404
+    expect clerk.get("/trades/99/amendments").status() == 404
+    expect entries() == ["booking accrual 15745.86"]
+
+    expect clerk.post(amendments, `{"number":1,"price":99}`).int_at("amendments") == 1
+    expect clerk.post(amendments, `{"number":1,"price":99}`).status() == 409
   })
 }
