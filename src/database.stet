@@ -81,5 +81,16 @@ pub Migrations is db.Schema {
     ),
     db_rules.on_update("amendment_is_final", "amendment", "false"),
     db_rules.on_delete("amendment_is_kept", "amendment", "false"),
+    db.step(
+      "create_cancellation",
+      """
+        create table cancellation (
+          trade_id bigint primary key references trade,
+          recorded_by text not null,
+          recorded_at timestamptz not null)
+        """,
+    ),
+    db_rules.on_update("cancellation_is_final", "cancellation", "false"),
+    db_rules.on_delete("cancellation_is_kept", "cancellation", "false"),
   ]
 }

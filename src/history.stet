@@ -18,7 +18,7 @@ pub data Trade is Row { reference: Text, bond_id: Int, terms: Terms, stamp: Stam
 pub data Amendment is Row { terms: Terms, stamp: Stamp }
 
 // What posted an entry.
-pub type Event = booking | amendment
+pub type Event = booking | amendment | cancellation
 pub Event is Row
 
 pub type Kind = accrual | reversal
@@ -38,6 +38,7 @@ pub data History {
   bond: Bond,
   trade: Trade? = none,
   amendments: Map<Int, Amendment> = Map(),
+  cancellation: Stamp? = none,
   entries: Map<Int, Entry> = Map(),
 }
 
@@ -76,7 +77,7 @@ pub data Changes {
 pub Changes is Json { null_is_none = false }
 
 pub fn History.amend(edit self, changes: Changes, stamp: Stamp) {
-  was = error.found(@latest_terms())
+  was = @terms_to_edit()
   number = @amendments.size + 1
   if changes.number is some(sent) and sent != number {
     fail error.conflict("the next amendment is number {number}", code: "wrong_number")
@@ -96,6 +97,20 @@ pub fn History.amend(edit self, changes: Changes, stamp: Stamp) {
   maps.insert(edit @amendments, number, Amendment { terms, stamp })
   @reverse(:amendment, number, was, stamp)
   @post(Entry { event: :amendment, amendment: number, kind: :accrual, terms, amount, stamp })
+}
+
+pub fn History.cancel(edit self, stamp: Stamp) {
+  terms = @terms_to_edit()
+  @cancellation = stamp
+  @reverse(:cancellation, none, terms, stamp)
+}
+
+fn History.terms_to_edit(self) -> Terms {
+  if @cancellation is not none {
+    fail error.conflict("the trade is cancelled", code: "cancelled")
+  }
+
+  error.found(@latest_terms())
 }
 
 // Takes back what the ledger holds, which is the accrual for `terms`.
@@ -131,9 +146,13 @@ pub fn History.is_valid(self) -> Bool {
   @adds_up() and is_numbered_from_one(@amendments) and is_numbered_from_one(@entries)
 }
 
-// The entries add up to one accrual for the latest terms.
+// The entries add up to one accrual for the latest terms, or to zero once it's cancelled.
 fn History.adds_up(self) -> Bool {
-  if @trade is none { return @amendments.is_empty() and @entries.is_empty() }
+  if @trade is none {
+    return @amendments.is_empty() and @cancellation is none and @entries.is_empty()
+  }
+
+  if @cancellation is not none { return @net_cents() == 0 }
   terms = @latest_terms() else return false
   due = accrual.accrued(@bond, terms) catch _ { return false }
   @net_cents() == due.units
@@ -158,7 +177,10 @@ pub fn History.keep_rules(edit self, change: pure fn(edit History) fails error.E
     if (old @entries).get(number) is some(kept) { @entries.get(number) == some(kept) }
   }
 
+  // A cancellation is final.
+  claim if (old @cancellation) is not none { identical(self, old self) }
+
   // A new field won't compile until it's listed here. Decide what its rules are then.
-  History { bond: _, trade: _, amendments: _, entries: _ } = self
+  History { bond: _, trade: _, amendments: _, cancellation: _, entries: _ } = self
   change(edit self)
 }

@@ -23,6 +23,9 @@ pub Trades is row_ids.Table {
 type Amendments {}
 Amendments is tables.Shared { name = "amendment" }
 
+type Cancellations {}
+Cancellations is tables.Shared { name = "cancellation" }
+
 type Entries {}
 Entries is tables.Shared { name = "entry" }
 
@@ -31,6 +34,7 @@ Entries is tables.Shared { name = "entry" }
 fn tables_of(edit history: History, edit group: db_group.Tables) {
   group.row("trade (id)", edit history.trade)
   group.rows("amendment (trade_id, number)", edit history.amendments)
+  group.row("cancellation (trade_id)", edit history.cancellation)
   group.rows("entry (trade_id, number)", edit history.entries)
 }
 
@@ -62,6 +66,7 @@ pub data Summary is Json, Row {
   bond: Text,
   terms: Flat<Terms>,
   amendments: Int,
+  is_cancelled: Bool,
   net_accrued: Money,
 }
 
@@ -72,6 +77,8 @@ fn summaries() -> sql.Rows<Summary> {
       coalesce(latest.price, trade.price) as price,
       coalesce(latest.settlement_date, trade.settlement_date) as settlement_date,
       coalesce(latest.number, 0) as amendments,
+      exists (select 1 from {Cancellations.rows()} where cancellation.trade_id = trade.id)
+        as is_cancelled,
       (select coalesce(sum(entry.amount), 0) from {Entries.rows()} where entry.trade_id = trade.id)
         as net_accrued
     from {Trades.rows()} join {bonds.all()} on bond.id = trade.bond_id

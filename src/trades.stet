@@ -18,6 +18,7 @@ pub fn add_routes(edit router: http.Router<Text>) {
   router.query("GET /trades/:id", show_trade)
   router.change("POST /trades/:id/amendments", amend)
   router.query("GET /trades/:id/amendments", list_amendments)
+  router.change("POST /trades/:id/cancellation", cancel)
 }
 
 fn stamp_by(booker: Booker) -> Stamp {
@@ -71,4 +72,10 @@ data Amendments is Json { items: List<NumberedAmendment> }
 fn list_amendments(_: SignedIn<Text>, edit tx: Tx, id: Int) -> Amendments {
   _ = ledger.summary(edit tx, id)  // An unknown trade gets 404, and not an empty list.
   Amendments { items: ledger.amendments(edit tx, id) }
+}
+
+fn cancel(booker: Booker, edit tx: Tx, id: Int) -> Created<Summary> {
+  (bond, stamp) = (ledger.bond_of(edit tx, id), stamp_by(booker))
+  ledger.update(edit tx, id, bond, history => history.cancel(stamp))
+  Created(ledger.summary(edit tx, id))
 }

@@ -1,4 +1,5 @@
 import keys { FakeKeys }
+import server/db
 import server/scenarios
 import server/test_db
 import ./desk { book_sample, hire, open_desk, sample_trade, with_server }
@@ -65,7 +66,7 @@ test "each amendment reverses the last accrual, and posts one for the new terms"
     last = clerk.post("{trade}/amendments", `{"price":101.25}`)
     expect last.body
       == `{"id":1,"reference":"T-1","bond":"DESK-2035","quantity":2000000,"price":101.25000000,`
-        + `"settlement_date":"2027-03-08","amendments":3,"net_accrued":-1933.70}`
+        + `"settlement_date":"2027-03-08","amendments":3,"is_cancelled":false,"net_accrued":-1933.70}`
     expect entries() == [
       "booking accrual 15745.86",
       "amendment reversal -15745.86",
@@ -106,5 +107,54 @@ test "an amendment that's refused posts nothing, and uses no number" {
 
     expect clerk.post(amendments, `{"number":1,"price":99}`).int_at("amendments") == 1
     expect clerk.post(amendments, `{"number":1,"price":99}`).status() == 409
+  })
+}
+
+test "a cancellation brings the entries to zero, keeps the amendments, and is final" {
+  with_server(() => {
+    clerk = open_desk()
+    trade = book_sample(clerk)
+    expect clerk.post("{trade}/amendments", `{"settlement_date":"2027-03-08"}`).status() == 201
+    expect hire("bo", "auditor").post("{trade}/cancellation", "").status() == 403
+
+    cancelled = clerk.post("{trade}/cancellation", "")
+    expect cancelled.json_at("is_cancelled") == "true"
+      and cancelled.json_at("net_accrued") == "0.00"
+    expect clerk.post("{trade}/cancellation", "").status() == 409
+    expect clerk.post("{trade}/amendments", `{"price":99}`).status() == 409
+    expect clerk.get("{trade}/amendments").int_at("items.size") == 1
+    expect entries() == [
+      "booking accrual 15745.86",
+      "amendment reversal -15745.86",
+      "amendment accrual -966.85",
+      "cancellation reversal 966.85",
+    ]
+  })
+}
+
+test "the database itself refuses to change or remove what's recorded" {
+  with_server(() => {
+    clerk = open_desk()
+    trade = book_sample(clerk)
+    _ = clerk.post("{trade}/amendments", `{"price":99}`)
+    _ = clerk.post("{trade}/cancellation", "")
+    before = test_db.read_rows()
+
+    with db.Pool = db.new_pool(), db.Db = test_db.of_scene() {
+      expect db.transaction(tx => tx.execute("update bond set coupon_rate = 6")) fails _
+      expect db.transaction(tx => tx.execute("update trade set quantity = 1")) fails _
+      expect db.transaction(tx => tx.execute("delete from trade")) fails _
+      expect db.transaction(tx => tx.execute("update amendment set price = 1")) fails _
+      expect db.transaction(tx => tx.execute("delete from amendment")) fails _
+      expect db.transaction(tx => tx.execute("update cancellation set recorded_by = 'x'")) fails _
+      expect db.transaction(tx => tx.execute("delete from cancellation")) fails _
+      expect db.transaction(tx => tx.execute("update entry set amount = 0")) fails _
+      expect db.transaction(tx => tx.execute("delete from entry")) fails _
+
+      // So it was the rules that refused those, and not the connection.
+      db.transaction(tx => tx.execute("delete from entry where false"))
+    }
+
+    expect test_db.read_rows() == before
   })
 }
