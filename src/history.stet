@@ -53,7 +53,11 @@ fn History.net_cents(self) -> i128 { maps.sum(@entries, entry => entry.amount.un
 // ## Edits
 
 pub fn History.book(edit self, trade: Trade) {
-  if @trade is not none { fail error.conflict("the trade is already booked") }
+  claim if succeeds and (old self).is_valid() { @is_valid() }
+
+  if @trade is not none or @cancellation is not none {
+    fail error.conflict("the trade is already booked")
+  }
 
   amount = accrued_or_refuse(@bond, trade.terms)
   @trade = trade
@@ -77,6 +81,19 @@ pub data Changes {
 pub Changes is Json { null_is_none = false }
 
 pub fn History.amend(edit self, changes: Changes, stamp: Stamp) {
+  claim if succeeds and (old self).is_valid() { @is_valid() }
+  claim keeps_rows(old @amendments, @amendments) and keeps_rows(old @entries, @entries)
+
+  // The latest terms become those that were asked for.
+  claim if succeeds {
+    @amendments.size == old @amendments.size + 1
+      and (old self).latest_terms() is some(before)
+      and @latest_terms() is some(after)
+      and after.quantity == (changes.quantity else before.quantity)
+      and after.price == (changes.price else before.price)
+      and after.settlement_date == (changes.settlement_date else before.settlement_date)
+  }
+
   was = @terms_to_edit()
   number = @amendments.size + 1
   if changes.number is some(sent) and sent != number {
@@ -100,6 +117,11 @@ pub fn History.amend(edit self, changes: Changes, stamp: Stamp) {
 }
 
 pub fn History.cancel(edit self, stamp: Stamp) {
+  // A live trade can always be cancelled.
+  claim if (old self).is_valid() and (old @trade) is not none and (old @cancellation) is none {
+    succeeds and @cancellation is not none and @net_cents() == 0
+  }
+
   terms = @terms_to_edit()
   @cancellation = stamp
   @reverse(:cancellation, none, terms, stamp)
@@ -119,7 +141,13 @@ fn History.reverse(edit self, event: Event, amendment: Int?, terms: Terms, stamp
   @post(Entry { event, amendment, kind: :reversal, terms, amount, stamp })
 }
 
-fn History.post(edit self, entry: Entry) { maps.insert(edit @entries, @entries.size + 1, entry) }
+fn History.post(edit self, entry: Entry) {
+  claim if is_numbered_from_one(old @entries) { succeeds and is_numbered_from_one(@entries) }
+  claim if succeeds { @net_cents() == (old self).net_cents() + entry.amount.units }
+  claim keeps_rows(old @entries, @entries)
+
+  maps.insert(edit @entries, @entries.size + 1, entry)
+}
 
 fn accrued_or_refuse(bond: Bond, terms: Terms) -> Money {
   accrual.accrued(bond, terms) catch refusal { fail explain(refusal) }
@@ -163,19 +191,19 @@ fn is_numbered_from_one<V>(rows: Map<Int, V>) -> Bool {
     and every number, _ in rows { 1 <= number <= rows.size }
 }
 
+spec fn keeps_rows<V: Equal>(before: Map<Int, V>, after: Map<Int, V>) -> Bool {
+  every number: Int {
+    if before.has(number) { after.get(number) == before.get(number) }
+  }
+}
+
 // Every edit that's saved goes through here, so these claims are proved of each, including any
 // that's added later.
 pub fn History.keep_rules(edit self, change: pure fn(edit History) fails error.Error) {
   claim if succeeds and (old self).is_valid() { @is_valid() }
   claim @bond == old @bond
   claim if (old @trade) is not none { @trade == old @trade }
-  claim every number: Int {
-    if (old @amendments).get(number) is some(kept) { @amendments.get(number) == some(kept) }
-  }
-
-  claim every number: Int {
-    if (old @entries).get(number) is some(kept) { @entries.get(number) == some(kept) }
-  }
+  claim keeps_rows(old @amendments, @amendments) and keeps_rows(old @entries, @entries)
 
   // A cancellation is final.
   claim if (old @cancellation) is not none { identical(self, old self) }
