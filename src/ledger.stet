@@ -10,7 +10,7 @@ import server/tables
 import ./accrual { Money, Terms }
 import ./bond { Bond }
 import ./bonds
-import ./history { History, Stamp }
+import ./history { Entry, History, Stamp }
 
 pub type Trades {}
 Trades is tables.Shared { name = "trade" }
@@ -102,4 +102,10 @@ pub fn amendments(edit tx: Tx, id: Int) -> List<NumberedAmendment> {
   tx.all<NumberedAmendment>(
     "select * from {Amendments.rows()} where trade_id = {id} order by number"
   )
+}
+
+pub data NumberedEntry is Row { number: Int, entry: Entry }
+
+pub fn entries(edit tx: Tx, id: Int) -> List<NumberedEntry> {
+  tx.all<NumberedEntry>("select * from {Entries.rows()} where trade_id = {id} order by number")
 }

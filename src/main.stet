@@ -12,6 +12,7 @@ import server/session
 import server/session_sql
 import ./access { Role }
 import ./accounts
+import ./audit
 import ./bonds
 import ./database
 import ./trades
@@ -20,6 +21,7 @@ fn add_routes(edit router: http.Router<Text>) {
   accounts.add_routes(edit router)
   bonds.add_routes(edit router)
   trades.add_routes(edit router)
+  audit.add_routes(edit router)
   router.health("/healthz", () => true)
 }
 

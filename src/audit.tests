@@ -1,0 +1,38 @@
+import keys { FakeKeys }
+import server/scenarios { anonymous }
+import ./desk { book_sample, hire, open_desk, sample_trade, signed_in, with_server }
+
+with scenarios, Keys, KeyChecks = FakeKeys.with_keys([("DATABASE_URL", "".bytes)])
+
+test "an auditor downloads each entry, with its terms, the balance and who posted it" {
+  with_server(() => {
+    (clerk, auditor) = (open_desk(), hire("bo", "auditor"))
+    trade = book_sample(clerk)
+    _ = clerk.post("/trades", sample_trade.replace("T-1", "T-2"))
+    _ = clerk.post("{trade}/amendments", `{"settlement_date":"2027-03-08"}`)
+    _ = signed_in("admin").post("{trade}/cancellation", "")
+
+    reply = auditor.get("{trade}/entries.csv")
+    expect reply.header("content-disposition").contains("trade-1-entries.csv")
+    lines = csv.rows(reply.body, ',').map(cells => cells.join(","))  // The writer may add quotes.
+    expect lines[0].ends_with(",recorded_at") and lines[1].contains(",ann,2027-03-01T09:")
+    expect lines.map(line => Text(line.cut_last(',').0)) == [
+      "reference,bond,entry,event,amendment,kind,quantity,price,settlement_date,amount,balance,recorded_by",
+      "T-1,DESK-2035,1,booking,,accrual,1000000,99.50000000,2027-01-07,15745.86,15745.86,ann",
+      "T-1,DESK-2035,2,amendment,1,reversal,1000000,99.50000000,2027-01-07,-15745.86,0.00,ann",
+      "T-1,DESK-2035,3,amendment,1,accrual,1000000,99.50000000,2027-03-08,-966.85,-966.85,ann",
+      "T-1,DESK-2035,4,cancellation,,reversal,1000000,99.50000000,2027-03-08,966.85,0.00,admin",
+    ]
+
+    expect auditor.get("/trades/99/entries.csv").status() == 404
+    expect anonymous().get("{trade}/entries.csv").status() == 401
+  })
+}
+
+test "a reference can't run as a formula in the auditor's spreadsheet" {
+  with_server(() => {
+    clerk = open_desk()
+    id = clerk.post("/trades", sample_trade.replace("T-1", "=SUM(A1)")).int_at("id")
+    expect clerk.get("/trades/{id}/entries.csv").body.contains("'=SUM(A1)")
+  })
+}
