@@ -1,6 +1,7 @@
 // Who is calling, and what they may do.
 import error
 import json { Json }
+import server/api_keys_sql
 import server/auth
 import server/db { Tx }
 import server/http { SignedIn }
@@ -16,20 +17,27 @@ pub Role is Json
 pub const accounts = members_sql.Accounts { options: members.Options { lifetime: 12h } }
 
 pub fn sign_in(request: http.SignInRequest) -> auth.SignIn<Text> {
-  members_sql.identify_caller(request, accounts)
+  by_session = members_sql.identify_caller(request, accounts)
+  if by_session is not :unknown { return by_session }
+  api_keys_sql.by_api_key(request.bearer(), members_sql.account_of)
 }
+
+// The booking system's keys work only on the routes that have these options.
+pub const people_and_keys = http.Options { caller_kinds: ["_", "device"] }
 
 // A clerk, or the admin.
 pub type Clerk = verbs.HasRole<Text, clerk_rank>
 const clerk_rank = 1
 expect clerk_rank == Int(Role.clerk)
 
-// Someone who may book, amend and cancel trades. The ledger records them by `name`.
+// A clerk, the admin or the booking system, who may book, amend and cancel trades. The ledger
+// records them by `name`.
 pub check Booker { pub readonly name: Text }
 
 pub Booker is verbs.Caller<Text> {
-  checks = ["clerk"]
+  checks = ["clerk or key"]
   fn admit(take by: SignedIn<Text>, _given: (), edit tx: Tx) -> Booker {
+    if api_keys_sql.caller_key_id(by) is some(key_id) { return Booker { name: "key:{key_id}" } }
     if by.role < Int(Role.clerk) { fail error.forbidden("an auditor can't change a trade") }
     name = tx.one<Text>("select name from {members_sql.member_names()} where id = {by.id}")
     Booker { name: row.required(name) }

@@ -61,7 +61,10 @@ fn change_password(caller: SignedIn<Text>, request: Request, sent: NewPassword) 
 // An admin couldn't disable a second one.
 type GivenRole = Role where it != :admin, "must be auditor or clerk"
 
-data NewAccount is Json { name: Text, password: Text, role: GivenRole }
+// The ledger names a key as "key:ID", and a person mustn't pass for one.
+type Name = Text where not it.contains(":"), "can't have a colon"
+
+data NewAccount is Json { name: Name, password: Text, role: GivenRole }
 
 fn add_account(admin: Staff<Text>, request: Request, new: NewAccount) -> Response {
   hash = members.hash_password(new.password, accounts)

@@ -1,4 +1,5 @@
 // The tables.
+import server/api_keys_sql
 import server/db
 import server/db_group
 import server/db_rules
@@ -92,5 +93,6 @@ pub Migrations is db.Schema {
     ),
     db_rules.on_update("cancellation_is_final", "cancellation", "false"),
     db_rules.on_delete("cancellation_is_kept", "cancellation", "false"),
+    api_keys_sql.create_table,
   ]
 }

@@ -54,3 +54,11 @@ pub const sample_trade: Str = """
 pub fn book_sample(booker: TestClient) -> Text {
   "/trades/{booker.post("/trades", sample_trade).int_at("id")}"
 }
+
+// Returns a new key's id, and a client that sends the key.
+pub fn issue_key() -> (Text, TestClient) {
+  body = json.object().put("label", "booking system").put("password", password_of("admin")).finish()
+  reply = signed_in("admin").post("/keys", body)
+  client = as_user("booking system").with_header("authorization", "Bearer {reply.text_at("key")}")
+  (reply.text_at("id"), client)
+}

@@ -14,13 +14,15 @@ import ./access { Role }
 import ./accounts
 import ./audit
 import ./bonds
+import ./booking_keys
 import ./database
 import ./trades
 
 fn add_routes(edit router: http.Router<Text>) {
   accounts.add_routes(edit router)
+  booking_keys.add_routes(edit router)
   bonds.add_routes(edit router)
-  trades.add_routes(edit router)
+  router.with(access.people_and_keys, group => trades.add_routes(edit group))
   audit.add_routes(edit router)
   router.health("/healthz", () => true)
 }
