@@ -1,0 +1,109 @@
+// Scenes about the whole server: callers who race, failures, and who may use each route.
+import json
+import keys { FakeKeys }
+import sql
+import tasks
+import server/access_test { Customer }
+import server/scenarios
+import server/test_db
+import ./desk {
+  book_sample, hire, issue_key, open_desk, password_of, sample_bond, sample_trade, signed_in,
+  with_server,
+}
+
+with scenarios, Keys, KeyChecks = FakeKeys.with_keys([("DATABASE_URL", "".bytes)])
+
+fn stored(query: Sql) -> List<Text> {
+  test_db.rows(query).map(columns => columns[0] else panic("the query has no nulls"))
+}
+
+test "amendments that race each get a number, and none loses another's change" {
+  with_server(() => {
+    senders = [open_desk(), hire("cy", "clerk"), issue_key().1]
+    trade = book_sample(senders[0])
+    bodies = [`{"quantity":2000000}`, `{"price":101}`, `{"settlement_date":"2027-03-08"}`]
+    numbers =
+      tasks.map_index(3, i => senders[i].post("{trade}/amendments", bodies[i]).int_at("amendments"))
+    expect numbers.sorted() == [1, 2, 3]
+
+    latest = senders[0].get(trade)
+    expect latest.json_at("price") == "101.00000000" and latest.json_at("net_accrued") == "-1933.70"
+    expect stored("select count(*) from entry") == ["7"]
+  })
+}
+
+test "a cancellation that races with amendments and itself leaves zero" {
+  with_server(() => {
+    clerk = open_desk()
+    trade = book_sample(clerk)
+    statuses = tasks.map_index(6, i => {
+      if i % 3 == 1 { return clerk.post("{trade}/cancellation", "").status() }
+      clerk.post("{trade}/amendments", `{"quantity":2000000}`).status()
+    })
+
+    expect [statuses[1], statuses[4]].sorted() == [201, 409]
+    expect statuses.all(status => status == 201 or status == 409)
+    expect clerk.get(trade).int_at("amendments") == statuses.count(status => status == 201) - 1
+    expect stored("select sum(amount) from entry") == ["0.00"]
+    expect stored("select event from entry order by number desc limit 1") == ["cancellation"]
+  })
+}
+
+test "a trade that's sent twice at once is booked once" {
+  with_server(() => {
+    senders = [open_desk(), issue_key().1]
+    statuses = tasks.map_index(2, i => senders[i].post("/trades", sample_trade).status())
+    expect statuses.sorted() == [201, 409]
+    expect stored("select amount from entry") == ["15745.86"]
+  })
+}
+
+test "an amendment that's retried after any failure is posted exactly once" {
+  set_time_limit(5m)
+  with_server(() => {
+    trade = book_sample(open_desk())
+    sender = issue_key().1.with_header("idempotency-key", "amendment 1")
+    _ = simulate(() => sender.post("{trade}/amendments", `{"quantity":2000000}`))
+    expect sender.post("{trade}/amendments", `{"quantity":2000000}`).int_at("amendments") == 1
+    expect stored("select amount from entry order by number")
+      == ["15745.86", "-15745.86", "31491.71"]
+  })
+}
+
+fn set_up_desk(name: Str) -> Customer {
+  admin = signed_in("admin")
+  (clerk, auditor) = (hire("{name}-clerk", "clerk"), hire("{name}-auditor", "auditor"))
+  code = name.upper_ascii()
+  for suffix in ["", "-SPARE"] {
+    _ = clerk.post("/bonds", sample_bond.replace("DESK-2035", code + suffix))
+  }
+
+  booked = clerk.post("/trades", sample_trade.replace("DESK-2035", code).replace("T-1", name))
+  _ = clerk.post("/trades/{booked.int_at("id")}/amendments", `{"number":1,"price":99}`)
+  booking_system = issue_key().1
+
+  // The test copies this request, since it can't guess a password.
+  spare = "{name}-spare"
+  passwords =
+    json.object().put("old_password", password_of(spare)).put("new_password", "a new password")
+  _ = hire(spare, "auditor").post("/password", passwords.finish())
+
+  Customer {
+    people: [admin, clerk, auditor, booking_system],
+    refused: [
+      (clerk, "/accounts/*"),
+      (clerk, "/keys/*"),
+      (auditor, "/accounts/*"),
+      (auditor, "/keys/*"),
+      (auditor, "POST PUT PATCH DELETE /* except /login /logout /password"),
+      (booking_system, "/* except /trades/* /login /healthz"),
+    ],
+  }
+}
+
+// This finds each route by itself, including any that's added later. The desk shares all of its
+// trades, so it's the roles and strangers that are tested.
+test "each route refuses strangers, and the roles that may not use it" {
+  set_time_limit(5m)
+  access_test.run(with_server, set_up_desk, [:shared("/*")])
+}
