@@ -1,0 +1,76 @@
+import ./samples { date, five_percent }
+
+fn stamp() -> Stamp { Stamp { recorded_by: "ann", recorded_at: Moment.epoch() } }
+
+fn first_terms() -> Terms {
+  Terms { quantity: 1_000_000, price: 100, settlement_date: date("2027-01-07") }
+}
+
+fn booked() -> History {
+  var history = History { bond: five_percent() }
+  history.book(Trade { reference: "T-1", bond_id: 1, terms: first_terms(), stamp: stamp() })
+  history
+}
+
+// These are in March 2027, so they fall before, inside and after an ex-coupon period.
+type Day = Int where 1 <= it <= 31
+type Edit = resize(Quantity) | reprice(Price) | move(Day) | cancel
+
+test "after any edits, the entries are each accrual in turn and its exact reversal" (
+  edits: List<Edit>,
+) {
+  var history = booked(), terms = first_terms(), is_live = true
+  var amounts: List<Money> = [15_745.86]
+  for step in edits {
+    var wanted = terms
+    changes: Changes? = match step {
+      :resize(quantity) => {
+        wanted.quantity = quantity
+        Changes { quantity }
+      }
+      :reprice(price) => {
+        wanted.price = price
+        Changes { price }
+      }
+      :move(day) => {
+        wanted.settlement_date = date("2027-03-01").with_day(day)
+        Changes { settlement_date: wanted.settlement_date }
+      }
+      :cancel => none
+    }
+
+    due: Money? = some(accrual.accrued(five_percent(), wanted)) catch _ { none }
+    if not is_live or due is none {
+      expect history.apply(changes) fails error.Error { status: 409 | 422, .. }
+    } else {
+      history.apply(changes)
+      amounts.push(-amounts[amounts.size - 1])
+      (terms, is_live) = (wanted, changes is not none)
+      if is_live and due is some(amount) { amounts.push(amount) }
+    }
+
+    expect history.entries.values().map(entry => entry.amount) == amounts
+    expect history.is_valid()
+  }
+}
+
+fn History.apply(edit self, changes: Changes?) {
+  if changes is some(given) { @amend(given, stamp()) } else { @cancel(stamp()) }
+}
+
+test "a trade with the most amendments takes no more, but can be cancelled" {
+  var history = booked()
+  for _ in 0..max_amendments { history.amend(Changes { price: 99 }, stamp()) }
+  expect history.amend(Changes { price: 99 }, stamp()) fails error.Error { status: 409, .. }
+  history.cancel(stamp())
+  expect history.is_valid() and history.entries.size == 2_002
+}
+
+test "a history isn't valid with a stale accrual, a gap, or a cancellation that reversed nothing" {
+  doubled = Amendment { terms: Terms { ..first_terms(), quantity: 2_000_000 }, stamp: stamp() }
+  same = Amendment { terms: first_terms(), stamp: stamp() }
+  expect History { ..booked(), amendments: Map.of_pairs([(1, same)]) }.is_valid()
+  expect not History { ..booked(), amendments: Map.of_pairs([(1, doubled)]) }.is_valid()
+  expect not History { ..booked(), amendments: Map.of_pairs([(1, same), (3, same)]) }.is_valid()
+  expect not History { ..booked(), cancellation: stamp() }.is_valid()
+}
