@@ -1,0 +1,192 @@
+#!/usr/bin/env python3
+"""Runs two copies of the built server on one database. It compares their accruals with a plain
+model, and races them to take the largest trade to the most amendments."""
+import calendar
+import csv
+import io
+import json
+import os
+import random
+import subprocess
+import time
+import urllib.error
+import urllib.request
+from concurrent.futures import ThreadPoolExecutor
+from datetime import date, timedelta
+from decimal import Decimal
+from fractions import Fraction
+
+PORTS = [int(os.environ["PORT"]), int(os.environ["PORT"]) + 1]
+PASSWORD = "a password for this test"
+MONTHS = {"annual": 12, "semiannual": 6, "quarterly": 3, "monthly": 1}
+DAY_COUNTS = ["actual_actual", "actual_365", "actual_360", "thirty_360", "thirty_e_360"]
+opener = urllib.request.build_opener(urllib.request.ProxyHandler({}))
+
+
+def call(path, token=None, body=None, copy=0):
+    headers = {"content-type": "application/json"}
+    if token:
+        headers["authorization"] = f"Bearer {token}"
+    data = None if body is None else json.dumps(body, default=str).encode()
+    request = urllib.request.Request(f"http://127.0.0.1:{PORTS[copy]}{path}", data, headers)
+    try:
+        reply = opener.open(request, timeout=60)
+    except urllib.error.HTTPError as refusal:
+        reply = refusal
+    with reply:
+        text = reply.read().decode("utf-8-sig")
+        is_json = "json" in reply.headers.get("content-type", "")
+        return reply.status, json.loads(text, parse_float=Decimal) if is_json else text
+
+
+def create(path, token, body, copy=0):
+    status, reply = call(path, token, body, copy)
+    assert status == 201, (path, body, status, reply)
+    return reply
+
+
+def wait_until_up(copy):
+    for _ in range(600):
+        try:
+            if call("/healthz", copy=copy)[0] == 200:
+                return
+        except OSError:
+            pass
+        time.sleep(0.1)
+    raise AssertionError("the server didn't start")
+
+
+# The model lists every coupon, and works in exact fractions.
+
+def day_in(year, month, day):
+    return date(year, month, min(day, calendar.monthrange(year, month)[1]))
+
+
+def coupons(bond):
+    dates = [bond["maturity_date"]]
+    while dates[-1] > bond["issue_date"]:
+        year, month = divmod(dates[-1].year * 12 + dates[-1].month - 1 - MONTHS[bond["frequency"]], 12)
+        dates.append(day_in(year, month + 1, bond["coupon_day"]))
+    return dates
+
+
+def years_between(bond, start, end, period):
+    actual, kind = (end - start).days, bond["day_count"]
+    if kind == "actual_actual":
+        return Fraction(actual, period.days) * Fraction(MONTHS[bond["frequency"]], 12)
+    if kind in ("actual_365", "actual_360"):
+        return Fraction(actual, int(kind[-3:]))
+    first, last = start.day, end.day
+    if first == 31:
+        first = 30
+    if last == 31 and (first == 30 or kind == "thirty_e_360"):
+        last = 30
+    return end.year - start.year + Fraction(end.month - start.month, 12) + Fraction(last - first, 360)
+
+
+def expected(bond, quantity, day):
+    """Returns the accrual, or the code of the refusal."""
+    if not bond["issue_date"] <= day < bond["maturity_date"]:
+        return "not_outstanding"
+    last = max(coupon for coupon in coupons(bond) if coupon <= day)
+    coming = min(coupon for coupon in coupons(bond) if coupon > day)
+    is_ex_coupon = day >= coming - timedelta(bond["ex_coupon_days"])
+    if is_ex_coupon:
+        years = -years_between(bond, day, coming, coming - last)
+    else:
+        years = years_between(bond, max(last, bond["issue_date"]), day, coming - last)
+    interest = quantity * Fraction(str(bond["coupon_rate"])) / 100 * years
+    cents = round(interest * 100)  # Python rounds half to even.
+    return "rounds_to_zero" if is_ex_coupon and cents == 0 else Decimal(cents) / 100
+
+
+def compare_with_model(admin, key):
+    rng = random.Random(1)
+    outcomes = set()
+    for number in range(100):
+        coupon_day = rng.choice([1, 15, 28, 29, 30, 31])
+        bond = {
+            "code": f"B-{number}",
+            "coupon_rate": rng.choice([5, 4.125, rng.randint(1_000, 100_000_000) / 1e6]),
+            "frequency": list(MONTHS)[number % 4],
+            "day_count": DAY_COUNTS[number % 5],
+            "issue_date": date(2026, 1, 1) + timedelta(rng.randrange(365)),
+            "maturity_date": day_in(rng.randint(2028, 2030), rng.randint(1, 12), coupon_day),
+            "coupon_day": coupon_day,
+            "ex_coupon_days": rng.choice([0, 1, 7, 27]),
+        }
+        create("/bonds", admin, bond)
+        terms = {"quantity": 10**6, "price": 99.5, "settlement_date": bond["issue_date"]}
+        trade = create("/trades", key, {"reference": f"T-{number}", "bond": bond["code"], **terms})
+        for _ in range(20):
+            near = rng.choice(coupons(bond) + [bond["issue_date"]])
+            day = near + timedelta(rng.choice([-28, -27, -8, -7, -2, -1, 0, 1, rng.randrange(365)]))
+            quantity = rng.choice([1, 36, 10**6, 10**12, rng.randint(1, 10**12)])
+            changes = {"quantity": quantity, "settlement_date": day}
+            status, reply = call(f"/trades/{trade['id']}/amendments", key, changes, rng.randrange(2))
+            got = reply["net_accrued"] if status == 201 else reply["code"]
+            assert got == expected(bond, quantity, day), (bond, changes, reply)
+            outcomes.add(got < 0 if status == 201 else got)
+    assert outcomes == {True, False, "not_outstanding", "rounds_to_zero"}, outcomes
+
+
+def race_to_the_limit(admin, key):
+    bond = {
+        "code": "X" * 40,
+        "coupon_rate": 100,
+        "frequency": "annual",
+        "day_count": "actual_360",
+        "issue_date": date(1, 12, 31),
+        "maturity_date": date(9999, 12, 31),
+        "coupon_day": 31,
+        "ex_coupon_days": 0,
+    }
+    create("/bonds", admin, bond)
+    day = date(9996, 12, 30)
+    terms = {"quantity": 10**12, "price": 10**6, "settlement_date": day}
+    booked = create("/trades", key, {"reference": "R" * 100, "bond": bond["code"], **terms})
+    trade = f"/trades/{booked['id']}"
+
+    def amend(n):
+        return create(f"{trade}/amendments", key, {"quantity": 10**12 - n}, n % 2)["amendments"]
+
+    with ThreadPoolExecutor(4) as pool:
+        assert sorted(pool.map(amend, range(1000))) == list(range(1, 1001))
+    assert call(f"{trade}/amendments", key, {"price": 1})[1]["code"] == "too_many_amendments"
+
+    amendments = call(f"{trade}/amendments", key)[1]["items"]
+    assert [each["number"] for each in amendments] == list(range(1, 1001))
+    assert call(trade, key)[1]["net_accrued"] == expected(bond, amendments[-1]["quantity"], day)
+
+    assert create(f"{trade}/cancellation", key, {})["net_accrued"] == 0
+    lines = list(csv.DictReader(io.StringIO(call(f"{trade}/entries.csv", admin)[1])))
+    assert [line["kind"] for line in lines] == ["accrual", "reversal"] * 1001
+    assert all(line["balance"] == "0.00" for line in lines[1::2])
+    assert sum(Decimal(line["amount"]) for line in lines) == 0
+
+
+def list_every_trade(key):
+    page = call("/trades?limit=100", key)[1]
+    rest = call(f"/trades?after={page['next']}", key)[1]
+    assert (len(page["items"]), len(rest["items"])) == (100, 1)
+
+
+def main():
+    settings = {**os.environ, "ADMIN_NAME": "admin", "ADMIN_PASSWORD": PASSWORD}
+    servers = []
+    try:
+        for copy, port in enumerate(PORTS):
+            servers.append(subprocess.Popen([os.environ["PROGRAM"]], env={**settings, "PORT": str(port)}))
+            wait_until_up(copy)
+        admin = call("/login", body={"name": "admin", "password": PASSWORD})[1]["token"]
+        key = create("/keys", admin, {"label": "booking system", "password": PASSWORD})["key"]
+        compare_with_model(admin, key)
+        race_to_the_limit(admin, key)
+        list_every_trade(key)
+    finally:
+        for server in servers:
+            server.terminate()
+            server.wait()
+
+
+main()
