@@ -13,3 +13,19 @@
 5. Amendment numbers run from one without gaps.
 6. No amendment or entry is ever changed or removed.
 7. Only the desk's clerks, its admin and its booking system can change a trade, and nobody outside can read one.
+
+## Other rules
+- An ex-coupon period is the `ex_coupon_days` before a coupon, up to and not including its date. Settlement on a coupon date accrues 0.00. The coupon at maturity has such a period too.
+- Settlement has to be on or after the issue date, and before maturity. It may be in the past.
+- Coupon dates aren't moved for weekends or holidays. The first period may be short, but a long first period or an odd last one can't be entered.
+- `ex_coupon_days` has to be under 28 for each month between coupons, and 0 if the rate is 0.
+- Amounts are in the bond's own currency, which isn't recorded and is taken to have cents.
+- A quantity is a whole number up to 10^12. A price is above 0 and at most 1,000,000, with up to 8 places. A rate is 0 to 100, with up to 6.
+- The price doesn't affect the accrual, but every amendment posts a reversal and a new accrual, even if the amount is the same or zero.
+- A cancellation isn't an amendment, and takes no number. A refused amendment takes none either.
+- A trade can have 1,000 amendments, and can still be cancelled after that.
+- A reference can be booked only once, even if its trade is cancelled. A trade's bond can't be amended: cancel it, and book another.
+- A bond's terms can't be edited. If they're wrong and it has trades, add it again under another code, and cancel and rebook those.
+- The ledger records a person by name, and the booking system as `key:ID`. So a name can't have a colon, and accounts are never renamed or deleted.
+- A session lasts 12 hours. A key lasts until it's revoked, whatever happens to the admin who made it.
+- The admin chooses a person's first password, which they should then change. There's no reset: disable the account, and add another. To replace a lost admin, start the server with a new `ADMIN_NAME`. An admin can't be disabled, so hand that account over by changing its password.

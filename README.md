@@ -1,3 +1,73 @@
 # accruals
 
-An HTTP service on Postgres that keeps bond trades, their amendments and the interest accrued on them. SPEC.md says what it's for, and NOTES.md has its rules.
+An HTTP service on Postgres that keeps bond trades with their amendments and cancellations, and a ledger of the interest accrued on each. Booking a trade posts its accrual. An amendment posts a reversal and a new accrual, and a cancellation posts just the reversal. Nothing that's recorded about a trade is ever changed. NOTES.md has the open questions and the finer rules.
+
+## Running it
+It needs Postgres 14 or later. `stet build` writes the program to tmp/main, and `stet release` writes one for production to out/.
+
+    export ADMIN_NAME=admin ADMIN_PASSWORD='choose a long password'
+    DATABASE_URL=postgres://localhost/accruals tmp/main
+
+To try it on a development database, run `kit/bin/with-database tmp/main` in place of the second line. It creates its tables, and listens on `HOST` and `PORT`, or else 127.0.0.1:8080. When it's deployed, set `HOSTS` to the names that it answers to. Any number of copies can share the database.
+
+    URL=http://127.0.0.1:8080
+    TOKEN=$(curl -s $URL/login --json '{"name": "admin", "password": "choose a long password"}' | sed 's/.*"token":"\([^"]*\)".*/\1/')
+    AUTH="Authorization: Bearer $TOKEN"
+
+    curl $URL/bonds -H "$AUTH" --json '{"code": "DESK-2035", "coupon_rate": 5, "frequency": "semiannual",
+      "day_count": "actual_actual", "issue_date": "2025-03-15", "maturity_date": "2035-03-15",
+      "coupon_day": 15, "ex_coupon_days": 7}'
+
+    # "net_accrued" is 15745.86.
+    curl $URL/trades -H "$AUTH" --json '{"reference": "T-1", "bond": "DESK-2035",
+      "quantity": 1000000, "price": 99.5, "settlement_date": "2027-01-07"}'
+
+    # It's now ex-coupon, so "net_accrued" is -966.85.
+    curl $URL/trades/1/amendments -H "$AUTH" --json '{"settlement_date": "2027-03-08"}'
+
+    curl $URL/trades/1/entries.csv -H "$AUTH"
+
+## Routes
+A clerk can do all that an auditor can, and the admin all that a clerk can. The booking system sends its key as a bearer token, and can use only the routes marked "key".
+
+| Route | Who | What |
+|-|-|-|
+| `POST /trades` | clerk, key | Books a trade, as above |
+| `POST /trades/:id/amendments` | clerk, key | Changes any of `quantity`, `price` and `settlement_date`. If it has a `number`, that has to be the next one |
+| `POST /trades/:id/cancellation` | clerk, key | Cancels the trade |
+| `GET /trades`, `GET /trades/:id` | auditor, key | Latest terms and `net_accrued`. The list takes `?reference=` |
+| `GET /trades/:id/amendments` | auditor, key | Each amendment, and who made it |
+| `GET /trades/:id/entries.csv` | auditor | Each entry, with its terms and the running balance |
+| `POST /bonds`, `DELETE /bonds/:code` | clerk | Adds a bond, as above, or deletes one that has no trades |
+| `GET /bonds`, `GET /bonds/:code` | auditor | Bonds' terms |
+| `POST /accounts` | admin | Adds a `name` and `password`, whose `role` is `auditor` or `clerk` |
+| `GET /accounts`, `POST /accounts/:id/disable` | admin | Lists accounts, or shuts one out |
+| `POST /keys` | admin | Takes a `label` and the admin's `password`, and shows a new `key` once |
+| `GET /keys`, `DELETE /keys/:id` | admin | Lists keys, or revokes one |
+| `POST /password`, `POST /logout` | auditor | The first takes `old_password` and `new_password` |
+| `POST /login`, `GET /healthz` | anyone | |
+
+- `quantity` is the face amount, `price` is for each 100 of it, and `coupon_rate` is a percentage for a year.
+- `frequency` is `annual`, `semiannual`, `quarterly` or `monthly`. Coupons are counted back from maturity, and fall on `coupon_day`, where 31 means each month's end.
+- `day_count` is `actual_actual` (ICMA), `actual_365` (fixed), `actual_360`, `thirty_360` (bond basis) or `thirty_e_360` (Eurobond basis).
+- Trades and bonds are listed 100 at a time at most. Pass a page's `next` as `?after=`.
+- To retry a booking, an amendment or a cancellation safely, send it with the same `Idempotency-Key` header, within a day.
+
+## What's proved
+Of each edit to a trade whose stored history is sound (src/history.stet):
+- Afterward its entries add up to one accrual for its latest terms, or to zero if it's cancelled.
+- Amendments and entries are numbered from one without gaps, and none is changed or removed.
+- An amendment that's accepted leaves the terms that it asked for. A live trade can always be cancelled, and nothing changes it after that.
+
+Of an accrual (src/accrual.stet and src/bond.stet):
+- It's negative exactly when settlement is ex-coupon. Ex-coupon terms that would come to 0.00 are refused, and so is settlement outside the bond's life, but nothing else is.
+- It runs from the last coupon, or the issue if that's later, or when ex-coupon to the coming coupon.
+- It's the exact interest for the days counted, rounded once to whole cents, half to even. Counting the days by each convention, and the days in its year, is only tested.
+
+These cover the calls that finish. One that panics is rolled back.
+
+## What's checked as it runs
+Each edit locks its trade, and is rolled back unless the saved history adds up and has no gaps. Postgres itself refuses an update to a bond, and an update or delete of a trade, amendment, cancellation or entry.
+
+## What's only tested
+The day counts, against amounts worked by hand and a plain model in test/desk.py. That fair amendments are accepted, and post one reversal and one accrual. Saving and loading, what the replies and the CSV show, roles and keys, edits that race, and retries after failures.
