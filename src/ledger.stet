@@ -90,6 +90,10 @@ fn summaries() -> sql.Rows<Summary> {
 
 pub fn summary(edit tx: Tx, id: Int) -> Summary { error.found(tx.find<Summary>(summaries(), id)) }
 
+pub fn is_booked(edit tx: Tx, reference: Str) -> Bool {
+  tx.one<Int>("select id from {Trades.rows()} where reference = {reference}") is not none
+}
+
 pub fn list(edit tx: Tx, reference: Str?, wanted: db.PageRequest) -> Page<Summary> {
   var rows = summaries()
   if reference is some(text) { rows = rows.where("reference = {text}") }

@@ -32,8 +32,12 @@ type Reference = Text
 
 data NewTrade is Json { reference: Reference, bond: bonds.Code, terms: Flat<Terms> }
 
-// The table's unique key refuses a reference that's already booked, with 409.
 fn book(booker: Booker, edit tx: Tx, new: NewTrade) -> Created<Summary> {
+  // If two requests pass this at once, the table's unique key refuses one, with a plain 409.
+  if ledger.is_booked(edit tx, new.reference) {
+    fail error.conflict("a trade already has that reference", code: "already_booked")
+  }
+
   bond = bonds.find(edit tx, new.bond)
     else fail error.new(422, "no bond has that code", code: "unknown_bond")
   trade = Trade {

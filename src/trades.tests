@@ -28,7 +28,8 @@ test "a reference is booked once, and finds its trade" {
   with_server(() => {
     clerk = open_desk()
     expect clerk.post("/trades", sample_trade).status() == 201
-    expect clerk.post("/trades", sample_trade).status() == 409
+    again = clerk.post("/trades", sample_trade)
+    expect again.status() == 409 and again.text_at("code") == "already_booked"
     expect clerk.post("/trades", sample_trade.replace("T-1", "T-2")).status() == 201
     expect clerk.get("/trades").int_at("items.size") == 2
 
