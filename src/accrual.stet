@@ -2,7 +2,7 @@
 import json { Json }
 import sql { Row }
 import time { Date }
-import ./bond { Bond, Period, Rate }
+import ./bond { Bond, Frequency, Period, Rate }
 
 pub type Money = Decimal(2)
 
@@ -74,14 +74,23 @@ spec fn is_interest(cents: Int, bond: Bond, terms: Terms, period: Period) -> Boo
   day = terms.settlement_date
   since = if period.start < bond.issue_date { bond.issue_date } else { period.start }
   days = if is_ex_coupon(bond, day) {
-    -bond.day_count.days(day, period.end)
+    -bond.day_count.defined_days(day, period.end)
   } else {
-    bond.day_count.days(since, day)
+    bond.day_count.defined_days(since, day)
   }
 
   period_days = time.days_between(period.start, period.end)
-  year = bond.day_count.days_in_year(period_days, 12 / bond.frequency.months)
+  year = bond.day_count.defined_year(period_days, coupons_per_year(bond.frequency))
   is_rounded_half_even(cents, terms.quantity * bond.coupon_rate.units * days, 1_000_000 * year)
+}
+
+spec fn coupons_per_year(frequency: Frequency) -> Int {
+  match frequency {
+    :annual => 1
+    :semiannual => 2
+    :quarterly => 4
+    :monthly => 12
+  }
 }
 
 spec fn is_rounded_half_even(whole: Int, numerator: Int, denominator: Int) -> Bool {

@@ -17,6 +17,16 @@ test "interest runs from the last coupon, by the bond's day count" {
   expect on("2027-01-31", counting(:thirty_e_360)) == 18_750.00   // 50,000 * 135 / 360
 }
 
+test "actual/actual divides each coupon by its own period's days" {
+  paying = five_percent()
+  expect on("2027-01-07", Bond { ..paying, frequency: :annual }) == 40_821.92  // 50,000 * 298 / 365
+  expect on("2028-01-07", Bond { ..paying, frequency: :annual }) == 40_710.38  // 50,000 * 298 / 366
+  expect on("2027-01-07", Bond { ..paying, frequency: :quarterly }) == 3_194.44  // 12,500 * 23 / 90
+
+  // 50,000 / 12 * 23 / 31
+  expect on("2027-01-07", Bond { ..paying, frequency: :monthly }) == 3_091.40
+}
+
 test "the ex-coupon period includes its first day, and ends at the coupon" {
   expect on("2027-03-07") == 23_895.03  // 25,000 * 173 / 181
   expect on("2027-03-08") == -966.85    // 25,000 * 7 / 181
