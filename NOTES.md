@@ -4,6 +4,7 @@
 1. **What should happen when an ex-coupon accrual comes to 0.00?** The spec wants the accrual rounded half to even, and also negative exactly when settlement is ex-coupon. Both can't hold for a tiny quantity, or for a 30/360 bond that settles on the 30th before a coupon on the 31st, which counts as no days. Such terms are refused (422 `rounds_to_zero`), since that's the only way to keep both rules. If the desk does make such trades, the second rule has to become "never positive".
 2. **Is the ex-coupon period counted in calendar days?** It is here, since the spec gives no holiday calendar. A market that counts business days, as gilts do, will be off around weekends and holidays.
 3. **Does the sign depend on whether the desk buys or sells?** Not here. The accrual is what the buyer pays the seller, so a trade has no side.
+4. **Should an accrual ever be more than the coming coupon?** It can be here, by a few days' interest. Both 30/360 counts follow ISDA, which leaves February's end alone, so a monthly bond that paid on 28 February has accrued 32 days by 30 March. The US variant, which treats February's end as a 30th, isn't offered. Actual/360 and actual/365 can also pass an equal share of the year's interest in a long period.
 
 ## Rules that must always hold
 1. After any edit, a trade's entries add up to exactly one accrual, for its latest terms.

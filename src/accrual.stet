@@ -22,6 +22,8 @@ pub type Refusal = not_outstanding | rounds_to_zero
 
 pub fn accrued(bond: Bond, terms: Terms) -> Money {
   spec day = terms.settlement_date
+  claim never panics
+  claim succeeds == is_fair(bond, terms)
   claim (fails :not_outstanding) == (day < bond.issue_date or day >= bond.maturity_date)
   claim if succeeds { (result < 0) == is_ex_coupon(bond, day) }
   claim if bond.is_outstanding(day) {
@@ -54,7 +56,8 @@ pub fn accrued(bond: Bond, terms: Terms) -> Money {
 
 // A rate's units are millionths of a percent, and one percent of a whole unit is a cent.
 fn interest_in_cents(quantity: Quantity, rate: Rate, days: Int, year: Int) -> Int {
-  require year > 0
+  require days.abs() <= 10_000_000, 336 <= year <= 372  // So the answer fits in an Int.
+  claim never panics
   claim is_rounded_half_even(result, quantity * rate.units * days, 1_000_000 * year)
   claim (result == 0) == is_rounded_half_even(0, quantity * rate.units * days, 1_000_000 * year)
 
@@ -62,7 +65,43 @@ fn interest_in_cents(quantity: Quantity, rate: Rate, days: Int, year: Int) -> In
     else panic("a year's interest on the largest quantity fits in an Int")
 }
 
+// Nobody is charged for more than one coupon period. So any accrual has at most 15 digits, and fits
+// the ledger's column.
+pub proof fn never_overcharges(bond: Bond, terms: Terms) {
+  claim if accrued(bond, terms) returns amount {
+    is_at_most(amount.units, terms.quantity * bond.coupon_rate.units, longest_period(bond))
+      and -10_000_000_000_000 < amount < 10_000_000_000_000
+  }
+
+  if accrued(bond, terms) returns amount {
+    day = terms.settlement_date
+    period = bond.period_of(day)
+    since = if period.start < bond.issue_date { bond.issue_date } else { period.start }
+    if is_ex_coupon(bond, day) {
+      part_of_period(bond, period, day, period.end)
+    } else {
+      part_of_period(bond, period, since, day)
+    }
+
+    rounds_within_period(
+      amount.units,
+      terms.quantity * bond.coupon_rate.units,
+      days_due(bond, day, period),
+      year_of(bond, period),
+      longest_period(bond),
+    )
+  }
+}
+
 // ## What the claims mean
+
+// Terms that the desk has to accept: they settle during the bond's life, and if that's ex-coupon,
+// they owe enough to round to a cent.
+pub spec fn is_fair(bond: Bond, terms: Terms) -> Bool {
+  day = terms.settlement_date
+  bond.issue_date <= day < bond.maturity_date
+    and not (is_ex_coupon(bond, day) and is_interest(0, bond, terms, bond.period_of(day)))
+}
 
 spec fn is_ex_coupon(bond: Bond, day: Date) -> Bool {
   any coupon: Date {
@@ -71,17 +110,23 @@ spec fn is_ex_coupon(bond: Bond, day: Date) -> Bool {
 }
 
 spec fn is_interest(cents: Int, bond: Bond, terms: Terms, period: Period) -> Bool {
-  day = terms.settlement_date
+  days = days_due(bond, terms.settlement_date, period)
+  year = year_of(bond, period)
+  is_rounded_half_even(cents, terms.quantity * bond.coupon_rate.units * days, 1_000_000 * year)
+}
+
+spec fn days_due(bond: Bond, day: Date, period: Period) -> Int {
   since = if period.start < bond.issue_date { bond.issue_date } else { period.start }
-  days = if is_ex_coupon(bond, day) {
+  if is_ex_coupon(bond, day) {
     -bond.day_count.defined_days(day, period.end)
   } else {
     bond.day_count.defined_days(since, day)
   }
+}
 
+spec fn year_of(bond: Bond, period: Period) -> Int {
   period_days = time.days_between(period.start, period.end)
-  year = bond.day_count.defined_year(period_days, coupons_per_year(bond.frequency))
-  is_rounded_half_even(cents, terms.quantity * bond.coupon_rate.units * days, 1_000_000 * year)
+  bond.day_count.defined_year(period_days, coupons_per_year(bond.frequency))
 }
 
 spec fn coupons_per_year(frequency: Frequency) -> Int {
@@ -97,4 +142,44 @@ spec fn is_rounded_half_even(whole: Int, numerator: Int, denominator: Int) -> Bo
   twice_error = 2 * (whole * denominator - numerator)
   -denominator < twice_error < denominator
     or (whole % 2 == 0 and (twice_error == denominator or twice_error == -denominator))
+}
+
+// The most that a coupon period can earn, in 360ths of a year. Only actual/actual never passes the
+// coupon itself. See the open questions in NOTES.md.
+spec fn longest_period(bond: Bond) -> Int {
+  match bond.day_count {
+    :actual_actual => 30 * bond.frequency.months
+    :actual_365 | :actual_360 => 31 * bond.frequency.months
+    :thirty_360 | :thirty_e_360 => 30 * bond.frequency.months + 3
+  }
+}
+
+// `yearly` is a year's interest, in millionths of a cent. One cent is allowed for rounding.
+spec fn is_at_most(cents: Int, yearly: Int, days_of_360: Int) -> Bool {
+  (cents.abs() - 1) * 1_000_000 * 360 <= yearly * days_of_360
+}
+
+// ## Lemmas
+
+proof fn part_of_period(bond: Bond, period: Period, from: Date, to: Date) {
+  spec months = bond.frequency.months
+
+  require period.start <= from <= to <= period.end
+  require bond.is_on_schedule(period.start), bond.is_on_schedule(period.end)
+  require period.months() == months
+  require 28 * months <= time.days_between(period.start, period.end) <= 31 * months
+
+  claim year_of(bond, period) > 0
+  claim 0
+    <= bond.day_count.defined_days(from, to) * 360
+    <= longest_period(bond) * year_of(bond, period)
+}
+
+proof fn rounds_within_period(cents: Int, yearly: Int, days: Int, year: Int, longest: Int) {
+  require yearly >= 0, year > 0, days.abs() * 360 <= longest * year
+  require is_rounded_half_even(cents, yearly * days, 1_000_000 * year)
+  claim is_at_most(cents, yearly, longest)
+
+  prove (cents.abs() - 1) * 1_000_000 * year <= yearly * days.abs()
+  prove yearly * days.abs() * 360 <= yearly * longest * year
 }

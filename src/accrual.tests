@@ -67,6 +67,19 @@ test "ex-coupon terms that would accrue nothing are refused" {
   expect on("2027-03-30", month_end) fails :rounds_to_zero
 }
 
+// The coupon is 4,166.67. See the open questions in NOTES.md.
+test "30/360 from February's end can accrue more than the coupon" {
+  monthly = Bond {
+    ..counting(each(DayCount.thirty_360, DayCount.thirty_e_360)),
+    frequency: :monthly,
+    maturity_date: date("2035-03-31"),
+    coupon_day: 31,
+    ex_coupon_days: 0,
+  }
+
+  expect on("2027-03-30", monthly) == 4_444.44  // 50,000 * 32 / 360
+}
+
 test "the largest accrual is exact" {
   dearest = Bond {
     ..counting(:actual_360),

@@ -43,6 +43,10 @@ pub Bond is Row
 // The coupon dates on either side of a day. In a short first period, `start` is before the issue.
 pub data Period { start: Date, end: Date }
 
+pub spec fn Period.months(self) -> Int {
+  12 * (@end.year - @start.year) + @end.month - @start.month
+}
+
 pub fn Bond.is_outstanding(self, day: Date) -> Bool { @issue_date <= day < @maturity_date }
 
 fn month_number(day: Date) -> Int { day.year * 12 + day.month }
@@ -64,7 +68,12 @@ fn Bond.coupon_date(self, periods: Int) -> Date {
 // A coupon date begins a period.
 pub fn Bond.period_of(self, day: Date) -> Period {
   require @is_outstanding(day)
+  claim never panics
   claim result.start <= day < result.end
+  claim result.months() == @frequency.months
+  claim 28 * @frequency.months
+    <= time.days_between(result.start, result.end)
+    <= 31 * @frequency.months
   claim @is_on_schedule(result.start) and @is_on_schedule(result.end)
 
   // No coupon is skipped.
