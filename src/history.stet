@@ -53,7 +53,19 @@ fn History.net_cents(self) -> i128 { maps.sum(@entries, entry => entry.amount.un
 // ## Edits
 
 pub fn History.book(edit self, trade: Trade) {
+  claim never panics
   claim if succeeds and (old self).is_valid() { @is_valid() }
+
+  // Fair terms are always booked, once, and are kept as they were sent.
+  claim if (old self).is_valid() {
+    succeeds == ((old @trade) is none and accrual.is_fair(@bond, trade.terms))
+  }
+
+  claim if succeeds and (old self).is_valid() {
+    @trade == trade and @latest_terms() == trade.terms and @cancellation is none
+  }
+
+  claim if fails and (old self).is_valid() { identical(self, old self) }
 
   if @trade is not none or @cancellation is not none {
     fail error.conflict("the trade is already booked")
@@ -84,7 +96,11 @@ pub fn History.amend(edit self, changes: Changes, stamp: Stamp) {
   claim if succeeds and (old self).is_valid() { @is_valid() }
   claim keeps_rows(old @amendments, @amendments) and keeps_rows(old @entries, @entries)
 
-  // The latest terms become those that were asked for.
+  // A fair amendment to a live trade is always accepted, and no other is.
+  claim if (old self).is_valid() { succeeds == (old self).can_amend(changes) }
+  claim if fails and (old self).is_valid() { identical(self, old self) }
+
+  // The latest terms become those that were asked for, under the next number and the sender's name.
   claim if succeeds {
     @amendments.size == old @amendments.size + 1
       and (old self).latest_terms() is some(before)
@@ -92,6 +108,8 @@ pub fn History.amend(edit self, changes: Changes, stamp: Stamp) {
       and after.quantity == (changes.quantity else before.quantity)
       and after.price == (changes.price else before.price)
       and after.settlement_date == (changes.settlement_date else before.settlement_date)
+      and @amendments.get(@amendments.size) == Amendment { terms: after, stamp }
+      and @cancellation is none
   }
 
   was = @terms_to_edit()
@@ -116,15 +134,45 @@ pub fn History.amend(edit self, changes: Changes, stamp: Stamp) {
   @post(Entry { event: :amendment, amendment: number, kind: :accrual, terms, amount, stamp })
 }
 
+spec fn History.can_amend(self, changes: Changes) -> Bool {
+  before = @latest_terms() else return false
+  asked = Terms {
+    quantity: changes.quantity else before.quantity,
+    price: changes.price else before.price,
+    settlement_date: changes.settlement_date else before.settlement_date,
+  }
+
+  @cancellation is none
+    and @amendments.size < 1_000
+    and (changes.number is none or changes.number == @amendments.size + 1)
+    and accrual.is_fair(@bond, asked)
+}
+
 pub fn History.cancel(edit self, stamp: Stamp) {
   // A live trade can always be cancelled.
   claim if (old self).is_valid() and (old @trade) is not none and (old @cancellation) is none {
-    succeeds and @cancellation is not none and @net_cents() == 0
+    succeeds and @cancellation == stamp and @net_cents() == 0
+  } else if (old self).is_valid() {
+    fails and identical(self, old self)
   }
+
+  claim identical(@amendments, old @amendments)
 
   terms = @terms_to_edit()
   @cancellation = stamp
   @reverse(:cancellation, none, terms, stamp)
+}
+
+// Nothing calls this. It shows that "always", in the claims above, has no exception for a panic.
+pub fn History.try_edit(edit self, changes: Changes?, stamp: Stamp) {
+  require @is_valid()
+  claim never panics
+
+  proof {
+    if @latest_terms() is some(terms) { accrual.never_overcharges(@bond, terms) }
+  }
+
+  if changes is some(given) { @amend(given, stamp) } else { @cancel(stamp) }
 }
 
 fn History.terms_to_edit(self) -> Terms {
