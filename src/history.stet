@@ -55,6 +55,7 @@ fn History.net_cents(self) -> i128 { maps.sum(@entries, entry => entry.amount.un
 pub fn History.book(edit self, trade: Trade) {
   claim never panics
   claim if succeeds and (old self).is_valid() { @is_valid() }
+  claim if succeeds and (old self).is_valid() and (old self).is_itemized() { @is_itemized() }
 
   // Fair terms are always booked, once, and are kept as they were sent.
   claim if (old self).is_valid() {
@@ -94,6 +95,7 @@ pub Changes is Json { null_is_none = false }
 
 pub fn History.amend(edit self, changes: Changes, stamp: Stamp) {
   claim if succeeds and (old self).is_valid() { @is_valid() }
+  claim if succeeds and (old self).is_valid() and (old self).is_itemized() { @is_itemized() }
   claim keeps_rows(old @amendments, @amendments) and keeps_rows(old @entries, @entries)
 
   // A fair amendment to a live trade is always accepted, and no other is.
@@ -132,6 +134,23 @@ pub fn History.amend(edit self, changes: Changes, stamp: Stamp) {
   maps.insert(edit @amendments, number, Amendment { terms, stamp })
   @reverse(:amendment, number, was, stamp)
   @post(Entry { event: :amendment, amendment: number, kind: :accrual, terms, amount, stamp })
+
+  proof {
+    if (old self).is_valid() and (old self).is_itemized() {
+      prove @entries.size == 2 * number + 1
+      prove keeps_rows(old @entries, @entries)
+      prove (old @entries).get(2 * number - 1) is some(last)
+        and last.terms == was
+        and last.amount.units == (old self).net_cents()
+      prove @reverses(2 * number, :amendment, number, stamp)
+      prove @accrues(2 * number + 1, :amendment, number, terms, stamp)
+      prove @trade is some(trade) and @accrues(1, :booking, none, trade.terms, trade.stamp)
+      prove every n, earlier in old @amendments { @reverses(2 * n, :amendment, n, earlier.stamp) }
+      prove every n, earlier in old @amendments {
+        @accrues(2 * n + 1, :amendment, n, earlier.terms, earlier.stamp)
+      }
+    }
+  }
 }
 
 spec fn History.can_amend(self, changes: Changes) -> Bool {
@@ -149,6 +168,8 @@ spec fn History.can_amend(self, changes: Changes) -> Bool {
 }
 
 pub fn History.cancel(edit self, stamp: Stamp) {
+  claim if succeeds and (old self).is_valid() and (old self).is_itemized() { @is_itemized() }
+
   // A live trade can always be cancelled.
   claim if (old self).is_valid() and (old @trade) is not none and (old @cancellation) is none {
     succeeds and @cancellation == stamp and @net_cents() == 0
@@ -172,6 +193,10 @@ pub fn History.try_edit(edit self, changes: Changes?, stamp: Stamp) {
     if @latest_terms() is some(terms) { accrual.never_overcharges(@bond, terms) }
   }
 
+  prove if @cancellation is none {
+    -1_000_000_000_000_000 < @net_cents() < 1_000_000_000_000_000
+  }
+
   if changes is some(given) { @amend(given, stamp) } else { @cancel(stamp) }
 }
 
@@ -191,6 +216,10 @@ fn History.reverse(edit self, event: Event, amendment: Int?, terms: Terms, stamp
 
 fn History.post(edit self, entry: Entry) {
   claim if is_numbered_from_one(old @entries) { succeeds and is_numbered_from_one(@entries) }
+  claim if succeeds {
+    @entries.size == old @entries.size + 1 and @entries.get(@entries.size) == entry
+  }
+
   claim if succeeds { @net_cents() == (old self).net_cents() + entry.amount.units }
   claim keeps_rows(old @entries, @entries)
 
@@ -239,16 +268,68 @@ fn is_numbered_from_one<V>(rows: Map<Int, V>) -> Bool {
     and every number, _ in rows { 1 <= number <= rows.size }
 }
 
+// Each entry is what an auditor expects at its place: the booking's accrual, then for each
+// amendment a whole reversal and a whole new accrual, and last a cancellation's reversal. This is
+// proved of each edit, and never runs in the server.
+fn History.is_itemized(self) -> Bool {
+  trade = @trade else return @entries.is_empty()
+  last = 2 * @amendments.size + 1
+  is_ended = match @cancellation {
+    some(stamp) => @entries.size == last + 1 and @reverses(last + 1, :cancellation, none, stamp)
+    none => @entries.size == last
+  }
+
+  is_ended
+    and @accrues(1, :booking, none, trade.terms, trade.stamp)
+    and every number, amendment in @amendments {
+      1 <= number <= @amendments.size
+        and @reverses(2 * number, :amendment, number, amendment.stamp)
+        and @accrues(2 * number + 1, :amendment, number, amendment.terms, amendment.stamp)
+    }
+}
+
+fn History.accrues(
+  self,
+  at: Int,
+  event: Event,
+  amendment: Int?,
+  terms: Terms,
+  stamp: Stamp,
+) -> Bool {
+  amount = accrual.accrued(@bond, terms) catch _ { return false }
+  @entries.get(at) == Entry { event, amendment, kind: :accrual, terms, amount, stamp }
+}
+
+// It takes back the entry just before it, and names that one's terms.
+fn History.reverses(self, at: Size, event: Event, amendment: Int?, stamp: Stamp) -> Bool {
+  earlier = @entries.get(at - 1) else return false
+  entry = @entries.get(at) else return false
+  entry == Entry {
+    event,
+    amendment,
+    kind: :reversal,
+    terms: earlier.terms,
+    amount: entry.amount,
+    stamp,
+  } and i128(entry.amount.units) + earlier.amount.units == 0
+}
+
 spec fn keeps_rows<V: Equal>(before: Map<Int, V>, after: Map<Int, V>) -> Bool {
   every number: Int {
     if before.has(number) { after.get(number) == before.get(number) }
   }
 }
 
+// A trade starts with no rows, which keeps both rules. `keep_rules` carries them on from there.
+pub proof fn starts_sound(bond: Bond) {
+  claim History { bond }.is_valid() and History { bond }.is_itemized()
+}
+
 // Every edit that's saved goes through here, so these claims are proved of each, including any
 // that's added later.
 pub fn History.keep_rules(edit self, change: pure fn(edit History) fails error.Error) {
   claim if succeeds and (old self).is_valid() { @is_valid() }
+  claim if succeeds and (old self).is_valid() and (old self).is_itemized() { @is_itemized() }
   claim @bond == old @bond
   claim if (old @trade) is not none { @trade == old @trade }
   claim keeps_rows(old @amendments, @amendments) and keeps_rows(old @entries, @entries)

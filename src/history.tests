@@ -50,7 +50,7 @@ test "after any edits, the entries are each accrual in turn and its exact revers
     }
 
     expect history.entries.values().map(entry => entry.amount) == amounts
-    expect history.is_valid()
+    expect history.is_valid() and history.is_itemized()
   }
 }
 
@@ -73,4 +73,47 @@ test "a history isn't valid with a stale accrual, a gap, or a cancellation that 
   expect not History { ..booked(), amendments: Map.of_pairs([(1, doubled)]) }.is_valid()
   expect not History { ..booked(), amendments: Map.of_pairs([(1, same), (3, same)]) }.is_valid()
   expect not History { ..booked(), cancellation: stamp() }.is_valid()
+}
+
+// Its entries are the booking's accrual, an amendment's two, and the cancellation's reversal.
+fn amended_and_cancelled() -> History {
+  var history = booked()
+  history.amend(Changes { quantity: 2_000_000 }, stamp())
+  history.cancel(stamp())
+  history
+}
+
+test "an amendment that posts just the difference adds up, but isn't itemized" {
+  var history = booked()
+  terms = Terms { ..first_terms(), quantity: 2_000_000 }
+  history.amendments[1] = Amendment { terms, stamp: stamp() }
+  history.post(Entry {
+    event: :amendment,
+    amendment: 1,
+    kind: :accrual,
+    terms,
+    amount: 15_745.85,
+    stamp: stamp(),
+  })
+
+  expect history.is_valid() and not history.is_itemized()
+}
+
+type Slip = event | amendment | kind | terms | amount | author
+
+test "a slip in any field of any entry isn't itemized" {
+  var history = amended_and_cancelled()
+  expect history.is_itemized()
+
+  edit entry = history.entries.get(each(1..=4)) else panic("it has four entries")
+  match each(Slip.all) {
+    :event => entry.event = if entry.event == :booking { :amendment } else { :booking }
+    :amendment => entry.amendment = 2
+    :kind => entry.kind = if entry.kind == :accrual { :reversal } else { :accrual }
+    :terms => entry.terms.price = 101
+    :amount => entry.amount += 0.01
+    :author => entry.stamp.recorded_by = "bo"
+  }
+
+  expect not history.is_itemized()
 }
