@@ -1,5 +1,4 @@
 import keys { FakeKeys }
-import server/db
 import server/scenarios
 import server/test_db
 import ./desk { book_sample, hire, open_desk, sample_trade, with_server }
@@ -130,32 +129,5 @@ test "a cancellation brings the entries to zero, keeps the amendments, and is fi
       "amendment accrual -966.85",
       "cancellation reversal 966.85",
     ]
-  })
-}
-
-test "the database itself refuses to change or remove what's recorded" {
-  with_server(() => {
-    clerk = open_desk()
-    trade = book_sample(clerk)
-    _ = clerk.post("{trade}/amendments", `{"price":99}`)
-    _ = clerk.post("{trade}/cancellation", "")
-    before = test_db.read_rows()
-
-    with db.Pool = db.new_pool(), db.Db = test_db.of_scene() {
-      expect db.transaction(tx => tx.execute("update bond set coupon_rate = 6")) fails _
-      expect db.transaction(tx => tx.execute("update trade set quantity = 1")) fails _
-      expect db.transaction(tx => tx.execute("delete from trade")) fails _
-      expect db.transaction(tx => tx.execute("update amendment set price = 1")) fails _
-      expect db.transaction(tx => tx.execute("delete from amendment")) fails _
-      expect db.transaction(tx => tx.execute("update cancellation set recorded_by = 'x'")) fails _
-      expect db.transaction(tx => tx.execute("delete from cancellation")) fails _
-      expect db.transaction(tx => tx.execute("update entry set amount = 0")) fails _
-      expect db.transaction(tx => tx.execute("delete from entry")) fails _
-
-      // So it was the rules that refused those, and not the connection.
-      db.transaction(tx => tx.execute("delete from entry where false"))
-    }
-
-    expect test_db.read_rows() == before
   })
 }

@@ -1,0 +1,86 @@
+// What the database refuses by itself, whichever program asks. Each refusal has to name its rule,
+// or another rule or a foreign key could hide that one is missing.
+import keys { FakeKeys }
+import sql
+import server/scenarios
+import server/test_db
+import ./desk { book_sample, open_desk, with_server }
+
+with scenarios, Keys, KeyChecks = FakeKeys.with_keys([("DATABASE_URL", "".bytes)])
+
+// Runs the statement in a transaction of its own, and says why it was refused.
+fn outcome(statement: sql.Statement) -> Text {
+  with db.Pool = db.new_pool(), db.Db = test_db.of_scene() {
+    db.transaction(tx => tx.execute(statement)) catch refusal {
+      return "{refusal.code}: {refusal.detail()}"
+    }
+  }
+
+  "committed"
+}
+
+// There's a row in each table.
+fn with_whole_trade(scene: fn()) {
+  with_server(() => {
+    clerk = open_desk()
+    trade = book_sample(clerk)
+    expect clerk.post("{trade}/amendments", `{"price":99}`).status() == 201
+    expect clerk.post("{trade}/cancellation", "").status() == 201
+    scene()
+  })
+}
+
+test "the database itself refuses to change or remove what's recorded" {
+  with_whole_trade(() => {
+    before = test_db.read_rows()
+    expect outcome("update bond set coupon_rate = 6").contains("rule bond_is_final")
+    expect outcome("update trade set quantity = 1").contains("rule trade_is_final")
+    expect outcome("update amendment set price = 1").contains("rule amendment_is_final")
+    expect outcome("update cancellation set recorded_by = 'x'")
+      .contains("rule cancellation_is_final")
+    expect outcome("update entry set amount = 0").contains("rule entry_is_final")
+    expect outcome("delete from cancellation").contains("rule cancellation_is_kept")
+    expect outcome("delete from entry").contains("rule entry_is_kept")
+
+    // These rows are held by the ones that refer to them.
+    expect outcome("delete from bond").contains("trade_bond_id_fkey")
+    expect outcome("delete from trade").contains("entry_trade_id_fkey")
+    expect outcome("delete from amendment").contains("entry_trade_id_amendment_fkey")
+
+    // A rule's trigger raises 55000 here.
+    expect outcome("truncate entry").contains("55000")
+    expect outcome("truncate cancellation").contains("55000")
+
+    expect outcome("delete from entry where false") == "committed"
+    expect test_db.read_rows() == before
+  })
+}
+
+test "an amendment can't be deleted even if no entry refers to it" {
+  with_whole_trade(() => {
+    spare = outcome("""
+      insert into amendment
+      select trade_id, 2, quantity, price, settlement_date, recorded_by, recorded_at from amendment
+      """)
+    expect spare == "committed"
+    expect outcome("delete from amendment where number = 2").contains("rule amendment_is_kept")
+    expect test_db.rows("select number from amendment").size == 2
+  })
+}
+
+test "an edit is rolled back if the saved history would have a gap" {
+  with_server(() => {
+    clerk = open_desk()
+    trade = book_sample(clerk)
+
+    // Another program leaves a gap in the amendments' numbers.
+    stray = outcome("""
+      insert into amendment
+      select id, 3, quantity, price, settlement_date, recorded_by, recorded_at from trade
+      """)
+    expect stray == "committed"
+    expect clerk.post("{trade}/cancellation", "").status() == 500
+    expect test_db.rows("select number from entry").size == 1
+    expect test_db.rows("select trade_id from cancellation").is_empty()
+  })
+}
