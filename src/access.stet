@@ -37,6 +37,10 @@ pub check Booker { pub readonly name: Text }
 pub Booker is verbs.Caller<Text> {
   checks = ["clerk or key"]
   fn admit(take by: SignedIn<Text>, _given: (), edit tx: Tx) -> Booker {
+    claim if succeeds {
+      api_keys_sql.caller_key_id(by) is not none or by.role >= Int(Role.clerk)
+    }
+
     if api_keys_sql.caller_key_id(by) is some(key_id) { return Booker { name: "key:{key_id}" } }
     if by.role < Int(Role.clerk) { fail error.forbidden("an auditor can't change a trade") }
     name = tx.one<Text>("select name from {members_sql.member_names()} where id = {by.id}")

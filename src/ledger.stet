@@ -41,6 +41,8 @@ fn tables_of(edit history: History, edit group: db_group.Tables) {
 // Locks the trade, loads its history, and saves what `change` adds. The lock is what makes edits
 // to one trade take turns.
 pub fn update(edit tx: Tx, id: Int, bond: Bond, change: pure fn(edit History) fails error.Error) {
+  claim if succeeds { History.keep_rules returned _ }
+
   key = db_group.key(["{id}"])
   _ = db_group.update(edit tx, key, History { bond }, tables_of, History.is_valid, history => {
     history.keep_rules(change)

@@ -16,7 +16,15 @@ import ./audit
 import ./bonds
 import ./booking_keys
 import ./database
+import ./ledger
 import ./trades
+
+// Apart from the library's accounts and keys, only these functions write to the database. So no
+// route can change a trade without `History.keep_rules`.
+claim never uses Db.write except [ledger.update, bonds.add_bond, bonds.delete_bond]
+
+// A trade is only edited for a caller whom `Booker` let in, during the same transaction.
+claim before ledger.update inside db.change { access.Booker.admit returned _ }
 
 fn add_routes(edit router: http.Router<Text>) {
   accounts.add_routes(edit router)

@@ -9,7 +9,7 @@ import server/verbs { Verbs }
 import ./access { Booker }
 import ./accrual { Terms }
 import ./bonds
-import ./history { Changes, Stamp, Trade }
+import ./history { Changes, History, Stamp, Trade }
 import ./ledger { NumberedAmendment, Summary }
 
 pub fn add_routes(edit router: http.Router<Text>) {
@@ -33,6 +33,22 @@ type Reference = Text
 data NewTrade is Json { reference: Reference, bond: bonds.Code, terms: Flat<Terms> }
 
 fn book(booker: Booker, edit tx: Tx, new: NewTrade) -> Created<Summary> {
+  // What's booked is what was sent, on the bond that it names, under the caller's name.
+  claim before History.book(_, booked) {
+    booked.reference == new.reference
+      and booked.terms == new.terms.value
+      and booked.stamp.recorded_by == booker.name
+      and any bonds.find(_, code) returned some(named) {
+        code == new.bond and booked.bond_id == named.id.value
+      }
+  }
+
+  claim before ledger.update(_, _, used, _) {
+    any bonds.find(_, code) returned some(named) { code == new.bond and used == named.terms.value }
+  }
+
+  claim if succeeds { History.book returned _ }
+
   // If two requests pass this at once, the table's unique key refuses one, with a plain 409.
   if ledger.is_booked(edit tx, new.reference) {
     fail error.conflict("a trade already has that reference", code: "already_booked")
@@ -66,6 +82,13 @@ fn list_trades(
 fn show_trade(_: SignedIn<Text>, edit tx: Tx, id: Int) -> Summary { ledger.summary(edit tx, id) }
 
 fn amend(booker: Booker, edit tx: Tx, id: Int, changes: Changes) -> Created<Summary> {
+  claim before History.amend(_, asked, by) { asked == changes and by.recorded_by == booker.name }
+  claim before ledger.update(_, edited, used, _) {
+    edited == id and any ledger.bond_of(_, trade) returned own { trade == id and used == own }
+  }
+
+  claim if succeeds { History.amend returned _ }
+
   (bond, stamp) = (ledger.bond_of(edit tx, id), stamp_by(booker))
   ledger.update(edit tx, id, bond, history => history.amend(changes, stamp))
   Created(ledger.summary(edit tx, id))
@@ -79,6 +102,13 @@ fn list_amendments(_: SignedIn<Text>, edit tx: Tx, id: Int) -> Amendments {
 }
 
 fn cancel(booker: Booker, edit tx: Tx, id: Int) -> Created<Summary> {
+  claim before History.cancel(_, by) { by.recorded_by == booker.name }
+  claim before ledger.update(_, edited, used, _) {
+    edited == id and any ledger.bond_of(_, trade) returned own { trade == id and used == own }
+  }
+
+  claim if succeeds { History.cancel returned _ }
+
   (bond, stamp) = (ledger.bond_of(edit tx, id), stamp_by(booker))
   ledger.update(edit tx, id, bond, history => history.cancel(stamp))
   Created(ledger.summary(edit tx, id))
