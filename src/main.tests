@@ -4,6 +4,7 @@ import keys { FakeKeys }
 import sql
 import tasks
 import server/access_test { Customer }
+import server/request_search
 import server/scenarios
 import server/test_db
 import ./desk {
@@ -58,6 +59,49 @@ test "a trade that's sent twice at once is booked once" {
   })
 }
 
+test "a bond that's deleted as it's traded keeps either both or neither" {
+  with_server(() => {
+    clerk = open_desk()
+    statuses = simulate(only: [], () => tasks.map_index(2, i => {
+      if i == 0 { return clerk.post("/trades", sample_trade).status() }
+      clerk.delete("/bonds/DESK-2035").status()
+    }))
+
+    is_booked = statuses[0] == 201
+    expect if is_booked {
+      statuses[1] == 409
+    } else {
+      statuses[1] == 204 and statuses[0] is 409 | 422
+    }
+
+    expect stored("select code from bond") == if is_booked { ["DESK-2035"] } else { [] }
+    expect stored("select amount from entry") == if is_booked { ["15745.86"] } else { [] }
+  })
+}
+
+test "a booking that's retried after any failure is posted exactly once" {
+  set_time_limit(5m)
+  with_server(() => {
+    _ = open_desk()
+    sender = issue_key().1.with_header("idempotency-key", "booking 1")
+    _ = simulate(() => sender.post("/trades", sample_trade))
+    expect sender.post("/trades", sample_trade).json_at("net_accrued") == "15745.86"
+    expect stored("select reference from trade") == ["T-1"]
+    expect stored("select amount from entry") == ["15745.86"]
+  })
+}
+
+test "a cancellation that's retried after any failure is posted exactly once" {
+  set_time_limit(5m)
+  with_server(() => {
+    trade = book_sample(open_desk())
+    sender = issue_key().1.with_header("idempotency-key", "cancellation 1")
+    _ = simulate(() => sender.post("{trade}/cancellation", ""))
+    expect sender.post("{trade}/cancellation", "").json_at("is_cancelled") == "true"
+    expect stored("select amount from entry order by number") == ["15745.86", "-15745.86"]
+  })
+}
+
 test "an amendment that's retried after any failure is posted exactly once" {
   set_time_limit(5m)
   with_server(() => {
@@ -106,4 +150,9 @@ fn set_up_desk(name: Str) -> Customer {
 test "each route refuses strangers, and the roles that may not use it" {
   set_time_limit(5m)
   access_test.run(with_server, set_up_desk, [:shared("/*")])
+}
+
+test "no generated request breaks a rule or gets a 500" (seed: request_search.Seed) {
+  set_time_limit(5m)
+  request_search.run(with_server, seed, set_up_desk)
 }

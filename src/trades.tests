@@ -122,6 +122,7 @@ test "a cancellation brings the entries to zero, keeps the amendments, and is fi
       and cancelled.json_at("net_accrued") == "0.00"
     expect clerk.post("{trade}/cancellation", "").status() == 409
     expect clerk.post("{trade}/amendments", `{"price":99}`).status() == 409
+    expect clerk.post("/trades", sample_trade).text_at("code") == "already_booked"
     expect clerk.get("{trade}/amendments").int_at("items.size") == 1
     expect entries() == [
       "booking accrual 15745.86",
