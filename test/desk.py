@@ -1,6 +1,7 @@
 #!/usr/bin/env python3
-"""Runs two copies of the built server on one database. It compares their accruals with a plain
-model, and races them to take the largest trade to the most amendments."""
+"""Runs two copies of the built server on one database. It compares their accruals, and each line
+that an auditor downloads, with a plain model, and races them to take the largest trade to the most
+amendments."""
 import calendar
 import csv
 import io
@@ -15,6 +16,7 @@ from concurrent.futures import ThreadPoolExecutor
 from datetime import date, timedelta
 from decimal import Decimal
 from fractions import Fraction
+from itertools import accumulate
 
 PORTS = [int(os.environ["PORT"]), int(os.environ["PORT"]) + 1]
 PASSWORD = "a password for this test"
@@ -100,9 +102,47 @@ def expected(bond, quantity, day):
     return "rounds_to_zero" if is_ex_coupon and cents == 0 else Decimal(cents) / 100
 
 
+def expected_entries(bond, versions, is_cancelled):
+    """`versions` has the terms as they were booked, and then as each amendment left them."""
+    def entry(event, number, kind, terms):
+        amount = expected(bond, terms["quantity"], terms["settlement_date"])
+        return (event, number, kind, *shown(terms), amount if kind == "accrual" else -amount)
+
+    entries = [entry("booking", "", "accrual", versions[0])]
+    for number, (before, after) in enumerate(zip(versions, versions[1:]), 1):
+        entries.append(entry("amendment", str(number), "reversal", before))
+        entries.append(entry("amendment", str(number), "accrual", after))
+    if is_cancelled:
+        entries.append(entry("cancellation", "", "reversal", versions[-1]))
+    return entries
+
+
+def shown(terms):
+    return int(terms["quantity"]), Decimal(str(terms["price"])), str(terms["settlement_date"])
+
+
+def audit(admin, trade, bond, versions, is_cancelled):
+    path = f"/trades/{trade['id']}"
+    lines = list(csv.DictReader(io.StringIO(call(f"{path}/entries.csv", admin)[1])))
+    got = [(line["event"], line["amendment"], line["kind"], *shown(line), Decimal(line["amount"])) for line in lines]
+    wanted = expected_entries(bond, versions, is_cancelled)
+    assert got == wanted, (bond, got, wanted)
+
+    balances = list(accumulate(entry[-1] for entry in wanted))
+    assert [(int(line["entry"]), Decimal(line["balance"])) for line in lines] == list(enumerate(balances, 1))
+    assert {(line["reference"], line["bond"]) for line in lines} == {(trade["reference"], bond["code"])}
+
+    amendments = call(f"{path}/amendments", admin)[1]["items"]
+    assert [(each["number"], shown(each)) for each in amendments] == list(enumerate(map(shown, versions)))[1:]
+
+    latest = call(path, admin)[1]
+    assert (shown(latest), latest["amendments"]) == (shown(versions[-1]), len(versions) - 1), latest
+    assert (latest["is_cancelled"], latest["net_accrued"]) == (is_cancelled, balances[-1]), latest
+
+
 def compare_with_model(admin, key):
     rng = random.Random(1)
-    outcomes = set()
+    outcomes, histories = set(), []
     for number in range(100):
         coupon_day = rng.choice([1, 15, 28, 29, 30, 31])
         bond = {
@@ -118,16 +158,29 @@ def compare_with_model(admin, key):
         create("/bonds", admin, bond)
         terms = {"quantity": 10**6, "price": 99.5, "settlement_date": bond["issue_date"]}
         trade = create("/trades", key, {"reference": f"T-{number}", "bond": bond["code"], **terms})
-        for _ in range(20):
+        versions = [terms]
+        for step in range(20):
             near = rng.choice(coupons(bond) + [bond["issue_date"]])
             day = near + timedelta(rng.choice([-28, -27, -8, -7, -2, -1, 0, 1, rng.randrange(365)]))
             quantity = rng.choice([1, 36, 10**6, 10**12, rng.randint(1, 10**12)])
             changes = {"quantity": quantity, "settlement_date": day}
+            if step % 3 == 0:
+                changes["price"] = 90 + step + 1 / 256
             status, reply = call(f"/trades/{trade['id']}/amendments", key, changes, rng.randrange(2))
             got = reply["net_accrued"] if status == 201 else reply["code"]
             assert got == expected(bond, quantity, day), (bond, changes, reply)
             outcomes.add(got < 0 if status == 201 else got)
+            if status == 201:
+                versions.append({**versions[-1], **changes})
+        is_cancelled = number % 3 == 0
+        if is_cancelled:
+            create(f"/trades/{trade['id']}/cancellation", key, {})
+        histories.append((trade, bond, versions, is_cancelled))
     assert outcomes == {True, False, "not_outstanding", "rounds_to_zero"}, outcomes
+
+    # These come last, so that a query which mixes in another trade's rows would show.
+    for history in histories:
+        audit(admin, *history)
 
 
 def race_to_the_limit(admin, key):
