@@ -154,5 +154,5 @@ test "each route refuses strangers, and the roles that may not use it" {
 
 test "no generated request breaks a rule or gets a 500" (seed: request_search.Seed) {
   set_time_limit(5m)
-  request_search.run(with_server, seed, set_up_desk)
+  request_search.run(with_server, seed, set_up_desk, requests: 100)
 }
