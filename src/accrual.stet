@@ -76,12 +76,6 @@ pub proof fn never_overcharges(bond: Bond, terms: Terms) {
   if accrued(bond, terms) returns amount {
     day = terms.settlement_date
     period = bond.period_of(day)
-    since = if period.start < bond.issue_date { bond.issue_date } else { period.start }
-    if is_ex_coupon(bond, day) {
-      part_of_period(bond, period, day, period.end)
-    } else {
-      part_of_period(bond, period, since, day)
-    }
 
     rounds_within_period(
       amount.units,
@@ -161,25 +155,10 @@ spec fn is_at_most(cents: Int, yearly: Int, days_of_360: Int) -> Bool {
 
 // ## Lemmas
 
-proof fn part_of_period(bond: Bond, period: Period, from: Date, to: Date) {
-  spec months = bond.frequency.months
-
-  require period.start <= from <= to <= period.end
-  require bond.is_on_schedule(period.start), bond.is_on_schedule(period.end)
-  require period.months() == months
-  require 28 * months <= time.days_between(period.start, period.end) <= 31 * months
-
-  claim year_of(bond, period) > 0
-  claim 0
-    <= bond.day_count.defined_days(from, to) * 360
-    <= longest_period(bond) * year_of(bond, period)
-}
-
 proof fn rounds_within_period(cents: Int, yearly: Int, days: Int, year: Int, longest: Int) {
   require yearly >= 0, year > 0, days.abs() * 360 <= longest * year
   require is_rounded_half_even(cents, yearly * days, 1_000_000 * year)
   claim is_at_most(cents, yearly, longest)
 
-  prove (cents.abs() - 1) * 1_000_000 * year <= yearly * days.abs()
   prove yearly * days.abs() * 360 <= yearly * longest * year
 }

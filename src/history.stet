@@ -135,6 +135,7 @@ pub fn History.amend(edit self, changes: Changes, stamp: Stamp) {
   @reverse(:amendment, number, was, stamp)
   @post(Entry { event: :amendment, amendment: number, kind: :accrual, terms, amount, stamp })
 
+  // The ledger held just the last accrual, so the reversal mirrors that entry. The rest are kept.
   proof {
     if (old self).is_valid() and (old self).is_itemized() {
       prove @entries.size == 2 * number + 1
@@ -193,6 +194,7 @@ pub fn History.try_edit(edit self, changes: Changes?, stamp: Stamp) {
     if @latest_terms() is some(terms) { accrual.never_overcharges(@bond, terms) }
   }
 
+  // The sum is one accrual, so it's small enough to reverse.
   prove if @cancellation is none {
     -1_000_000_000_000_000 < @net_cents() < 1_000_000_000_000_000
   }
