@@ -14,6 +14,8 @@
 5. Amendment numbers run from one without gaps.
 6. No amendment or entry is ever changed or removed.
 7. Only the desk's clerks, its admin and its booking system can change a trade, and nobody outside can read one.
+8. A booking posts one accrual, an amendment a whole reversal and a whole new accrual, and a cancellation a reversal. Each entry says truly what posted it, who did, and for which terms.
+9. A booking or an amendment that no rule here refuses is accepted, with the terms that were sent.
 
 ## Other rules
 - An ex-coupon period is the `ex_coupon_days` before a coupon, up to and not including its date. Settlement on a coupon date accrues 0.00. The coupon at maturity has such a period too.

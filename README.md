@@ -54,20 +54,37 @@ A clerk can do all that an auditor can, and the admin all that a clerk can. The 
 - To retry a booking, an amendment or a cancellation safely, send it with the same `Idempotency-Key` header, within a day.
 
 ## What's proved
-Of each edit to a trade whose stored history is sound (src/history.stet):
-- Afterward its entries add up to one accrual for its latest terms, or to zero if it's cancelled.
-- Amendments and entries are numbered from one without gaps, and none is changed or removed.
-- An amendment that's accepted leaves the terms that it asked for. A live trade can always be cancelled, and nothing changes it after that.
-
-Of an accrual (src/accrual.stet and src/bond.stet):
-- It's negative exactly when settlement is ex-coupon. Ex-coupon terms that would come to 0.00 are refused, and so is settlement outside the bond's life, but nothing else is.
+Of an accrual (src/accrual.stet, src/bond.stet and src/day_count.stet):
+- It's negative exactly when settlement is ex-coupon. Ex-coupon terms that would come to 0.00 are refused, and so is settlement outside the bond's life. All other terms are *fair*, and get an accrual.
 - It runs from the last coupon, or the issue if that's later, or when ex-coupon to the coming coupon.
-- It's the exact interest for the days counted, rounded once to whole cents, half to even. Counting the days by each convention, and the days in its year, is only tested.
+- It's the exact interest by the bond's day count, rounded once to whole cents, half to even. The claims define each of the five counts apart from the code.
+- It's never more than a whole period's interest, give or take a cent. That's the coupon for actual/actual, three days more for 30/360, and 31 days a month at 360 a year for the other two. So it fits the ledger's column.
 
-These cover the calls that finish. One that panics is rolled back.
+Of each edit to a trade (src/history.stet):
+- Afterward its entries add up to one accrual for its latest terms, or to zero if it's cancelled.
+- The entries are exactly these, in order: the booking's accrual, a reversal and a new accrual for each amendment, and a cancellation's reversal. A reversal has the terms and the opposite amount of the entry before it. An accrual has the terms that were booked or amended, and their amount. Each entry has the event, amendment number, author and time of the edit that posted it.
+- Amendments and entries are numbered from one without gaps, and none is changed or removed.
+- A new trade is booked exactly when its terms are fair, and keeps the terms that were sent.
+- An amendment is accepted exactly when the trade is live and has under 1,000, any `number` is the next, and the new terms are fair. It leaves the terms that it asked for.
+- A live trade can always be cancelled, and nothing changes it after that. A refused edit changes nothing, and no edit panics.
+
+Of the routes (src/main.stet, src/trades.stet and src/access.stet):
+- No route edits a trade unless the caller signed in as a clerk, the admin or a key.
+- Booking, amending and cancelling each make the edit that was sent, on the trade or bond that was looked up for the request, and under the name that was found for the caller. None of them succeeds without making it.
+- The app's own code writes to the database only to add or delete a bond, or through the function that keeps the rules above.
+
+### Where the proofs stop
+- The rules about edits hold of a trade with no rows, and each edit keeps them. They say nothing of a trade to which another program has added rows.
+- They see no SQL. So they don't cover locking, saving and loading, the queries that find a bond or a caller's name, or the refusal of a repeated reference or an unknown bond.
+- They start once a request has been read and its caller identified, and end before the reply. A route can still fail on fair terms, as when the database is down.
+- Apart from working out an accrual and editing a history, a call may panic. It's then rolled back.
 
 ## What's checked as it runs
-Each edit locks its trade, and is rolled back unless the saved history adds up and has no gaps. Postgres itself refuses an update to a bond, and an update or delete of a trade, amendment, cancellation or entry.
+Each edit locks its trade, and is rolled back unless the saved history adds up and has no gaps. That check doesn't look at each entry's other fields. Postgres itself refuses an update to a bond, and an update or delete of a trade, amendment, cancellation or entry.
 
 ## What's only tested
-The day counts, against amounts worked by hand and a plain model in test/desk.py. That fair amendments are accepted, and post one reversal and one accrual. Saving and loading, what the replies and the CSV show, roles and keys, edits that race, and retries after failures.
+- That the five definitions give the amounts that were worked by hand, and agree with a plain model in test/desk.py.
+- Saving and loading, and what the replies and the CSV show. That model checks each line of 100 trades' histories, apart from its author and time, which a scene checks.
+- That each of the database's rules refuses by itself, and that an edit which leaves a gap is rolled back.
+- Signing in, keys, and each route's roles. That no reply to a stranger, a disabled account or a revoked key depends on a trade.
+- Edits that race, a booking, amendment or cancellation that's retried after a failure, and that generated requests get no 500.
