@@ -1,5 +1,5 @@
 import keys { FakeKeys }
-import server/scenarios { anonymous }
+import server/scenarios { anonymous, move_clock }
 import ./desk { book_sample, hire, open_desk, sample_trade, signed_in, with_server }
 
 with scenarios, Keys, KeyChecks = FakeKeys.with_keys([("DATABASE_URL", "".bytes)])
@@ -26,6 +26,26 @@ test "an auditor downloads each entry, with its terms, the balance and who poste
 
     expect auditor.get("/trades/99/entries.csv").status() == 404
     expect anonymous().get("{trade}/entries.csv").status() == 401
+  })
+}
+
+test "each entry has its edit's time, which is never before the entry above" {
+  with_server(() => {
+    clerk = open_desk()
+    trade = book_sample(clerk)
+
+    // Setting the clock back stands for a copy of the server whose clock is behind.
+    for shift in [2h, -1h, 3h] {
+      move_clock(shift)
+      expect clerk.post("{trade}/amendments", `{"price":99}`).status() == 201
+    }
+
+    move_clock(each(-1h, 0h))
+    expect clerk.post("{trade}/cancellation", "").status() == 201
+
+    lines = csv.rows(clerk.get("{trade}/entries.csv").body, ',')
+    expect lines[1..].map(cells => Text(cells[12].cut(':').0))
+      == ["09", "11", "11", "11", "11", "13", "13", "13"].map(hour => "2027-03-01T{hour}")
   })
 }
 

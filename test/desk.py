@@ -13,7 +13,7 @@ import time
 import urllib.error
 import urllib.request
 from concurrent.futures import ThreadPoolExecutor
-from datetime import date, timedelta
+from datetime import date, datetime, timedelta
 from decimal import Decimal
 from fractions import Fraction
 from itertools import accumulate
@@ -216,6 +216,10 @@ def race_to_the_limit(admin, key):
     assert [line["kind"] for line in lines] == ["accrual", "reversal"] * 1001
     assert all(line["balance"] == "0.00" for line in lines[1::2])
     assert sum(Decimal(line["amount"]) for line in lines) == 0
+
+    times = [datetime.fromisoformat(line["recorded_at"]) for line in lines]
+    backward = sum(later < earlier for earlier, later in zip(times, times[1:]))
+    assert backward == 0, f"{backward} entries are timed before the one above"
 
 
 def list_every_trade(key):
