@@ -336,6 +336,15 @@ pub fn History.keep_rules(edit self, change: pure fn(edit History) fails error.E
   claim if (old @trade) is not none { @trade == old @trade }
   claim keeps_rows(old @amendments, @amendments) and keeps_rows(old @entries, @entries)
 
+  // No entry is timed before the one that it follows.
+  claim if succeeds and (old self).is_valid() {
+    every number, entry in @entries {
+      if number > old @entries.size and @entries.get(number - 1) is some(previous) {
+        previous.stamp.recorded_at <= entry.stamp.recorded_at
+      }
+    }
+  }
+
   // A cancellation is final.
   claim if (old @cancellation) is not none { identical(self, old self) }
 
