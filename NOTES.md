@@ -16,6 +16,7 @@
 7. Only the desk's clerks, its admin and its booking system can change a trade, and nobody outside can read one.
 8. A booking posts one accrual, an amendment a whole reversal and a whole new accrual, and a cancellation a reversal. Each entry says truly what posted it, who did, and for which terms.
 9. A booking or an amendment that no rule here refuses is accepted, with the terms that were sent.
+10. No entry is timed before the one that it follows.
 
 ## Other rules
 - An ex-coupon period is the `ex_coupon_days` before a coupon, up to and not including its date. Settlement on a coupon date accrues 0.00. The coupon at maturity has such a period too.
@@ -25,6 +26,7 @@
 - Amounts are in the bond's own currency, which isn't recorded and is taken to have cents.
 - A quantity is a whole number up to 10^12. A price is above 0 and at most 1,000,000, with up to 8 places. A rate is 0 to 100, with up to 6.
 - The price doesn't affect the accrual, but every amendment posts a reversal and a new accrual, even if the amount is the same or zero.
+- An edit's time is the server's clock as the edit starts, or the time of the trade's last entry if that's later. So after an edit on a server whose clock is ahead, that trade's times stand still until the clock catches up.
 - A cancellation isn't an amendment, and takes no number. A refused amendment takes none either.
 - A trade can have 1,000 amendments, and can still be cancelled after that.
 - A reference can be booked only once, even if its trade is cancelled. A trade's bond can't be amended: cancel it, and book another.

@@ -52,6 +52,13 @@ fn History.net_cents(self) -> i128 { maps.sum(@entries, entry => entry.amount.un
 
 // ## Edits
 
+// An edit reads the clock before it waits for its turn, and each copy of the server has its own. So
+// its time is moved up to the last entry's, if that's later.
+pub fn History.in_turn(self, stamp: Stamp) -> Stamp {
+  last = @entries.get(@entries.size) else return stamp
+  Stamp { ..stamp, recorded_at: max(stamp.recorded_at, last.stamp.recorded_at) }
+}
+
 pub fn History.book(edit self, trade: Trade) {
   claim never panics
   claim if succeeds and (old self).is_valid() { @is_valid() }
@@ -112,6 +119,10 @@ pub fn History.amend(edit self, changes: Changes, stamp: Stamp) {
       and after.settlement_date == (changes.settlement_date else before.settlement_date)
       and @amendments.get(@amendments.size) == Amendment { terms: after, stamp }
       and @cancellation is none
+  }
+
+  claim if succeeds and (old self).is_valid() {
+    every number, entry in @entries { number <= old @entries.size or entry.stamp == stamp }
   }
 
   was = @terms_to_edit()

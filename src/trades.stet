@@ -90,7 +90,7 @@ fn amend(booker: Booker, edit tx: Tx, id: Int, changes: Changes) -> Created<Summ
   claim if succeeds { History.amend returned _ }
 
   (bond, stamp) = (ledger.bond_of(edit tx, id), stamp_by(booker))
-  ledger.update(edit tx, id, bond, history => history.amend(changes, stamp))
+  ledger.update(edit tx, id, bond, history => history.amend(changes, history.in_turn(stamp)))
   Created(ledger.summary(edit tx, id))
 }
 
@@ -110,6 +110,6 @@ fn cancel(booker: Booker, edit tx: Tx, id: Int) -> Created<Summary> {
   claim if succeeds { History.cancel returned _ }
 
   (bond, stamp) = (ledger.bond_of(edit tx, id), stamp_by(booker))
-  ledger.update(edit tx, id, bond, history => history.cancel(stamp))
+  ledger.update(edit tx, id, bond, history => history.cancel(history.in_turn(stamp)))
   Created(ledger.summary(edit tx, id))
 }
