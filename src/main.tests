@@ -5,7 +5,7 @@ import sql
 import tasks
 import server/access_test { Customer }
 import server/request_search
-import server/scenarios
+import server/scenarios { Reply }
 import server/test_db
 import ./desk {
   book_sample, hire, issue_key, open_desk, password_of, sample_bond, sample_trade, signed_in,
@@ -16,6 +16,12 @@ with scenarios, Keys, KeyChecks = FakeKeys.with_keys([("DATABASE_URL", "".bytes)
 
 fn stored(query: Sql) -> List<Text> {
   test_db.rows(query).map(columns => columns[0] else panic("the query has no nulls"))
+}
+
+// The status, and a refusal's code if it has one.
+fn outcome(reply: Reply) -> Text {
+  if reply.status() < 400 or not reply.body.contains(`"code"`) { return "{reply.status()}" }
+  "{reply.status()} {reply.text_at("code")}"
 }
 
 test "amendments that race each get a number, and none loses another's change" {
@@ -53,8 +59,8 @@ test "a cancellation that races with amendments and itself leaves zero" {
 test "a trade that's sent twice at once is booked once" {
   with_server(() => {
     senders = [open_desk(), issue_key().1]
-    statuses = tasks.map_index(2, i => senders[i].post("/trades", sample_trade).status())
-    expect statuses.sorted() == [201, 409]
+    outcomes = tasks.map_index(2, i => outcome(senders[i].post("/trades", sample_trade)))
+    expect outcomes.sorted() == ["201", "409 already_booked"]
     expect stored("select amount from entry") == ["15745.86"]
   })
 }
@@ -62,20 +68,50 @@ test "a trade that's sent twice at once is booked once" {
 test "a bond that's deleted as it's traded keeps either both or neither" {
   with_server(() => {
     clerk = open_desk()
-    statuses = simulate(only: [], () => tasks.map_index(2, i => {
-      if i == 0 { return clerk.post("/trades", sample_trade).status() }
-      clerk.delete("/bonds/DESK-2035").status()
+    outcomes = simulate(only: [], () => tasks.map_index(2, i => {
+      if i == 0 { return outcome(clerk.post("/trades", sample_trade)) }
+      outcome(clerk.delete("/bonds/DESK-2035"))
     }))
 
-    is_booked = statuses[0] == 201
-    expect if is_booked {
-      statuses[1] == 409
-    } else {
-      statuses[1] == 204 and statuses[0] is 409 | 422
-    }
-
+    is_booked = outcomes[0] == "201"
+    expect outcomes == if is_booked { ["201", "409"] } else { ["422 unknown_bond", "204"] }
     expect stored("select code from bond") == if is_booked { ["DESK-2035"] } else { [] }
     expect stored("select amount from entry") == if is_booked { ["15745.86"] } else { [] }
+  })
+}
+
+// Sends two requests 100 ms apart, while `lock` holds up writes to a table. So the second
+// arrives when the first has made its checks, but hasn't committed.
+fn overlap(lock: sql.Statement, send: concurrent fn(Int) -> Text) -> List<Text> {
+  (_, outcomes) = tasks.all(
+    () => hold(lock, 300ms),
+    () => tasks.map_index(2, i => {
+      _ = tasks.sleep(100ms * (i + 1))
+      send(i)
+    }),
+  )
+
+  outcomes
+}
+
+fn hold(lock: sql.Statement, time: Duration) {
+  with db.Pool = db.new_pool(), db.Db = test_db.of_scene() {
+    db.transaction_no_retry(tx => {
+      _ = tx.execute_and_count(lock)
+      _ = tasks.sleep(time)
+    })
+  }
+}
+
+test "a bond that a booking has found isn't deleted under it" {
+  with_server(() => {
+    clerk = open_desk()
+    outcomes = overlap("lock table trade in share mode", i => {
+      if i == 0 { return outcome(clerk.post("/trades", sample_trade)) }
+      outcome(clerk.delete("/bonds/DESK-2035"))
+    })
+
+    expect outcomes == ["201", "409"] or outcomes == ["422 unknown_bond", "204"]
   })
 }
 
