@@ -5,7 +5,7 @@ import sql
 import tasks
 import server/access_test { Customer }
 import server/request_search
-import server/scenarios { Reply }
+import server/scenarios { Reply, TestClient }
 import server/test_db
 import ./desk {
   book_sample, hire, issue_key, open_desk, password_of, sample_bond, sample_trade, signed_in,
@@ -112,6 +112,54 @@ test "a bond that a booking has found isn't deleted under it" {
     })
 
     expect outcomes == ["201", "409"] or outcomes == ["422 unknown_bond", "204"]
+  })
+}
+
+type Write = book | book_on_other_bond | add_bond | delete_bond | amend | cancel
+
+// Rows of one case's own. The bond whose code is `name` has no trades, and no trade has that
+// reference.
+type Case { name: Text, trade: Text }
+
+fn Case.new(clerk: TestClient, name: Str) -> Case {
+  expect clerk.post("/bonds", sample_bond.replace("DESK-2035", name)).status() == 201
+  booked = clerk.post("/trades", sample_trade.replace("T-1", "earlier-{name}"))
+  Case { name, trade: "/trades/{booked.int_at("id")}" }
+}
+
+fn Case.send(self, clerk: TestClient, write: Write) -> Text {
+  booking = sample_trade.replace("T-1", @name)
+  outcome(match write {
+    :book => clerk.post("/trades", booking.replace("DESK-2035", @name))
+    :book_on_other_bond => clerk.post("/trades", booking)
+    :add_bond => clerk.post("/bonds", sample_bond.replace("DESK-2035", @name))
+    :delete_bond => clerk.delete("/bonds/{@name}")
+    :amend => clerk.post("{@trade}/amendments", `{"number":1,"price":99}`)
+    :cancel => clerk.post("{@trade}/cancellation", "")
+  })
+}
+
+test "any two writes that overlap get the answers that they'd get in turn" {
+  set_time_limit(5m)
+  first = each(Write.all)
+  with_server(() => {
+    clerk = open_desk()
+    for number, second in Write.all {
+      writes = [first, second]
+      (a, b) = (Case(clerk, "A{number}"), Case(clerk, "B{number}"))
+      in_turn = [
+        [0, 1].map(i => a.send(clerk, writes[i])),
+        [1, 0].map(i => b.send(clerk, writes[i])).reversed(),
+      ]
+
+      c = Case(clerk, "C{number}")
+      before_insert = overlap("lock table trade in share mode", i => c.send(clerk, writes[i]))
+      expect in_turn.has(before_insert)
+
+      d = Case(clerk, "D{number}")
+      before_commit = overlap("lock table entry in share mode", i => d.send(clerk, writes[i]))
+      expect in_turn.has(before_commit)
+    }
   })
 }
 
