@@ -39,8 +39,9 @@ pub data Listed is Json, Row { id: Id<Bonds>, code: Code, terms: Flat<Bond> }
 
 pub fn all() -> sql.Rows<Bonds> { Bonds.rows().read_only() }
 
-pub fn find(edit tx: Tx, code: Str) -> Listed? {
-  tx.one<Listed>("select * from {Bonds.rows()} where code = {code}")
+// Finds a bond, and keeps it from being deleted until the commit.
+pub fn hold(edit tx: Tx, code: Str) -> Listed? {
+  tx.one<Listed>("select * from {Bonds.rows()} where code = {code} for key share")
 }
 
 data NewBond is Json { code: Code, terms: Flat<Bond> }
@@ -65,7 +66,7 @@ fn list_bonds(_: SignedIn<Text>, paging: owned.Wanted<100>) -> Page<Listed> {
 }
 
 fn show_bond(_: SignedIn<Text>, edit tx: Tx, code: Code) -> Listed {
-  error.found(find(edit tx, code))
+  error.found(tx.one<Listed>("select * from {Bonds.rows()} where code = {code}"))
 }
 
 // This frees the code of a bond that was entered wrongly. Once it has a trade, the foreign key

@@ -49,6 +49,15 @@ pub fn update(edit tx: Tx, id: Int, bond: Bond, change: pure fn(edit History) fa
   })
 }
 
+// Returns false if a trade has that reference. Any other booking of it waits here until this one
+// has ended. There may be no row to lock yet, so the lock is on the name.
+pub fn reserve_reference(edit tx: Tx, reference: Str) -> Bool {
+  _ = tx.one<Text>("""
+    select pg_advisory_xact_lock(hashtextextended(current_schema() || ' trade ' || {reference}, 0))::text
+    """)
+  tx.one<Int>("select id from {Trades.rows()} where reference = {reference}") is none
+}
+
 pub fn new_trade_id(edit tx: Tx) -> Int { db_group.next_id(edit tx, "trade (id)") }
 
 // This needs no lock, since a trade keeps its bond, and a bond its terms.
@@ -91,10 +100,6 @@ fn summaries() -> sql.Rows<Summary> {
 }
 
 pub fn summary(edit tx: Tx, id: Int) -> Summary { error.found(tx.find<Summary>(summaries(), id)) }
-
-pub fn is_booked(edit tx: Tx, reference: Str) -> Bool {
-  tx.one<Int>("select id from {Trades.rows()} where reference = {reference}") is not none
-}
 
 pub fn list(edit tx: Tx, reference: Str?, wanted: db.PageRequest) -> Page<Summary> {
   var rows = summaries()

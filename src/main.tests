@@ -103,18 +103,6 @@ fn hold(lock: sql.Statement, time: Duration) {
   }
 }
 
-test "a bond that a booking has found isn't deleted under it" {
-  with_server(() => {
-    clerk = open_desk()
-    outcomes = overlap("lock table trade in share mode", i => {
-      if i == 0 { return outcome(clerk.post("/trades", sample_trade)) }
-      outcome(clerk.delete("/bonds/DESK-2035"))
-    })
-
-    expect outcomes == ["201", "409"] or outcomes == ["422 unknown_bond", "204"]
-  })
-}
-
 type Write = book | book_on_other_bond | add_bond | delete_bond | amend | cancel
 
 // Rows of one case's own. The bond whose code is `name` has no trades, and no trade has that

@@ -38,23 +38,22 @@ fn book(booker: Booker, edit tx: Tx, new: NewTrade) -> Created<Summary> {
     booked.reference == new.reference
       and booked.terms == new.terms.value
       and booked.stamp.recorded_by == booker.name
-      and any bonds.find(_, code) returned some(named) {
+      and any bonds.hold(_, code) returned some(named) {
         code == new.bond and booked.bond_id == named.id.value
       }
   }
 
   claim before ledger.update(_, _, used, _) {
-    any bonds.find(_, code) returned some(named) { code == new.bond and used == named.terms.value }
+    any bonds.hold(_, code) returned some(named) { code == new.bond and used == named.terms.value }
   }
 
   claim if succeeds { History.book returned _ }
 
-  // If two requests pass this at once, the table's unique key refuses one, with a plain 409.
-  if ledger.is_booked(edit tx, new.reference) {
+  if not ledger.reserve_reference(edit tx, new.reference) {
     fail error.conflict("a trade already has that reference", code: "already_booked")
   }
 
-  bond = bonds.find(edit tx, new.bond)
+  bond = bonds.hold(edit tx, new.bond)
     else fail error.new(422, "no bond has that code", code: "unknown_bond")
   trade = Trade {
     reference: new.reference,
