@@ -1,5 +1,5 @@
 import keys { FakeKeys }
-import server/scenarios { as_user }
+import server/scenarios { TestClient, as_user, start }
 import ./desk { hire, new_account, password_of, signed_in, try_password, with_server }
 
 with scenarios, Keys, KeyChecks = FakeKeys.with_keys([("DATABASE_URL", "".bytes)])
@@ -31,6 +31,22 @@ test "a disabled account is shut out at once" {
     expect admin.post("/accounts/{id}/disable", "").status() == 204
     expect ann.post("/logout", "").status() == 401
     expect try_password("ann", password_of("ann")).status() == 403
+  })
+}
+
+fn start_with_admin(name: Str) -> TestClient {
+  start(["ADMIN_NAME={name}", "ADMIN_PASSWORD={password_of(name)}"])
+  signed_in(name)
+}
+
+test "a new admin can shut out the one who was lost" {
+  with_server(() => {
+    lost = signed_in("admin")
+    admin = start_with_admin("successor")
+    id = admin.get("/accounts").text_at("items.0.id")
+    expect admin.post("/accounts/{id}/disable", "").status() == 204
+    expect lost.get("/trades").status() == 401
+    expect try_password("admin", password_of("admin")).status() == 403
   })
 }
 
