@@ -50,6 +50,26 @@ test "a new admin can shut out the one who was lost" {
   })
 }
 
+test "the latest admin can shut out anyone else, and nobody can shut out a later admin" {
+  (by, target) = (each(0..5), each(0..5))
+  with_server(() => {
+    admins = [signed_in("admin"), start_with_admin("second"), start_with_admin("third")]
+    people = admins[..] + [hire("ann", "clerk"), hire("bo", "auditor")]
+
+    // A copy that still has the old settings doesn't put the first admin back on top.
+    listed = start_with_admin("admin").get("/accounts")
+    expect List.filled_by(5, at => listed.text_at("items.{at}.role"))
+      == ["admin", "admin", "admin", "clerk", "auditor"]
+
+    may_disable = by < admins.size and (target < by or target >= admins.size)
+    reply = people[by].post("/accounts/{listed.text_at("items.{target}.id")}/disable", "")
+    expect reply.status() == if may_disable { 204 } else { 403 }
+    for at, person in people {
+      expect person.get("/trades").status() == if may_disable and at == target { 401 } else { 200 }
+    }
+  })
+}
+
 test "a new password ends the old sessions, and logging out ends the new one" {
   with_server(() => {
     before = hire("ann", "clerk")
