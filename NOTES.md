@@ -33,4 +33,5 @@
 - A bond's terms can't be edited. If they're wrong and it has trades, add it again under another code, and cancel and rebook those.
 - The ledger records a person by name, and the booking system as `key:ID`. So a name can't have a colon, and accounts are never renamed or deleted.
 - A session lasts 12 hours. A key lasts until it's revoked, whatever happens to the admin who made it.
-- The admin chooses a person's first password, which they should then change. There's no reset: disable the account, and add another. To replace a lost admin, start the server with a new `ADMIN_NAME`. An admin can't be disabled, so hand that account over by changing its password.
+- The admin chooses a person's first password, which they should then change. There's no reset: disable the account, and add another.
+- To replace an admin, start the server with a new `ADMIN_NAME`. The earlier admin keeps their access until the new one disables them, and any keys and accounts that they made have to be shut out one by one. An admin can disable an earlier admin, but not themselves or a later one.

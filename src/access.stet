@@ -11,6 +11,7 @@ import server/row
 import server/verbs
 
 // In order of rank, since the library stores a role as its number. Each includes those before it.
+// The first admin has `admin`'s number, and each later one has the next.
 pub type Role = auditor | clerk | admin
 pub Role is Json
 

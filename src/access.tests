@@ -44,7 +44,7 @@ test "a session ends after 12 hours, and a key goes on" {
   })
 }
 
-test "a key outlasts its admin's password, and the admin can't be disabled" {
+test "a key outlasts its admin's password, and the admin can't disable themselves" {
   with_server(() => {
     trade = book_sample(open_desk())
     (admin, booking_system) = (signed_in("admin"), issue_key().1)

@@ -21,10 +21,18 @@ pub fn add_routes(edit router: http.Router<Text>) {
   router.change("POST /accounts/:id/disable", disable_account)
 }
 
+// Adds the admin whom the settings name, unless that name has been used. They outrank every earlier
+// admin, so that they can disable one who was lost.
+pub fn add_admin_from_settings() {
+  highest = members_sql.list().items.map(member => member.role).max() else 0
+  rank = max(highest + 1, Int(Role.admin))
+  members.add_admin_from_env("ADMIN_NAME", "ADMIN_PASSWORD", accounts, rank)
+}
+
 data Account is Json { id: Text, name: Text, role: Role, is_disabled: Bool }
 
 fn Account.of(member: Member) -> Account {
-  role = Role.all.get(member.role) else panic("only a Role is ever stored as a role")
+  role = Role.all.get(min(member.role, Int(Role.admin))) else panic("a rank is never negative")
   Account { id: member.id, name: member.name, role, is_disabled: member.disabled }
 }
 
@@ -58,7 +66,7 @@ fn change_password(caller: SignedIn<Text>, request: Request, sent: NewPassword) 
   )
 }
 
-// An admin couldn't disable a second one.
+// Only the settings can add an admin.
 type GivenRole = Role where it != :admin, "must be auditor or clerk"
 
 // The ledger names a key as "key:ID", and a person mustn't pass for one.

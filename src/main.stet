@@ -7,7 +7,6 @@ import system
 import server/config
 import server/db { Db }
 import server/http
-import server/members
 import server/session
 import server/session_sql
 import ./access { Role }
@@ -47,9 +46,7 @@ fn main() {
 
   var opened = db.open_from_settings(db.all_read_committed())
   opened.migrate<database.Migrations>()
-  with Db = opened {
-    members.add_admin_from_env("ADMIN_NAME", "ADMIN_PASSWORD", access.accounts, Int(Role.admin))
-  }
+  with Db = opened { accounts.add_admin_from_settings() }
 
   cores.each(config.core_count(port), _ => {
     with Db = opened, session.Sessions = session_sql.in_db() {
