@@ -1,6 +1,6 @@
 import json
 import keys { FakeKeys }
-import server/scenarios
+import server/scenarios { checkpoint, kill, start }
 import ./desk {
   book_sample, issue_key, open_desk, password_of, sample_bond, sample_trade, signed_in, with_server,
 }
@@ -61,5 +61,18 @@ test "no person can take a key's name in the ledger" {
     (key_id, _) = issue_key()
     expect signed_in("admin").post("/accounts", desk.new_account("key:{key_id}", "clerk")).status()
       == 400
+  })
+}
+
+test "the server won't start with a key's name for its admin" {
+  with_server(() => {
+    (key_id, _) = issue_key()
+    kill()
+    since = checkpoint()
+    start(["ADMIN_NAME=key:{key_id}"])
+    expect since.exit_codes() == [2] and since.was_logged("ADMIN_NAME")
+
+    start(["ADMIN_NAME=admin"])
+    expect signed_in("admin").get("/accounts").int_at("items.size") == 1
   })
 }
