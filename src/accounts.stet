@@ -7,7 +7,7 @@ import server/idempotency_sql
 import server/members { Member }
 import server/members_sql
 import server/verbs { Verbs }
-import ./access { Role, accounts }
+import ./access { PersonName, Role, accounts }
 
 pub fn add_routes(edit router: http.Router<Text>) {
   router.with(members.slow, group => {
@@ -69,10 +69,7 @@ fn change_password(caller: SignedIn<Text>, request: Request, sent: NewPassword) 
 // Only the settings can add an admin.
 type GivenRole = Role where it != :admin, "must be auditor or clerk"
 
-// The ledger names a key as "key:ID", and a person mustn't pass for one.
-type Name = Text where not it.contains(":"), "can't have a colon"
-
-data NewAccount is Json { name: Name, password: Text, role: GivenRole }
+data NewAccount is Json { name: PersonName, password: Text, role: GivenRole }
 
 fn add_account(admin: Staff<Text>, request: Request, new: NewAccount) -> Response {
   hash = members.hash_password(new.password, accounts)
