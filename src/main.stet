@@ -9,7 +9,7 @@ import server/db { Db }
 import server/http
 import server/session
 import server/session_sql
-import ./access { Role }
+import ./access { PersonName, Role }
 import ./accounts
 import ./audit
 import ./bonds
@@ -43,6 +43,7 @@ fn main() {
 
   // Check the settings first, since a migration can't be undone.
   http_config.validate(host)
+  _ = settings.parsed("ADMIN_NAME", name => PersonName.of(name), "a name with no colon")
 
   var opened = db.open_from_settings(db.all_read_committed())
   opened.migrate<database.Migrations>()
