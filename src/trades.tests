@@ -37,6 +37,14 @@ test "a reference is booked once, and finds its trade" {
   })
 }
 
+test "a blank reference is refused, and doesn't find another trade" {
+  with_server(() => {
+    clerk = open_desk()
+    _ = book_sample(clerk)
+    expect clerk.get(each("/trades?reference=", "/trades?reference")).status() == 400
+  })
+}
+
 test "a trade that's refused posts nothing" {
   with_server(() => {
     clerk = open_desk()
