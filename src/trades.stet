@@ -67,7 +67,8 @@ fn book(booker: Booker, edit tx: Tx, new: NewTrade) -> Created<Summary> {
   Created(ledger.summary(edit tx, id))
 }
 
-data Filter is http.Query { reference: Reference? = none }
+data Filter { reference: Reference? = none }
+Filter is http.Query { null_is_none = false }  // A blank reference mustn't match every trade.
 
 fn list_trades(
   _: SignedIn<Text>,
