@@ -333,6 +333,12 @@ spec fn keeps_rows<V: Equal>(before: Map<Int, V>, after: Map<Int, V>) -> Bool {
   }
 }
 
+spec fn History.event_count(self) -> Int {
+  bookings = if @trade is none { 0 } else { 1 }
+  cancellations = if @cancellation is none { 0 } else { 1 }
+  bookings + @amendments.size + cancellations
+}
+
 // A trade starts with no rows, which keeps both rules. `keep_rules` carries them on from there.
 pub proof fn starts_sound(bond: Bond) {
   claim History { bond }.is_valid() and History { bond }.is_itemized()
@@ -346,6 +352,9 @@ pub fn History.keep_rules(edit self, change: pure fn(edit History) fails error.E
   claim @bond == old @bond
   claim if (old @trade) is not none { @trade == old @trade }
   claim keeps_rows(old @amendments, @amendments) and keeps_rows(old @entries, @entries)
+
+  // An edit that succeeds is one booking, amendment or cancellation, and never two or none.
+  claim if succeeds and (old self).is_valid() { @event_count() == (old self).event_count() + 1 }
 
   // No entry is timed before the one that it follows.
   claim if succeeds and (old self).is_valid() {
