@@ -5,6 +5,10 @@
 2. **Is the ex-coupon period counted in calendar days?** It is here, since the spec gives no holiday calendar. A market that counts business days, as gilts do, will be off around weekends and holidays.
 3. **Does the sign depend on whether the desk buys or sells?** Not here. The accrual is what the buyer pays the seller, so a trade has no side.
 4. **Should an accrual ever be more than the coming coupon?** It can be here, by a few days' interest. Both 30/360 counts follow ISDA, which leaves February's end alone, so a monthly bond that paid on 28 February has accrued 32 days by 30 March. The US variant, which treats February's end as a 30th, isn't offered. Actual/360 and actual/365 can also pass an equal share of the year's interest in a long period.
+5. **Should a retry be recognized after the booking system changes its API key?** It isn't here, so an amendment with no `number` that's retried under the new key is recorded twice. The entries still add up, but it could undo an amendment made in between. The alternatives are to require `number`, or to let a new key replace an old one and take over its retries.
+6. **Will any other program add rows to these tables?** None is assumed to, and Postgres doesn't refuse an insert. A stray entry shows in `net_accrued` until the trade's next edit, whose reversal takes it back along with the accrual. A gap in a trade's numbers makes each edit of it fail with 500, and the stray row can't be deleted. The alternative is to have Postgres check the numbering too.
+7. **Is 1,000 amendments enough for a trade?** The spec has no limit, but each edit loads the whole history. Past it, the trade has to be cancelled and booked under another reference.
+8. **Do auditors open the CSV in a spreadsheet, or feed it to a program?** It's written for a spreadsheet. So a reference, code or name that one would run or change, such as `=A1`, `007` or `2027-001`, gets a `'` in front, which a program has to strip. One like `MAR12` gets none, and a spreadsheet may show it as a date.
 
 ## Rules that must always hold
 1. After any edit, a trade's entries add up to exactly one accrual, for its latest terms.
@@ -15,7 +19,7 @@
 6. No amendment or entry is ever changed or removed.
 7. Only the desk's clerks, its admin and its booking system can change a trade, and nobody outside can read one.
 8. A booking posts one accrual, an amendment a whole reversal and a whole new accrual, and a cancellation a reversal. Each entry says truly what posted it, who did, and for which terms.
-9. A booking or an amendment that no rule here refuses is accepted, with the terms that were sent.
+9. An edit that succeeds is recorded once. A booking or an amendment that no rule here refuses is accepted, with the terms that were sent.
 10. No entry is timed before the one that it follows.
 
 ## Other rules
@@ -31,7 +35,9 @@
 - A trade can have 1,000 amendments, and can still be cancelled after that.
 - A reference can be booked only once, even if its trade is cancelled. A trade's bond can't be amended: cancel it, and book another.
 - A bond's terms can't be edited. If they're wrong and it has trades, add it again under another code, and cancel and rebook those.
-- The ledger records a person by name, and the booking system as `key:ID`. So a name can't have a colon, and accounts are never renamed or deleted.
+- The ledger records a person by name, and the booking system as `key:ID`. So a name can't have a colon, even in `ADMIN_NAME`, and accounts are never renamed or deleted.
+- `?reference=` can't be blank. A query parameter that's unknown, and a cancellation's body, are ignored.
+- `/healthz` says that the server is up, and doesn't ask the database.
 - A session lasts 12 hours. A key lasts until it's revoked, whatever happens to the admin who made it.
 - The admin chooses a person's first password, which they should then change. There's no reset: disable the account, and add another.
 - To replace an admin, start the server with a new `ADMIN_NAME`. The earlier admin keeps their access until the new one disables them, and any keys and accounts that they made have to be shut out one by one. An admin can disable an earlier admin, but not themselves or a later one.

@@ -41,7 +41,7 @@ A clerk can do all that an auditor can, and the admin all that a clerk can. The 
 | `POST /bonds`, `DELETE /bonds/:code` | clerk | Adds a bond, as above, or deletes one that has no trades |
 | `GET /bonds`, `GET /bonds/:code` | auditor | Bonds' terms |
 | `POST /accounts` | admin | Adds a `name` and `password`, whose `role` is `auditor` or `clerk` |
-| `GET /accounts`, `POST /accounts/:id/disable` | admin | Lists accounts, or shuts one out |
+| `GET /accounts`, `POST /accounts/:id/disable` | admin | Lists accounts, or shuts one out, even an earlier admin's |
 | `POST /keys` | admin | Takes a `label` and the admin's `password`, and shows a new `key` once |
 | `GET /keys`, `DELETE /keys/:id` | admin | Lists keys, or revokes one |
 | `POST /password`, `POST /logout` | auditor | The first takes `old_password` and `new_password` |
@@ -51,7 +51,7 @@ A clerk can do all that an auditor can, and the admin all that a clerk can. The 
 - `frequency` is `annual`, `semiannual`, `quarterly` or `monthly`. Coupons are counted back from maturity, and fall on `coupon_day`, where 31 means each month's end.
 - `day_count` is `actual_actual` (ICMA), `actual_365` (fixed), `actual_360`, `thirty_360` (bond basis) or `thirty_e_360` (Eurobond basis).
 - Trades and bonds are listed 100 at a time at most. Pass a page's `next` as `?after=`.
-- To retry a booking, an amendment or a cancellation safely, send it with the same `Idempotency-Key` header, within a day.
+- To retry a booking, an amendment or a cancellation safely, send it with the same `Idempotency-Key` header, within a day, as the same person or with the same API key. Under another API key it counts as a new request, so give each amendment its `number` too.
 
 ## What's proved
 Of an accrual (src/accrual.stet, src/bond.stet and src/day_count.stet):
@@ -63,6 +63,7 @@ Of an accrual (src/accrual.stet, src/bond.stet and src/day_count.stet):
 Of each edit to a trade (src/history.stet):
 - Afterward its entries add up to one accrual for its latest terms, or to zero if it's cancelled.
 - The entries are exactly these, in order: the booking's accrual, a reversal and a new accrual for each amendment, and a cancellation's reversal. A reversal has the terms and the opposite amount of the entry before it. An accrual has the terms that were booked or amended, and their amount. Each entry has the event, amendment number, author and time of the edit that posted it.
+- If it succeeds, it records exactly one booking, amendment or cancellation, and times no entry before the one that it follows.
 - Amendments and entries are numbered from one without gaps, and none is changed or removed.
 - A new trade is booked exactly when its terms are fair, and keeps the terms that were sent.
 - An amendment is accepted exactly when the trade is live and has under 1,000, any `number` is the next, and the new terms are fair. It leaves the terms that it asked for.
@@ -75,16 +76,18 @@ Of the routes (src/main.stet, src/trades.stet and src/access.stet):
 
 ### Where the proofs stop
 - The rules about edits hold of a trade with no rows, and each edit keeps them. They say nothing of a trade to which another program has added rows.
-- They see no SQL. So they don't cover locking, saving and loading, the queries that find a bond or a caller's name, or the refusal of a repeated reference or an unknown bond.
+- They see no SQL. So they don't cover locking, saving and loading, or that `ledger.update` saves just what the edit left. Nor do they cover the queries that find a bond or a caller's name, or the refusal of a repeated reference or an unknown bond.
+- They put an edit's times in order, but don't say that they come from the clock.
 - They start once a request has been read and its caller identified, and end before the reply. A route can still fail on fair terms, as when the database is down.
 - Apart from working out an accrual and editing a history, a call may panic. It's then rolled back.
 
 ## What's checked as it runs
-Each edit locks its trade, and is rolled back unless the saved history adds up and has no gaps. That check doesn't look at each entry's other fields. Postgres itself refuses an update to a bond, and an update or delete of a trade, amendment, cancellation or entry.
+Each edit locks its trade, and is rolled back unless the saved history adds up and has no gaps. That check doesn't look at each entry's other fields. An edit is also rolled back if a person's name could pass for a key's. Postgres itself refuses an update to a bond, and an update or delete of a trade, amendment, cancellation or entry.
 
 ## What's only tested
 - That the five definitions give the amounts that were worked by hand, and agree with a plain model in test/desk.py.
-- Saving and loading, and what the replies and the CSV show. That model checks each line of 100 trades' histories, apart from its author and time, which a scene checks.
+- Saving and loading, and what the replies and the CSV show. That model checks each line of 100 trades' histories, apart from its author and time, which scenes check.
 - That each of the database's rules refuses by itself, and that an edit which leaves a gap is rolled back.
-- Signing in, keys, and each route's roles. That no reply to a stranger, a disabled account or a revoked key depends on a trade.
+- Signing in, keys, each route's roles, and who can disable whom. That no reply to a stranger, a disabled account or a revoked key depends on a trade.
+- That any two overlapping writes to bonds and trades get the status and error code that they would in turn.
 - Edits that race, a booking, amendment or cancellation that's retried after a failure, and that generated requests get no 500.
