@@ -1,7 +1,8 @@
+import csv
 import keys { FakeKeys }
-import server/scenarios
+import server/scenarios { Reply, TestClient }
 import server/test_db
-import ./desk { book_sample, hire, open_desk, sample_trade, with_server }
+import ./desk { book_sample, hire, open_desk, sample_bond, sample_trade, with_server }
 
 with scenarios, Keys, KeyChecks = FakeKeys.with_keys([("DATABASE_URL", "".bytes)])
 
@@ -138,5 +139,110 @@ test "a cancellation brings the entries to zero, keeps the amendments, and is fi
       "amendment accrual -966.85",
       "cancellation reversal 966.85",
     ]
+  })
+}
+
+// ## Ex-coupon accruals that come to 0.00
+
+// Returns a clerk, who has entered a bond that pays 5% on 31 March and 30 September.
+fn month_end_desk(day_count: Str) -> TestClient {
+  clerk = hire("ann", "clerk")
+  bond = sample_bond
+    .replace("actual_actual", day_count)
+    .replace("-03-15", "-03-31")
+    .replace(`"coupon_day":15`, `"coupon_day":31`)
+  expect clerk.post("/bonds", bond).status() == 201
+  clerk
+}
+
+fn booking(quantity: Int, day: Str) -> Text {
+  sample_trade.replace("1000000", "{quantity}").replace("2027-01-07", day)
+}
+
+// The `net_accrued` of an edit that has to be accepted, as it's written in the reply.
+fn accepted(reply: Reply) -> Text {
+  expect reply.status() == 201
+  reply.json_at("net_accrued")
+}
+
+// Each line of the first trade's download, as its event, amendment, kind, amount and balance.
+fn downloaded(client: TestClient) -> List<Text> {
+  lines = csv.rows(client.get("/trades/1/entries.csv").body, ',')
+  lines[1..].map(cells => "{cells[3]},{cells[4]},{cells[5]},{cells[9]},{cells[10]}")
+}
+
+test "an ex-coupon trade that counts no days is booked at 0.00, and can be cancelled" {
+  with_server(() => {
+    clerk = month_end_desk("thirty_e_360")
+    expect accepted(clerk.post("/trades", booking(5_000_000, "2027-03-30"))) == "0.00"
+    expect downloaded(clerk) == ["booking,,accrual,0.00,0.00"]
+
+    expect accepted(clerk.post("/trades/1/cancellation", "")) == "0.00"
+    expect downloaded(clerk) == ["booking,,accrual,0.00,0.00", "cancellation,,reversal,0.00,0.00"]
+  })
+}
+
+test "an amendment to an ex-coupon accrual of 0.00 takes a number, and posts both entries" {
+  with_server(() => {
+    clerk = month_end_desk("thirty_e_360")
+    amendments = "/trades/1/amendments"
+    expect accepted(clerk.post("/trades", booking(5_000_000, "2027-03-29"))) == "-694.44"
+    expect accepted(clerk.post(amendments, `{"settlement_date":"2027-03-30"}`)) == "0.00"
+    expect accepted(clerk.post(amendments, `{"settlement_date":"2027-03-23"}`)) == "120138.89"
+
+    listed = clerk.get(amendments)
+    expect listed.int_at("items.size") == 2
+    expect listed.int_at("items.0.number") == 1 and listed.int_at("items.1.number") == 2
+    expect downloaded(clerk) == [
+      "booking,,accrual,-694.44,-694.44",
+      "amendment,1,reversal,694.44,0.00",
+      "amendment,1,accrual,0.00,0.00",
+      "amendment,2,reversal,0.00,0.00",
+      "amendment,2,accrual,120138.89,120138.89",
+    ]
+  })
+}
+
+test "the day count decides whether a large trade accrues anything on the eve of a coupon" {
+  (day_count, quantity, day, amount) = each(
+    ("thirty_360", 1_000_000_000_000, "2027-03-30", "0.00"),
+    ("thirty_360", 5_000_000, "2027-03-29", "-1388.89"),
+    ("actual_360", 5_000_000, "2027-03-30", "-694.44"),
+  )
+
+  with_server(() => {
+    expect accepted(month_end_desk(day_count).post("/trades", booking(quantity, day))) == amount
+  })
+}
+
+// Each 36 of face amount earns half a cent a day.
+test "ex-coupon interest of half a cent or less is 0.00, and any more is negative" {
+  with_server(() => {
+    clerk = month_end_desk("actual_360")
+    expect accepted(clerk.post("/trades", booking(36, "2027-03-30"))) == "0.00"
+    expect accepted(clerk.post("/trades/1/amendments", `{"quantity":37}`)) == "-0.01"
+    expect accepted(clerk.post("/trades/1/amendments", `{"quantity":108}`)) == "-0.02"
+    expect accepted(clerk.post("/trades/1/amendments", `{"quantity":1}`)) == "0.00"
+    expect downloaded(clerk) == [
+      "booking,,accrual,0.00,0.00",
+      "amendment,1,reversal,0.00,0.00",
+      "amendment,1,accrual,-0.01,-0.01",
+      "amendment,2,reversal,0.01,0.00",
+      "amendment,2,accrual,-0.02,-0.02",
+      "amendment,3,reversal,0.02,0.00",
+      "amendment,3,accrual,0.00,0.00",
+    ]
+  })
+}
+
+test "a trade that accrues 0.00 on the eve of maturity still can't be moved to maturity" {
+  with_server(() => {
+    clerk = month_end_desk("thirty_e_360")
+    expect accepted(clerk.post("/trades", booking(5_000_000, "2035-03-30"))) == "0.00"
+
+    refused = clerk.post("/trades/1/amendments", `{"settlement_date":"2035-03-31"}`)
+    expect refused.status() == 422 and refused.text_at("code") == "not_outstanding"
+    expect downloaded(clerk) == ["booking,,accrual,0.00,0.00"]
+    expect clerk.get("/trades/1/amendments").int_at("items.size") == 0
   })
 }
