@@ -25,12 +25,16 @@ pub fn accrued(bond: Bond, terms: Terms) -> Money {
   claim never panics
   claim succeeds == is_fair(bond, terms)
   claim (fails :not_outstanding) == (day < bond.issue_date or day >= bond.maturity_date)
-  claim if succeeds { (result < 0) == is_ex_coupon(bond, day) }
-  claim if bond.is_outstanding(day) {
-    if is_ex_coupon(bond, day) and is_interest(0, bond, terms, bond.period_of(day)) {
-      fails :rounds_to_zero
+  claim if succeeds { is_interest(result.units, bond, terms, bond.period_of(day)) }
+
+  // It's negative exactly when settlement is ex-coupon and the interest rounds to a cent or more.
+  claim if succeeds {
+    if not is_ex_coupon(bond, day) {
+      result >= 0
+    } else if earns_a_cent_by_coupon(bond, terms, bond.period_of(day)) {
+      result < 0
     } else {
-      succeeds and is_interest(result.units, bond, terms, bond.period_of(day))
+      result == 0
     }
   }
 
@@ -89,12 +93,9 @@ pub proof fn never_overcharges(bond: Bond, terms: Terms) {
 
 // ## What the claims mean
 
-// Terms that the desk has to accept: they settle during the bond's life, and if that's ex-coupon,
-// they owe enough to round to a cent.
+// Terms that the desk has to accept, whatever their accrual comes to.
 pub spec fn is_fair(bond: Bond, terms: Terms) -> Bool {
-  day = terms.settlement_date
-  bond.issue_date <= day < bond.maturity_date
-    and not (is_ex_coupon(bond, day) and is_interest(0, bond, terms, bond.period_of(day)))
+  bond.issue_date <= terms.settlement_date < bond.maturity_date
 }
 
 spec fn is_ex_coupon(bond: Bond, day: Date) -> Bool {
@@ -107,6 +108,13 @@ spec fn is_interest(cents: Int, bond: Bond, terms: Terms, period: Period) -> Boo
   days = days_due(bond, terms.settlement_date, period)
   year = year_of(bond, period)
   is_rounded_half_even(cents, terms.quantity * bond.coupon_rate.units * days, 1_000_000 * year)
+}
+
+// The interest from settlement to the coming coupon is over half a cent. Exactly half goes to the
+// even cent, which is zero.
+spec fn earns_a_cent_by_coupon(bond: Bond, terms: Terms, period: Period) -> Bool {
+  days = bond.day_count.defined_days(terms.settlement_date, period.end)
+  2 * terms.quantity * bond.coupon_rate.units * days > 1_000_000 * year_of(bond, period)
 }
 
 spec fn days_due(bond: Bond, day: Date, period: Period) -> Int {

@@ -14,7 +14,7 @@ fn booked() -> History {
 
 // These are in March 2027, so they fall before, inside and after an ex-coupon period.
 type Day = Int where 1 <= it <= 31
-type Edit = resize(Quantity) | reprice(Price) | move(Day) | cancel
+type Edit = resize(Quantity) | reprice(Price) | move(Day) | move_to_maturity | cancel
 
 test "after any edits, the entries are each accrual in turn and its exact reversal" (
   edits: List<Edit>,
@@ -36,17 +36,19 @@ test "after any edits, the entries are each accrual in turn and its exact revers
         wanted.settlement_date = date("2027-03-01").with_day(day)
         Changes { settlement_date: wanted.settlement_date }
       }
+      :move_to_maturity => Changes { settlement_date: five_percent().maturity_date }
       :cancel => none
     }
 
-    due: Money? = some(accrual.accrued(five_percent(), wanted)) catch _ { none }
-    if not is_live or due is none {
-      expect history.apply(changes) fails error.Error { status: 409 | 422, .. }
+    if not is_live {
+      expect history.apply(changes) fails error.Error { status: 409, .. }
+    } else if step is :move_to_maturity {
+      expect history.apply(changes) fails error.Error { status: 422, .. }
     } else {
       history.apply(changes)
       amounts.push(-amounts[amounts.size - 1])
       (terms, is_live) = (wanted, changes is not none)
-      if is_live and due is some(amount) { amounts.push(amount) }
+      if is_live { amounts.push(accrual.accrued(five_percent(), terms)) }
     }
 
     expect history.entries.values().map(entry => entry.amount) == amounts

@@ -37,6 +37,7 @@ def call(path, token=None, body=None, copy=0):
         reply = refusal
     with reply:
         text = reply.read().decode("utf-8-sig")
+        assert "-0.00" not in text, (path, text)  # As a Decimal, it would equal 0.00.
         is_json = "json" in reply.headers.get("content-type", "")
         return reply.status, json.loads(text, parse_float=Decimal) if is_json else text
 
@@ -86,10 +87,8 @@ def years_between(bond, start, end, period):
     return end.year - start.year + Fraction(end.month - start.month, 12) + Fraction(last - first, 360)
 
 
-def expected(bond, quantity, day):
-    """Returns the accrual, or the code of the refusal."""
-    if not bond["issue_date"] <= day < bond["maturity_date"]:
-        return "not_outstanding"
+def exact_interest(bond, quantity, day):
+    """Returns the interest before it's rounded, and whether settlement is ex-coupon."""
     last = max(coupon for coupon in coupons(bond) if coupon <= day)
     coming = min(coupon for coupon in coupons(bond) if coupon > day)
     is_ex_coupon = day >= coming - timedelta(bond["ex_coupon_days"])
@@ -97,9 +96,26 @@ def expected(bond, quantity, day):
         years = -years_between(bond, day, coming, coming - last)
     else:
         years = years_between(bond, max(last, bond["issue_date"]), day, coming - last)
-    interest = quantity * Fraction(str(bond["coupon_rate"])) / 100 * years
-    cents = round(interest * 100)  # Python rounds half to even.
-    return "rounds_to_zero" if is_ex_coupon and cents == 0 else Decimal(cents) / 100
+    return quantity * Fraction(str(bond["coupon_rate"])) / 100 * years, is_ex_coupon
+
+
+def expected(bond, quantity, day):
+    """Returns the accrual, or the code of the refusal."""
+    if not bond["issue_date"] <= day < bond["maturity_date"]:
+        return "not_outstanding"
+    interest, _ = exact_interest(bond, quantity, day)
+    return Decimal(round(interest * 100)) / 100  # Python rounds half to even.
+
+
+def kind_of(bond, quantity, day):
+    """Sorts the drawn terms, to show that each kind was tried."""
+    amount = expected(bond, quantity, day)
+    if amount == "not_outstanding":
+        return amount
+    interest, is_ex_coupon = exact_interest(bond, quantity, day)
+    if not is_ex_coupon:
+        return "with the coupon"
+    return "negative" if amount < 0 else "no days" if interest == 0 else "half a cent or less"
 
 
 def expected_entries(bond, versions, is_cancelled):
@@ -142,7 +158,7 @@ def audit(admin, trade, bond, versions, is_cancelled):
 
 def compare_with_model(admin, key):
     rng = random.Random(1)
-    outcomes, histories = set(), []
+    kinds, histories = set(), []
     for number in range(100):
         coupon_day = rng.choice([1, 15, 28, 29, 30, 31])
         bond = {
@@ -169,14 +185,14 @@ def compare_with_model(admin, key):
             status, reply = call(f"/trades/{trade['id']}/amendments", key, changes, rng.randrange(2))
             got = reply["net_accrued"] if status == 201 else reply["code"]
             assert got == expected(bond, quantity, day), (bond, changes, reply)
-            outcomes.add(got < 0 if status == 201 else got)
+            kinds.add(kind_of(bond, quantity, day))
             if status == 201:
                 versions.append({**versions[-1], **changes})
         is_cancelled = number % 3 == 0
         if is_cancelled:
             create(f"/trades/{trade['id']}/cancellation", key, {})
         histories.append((trade, bond, versions, is_cancelled))
-    assert outcomes == {True, False, "not_outstanding", "rounds_to_zero"}, outcomes
+    assert kinds == {"not_outstanding", "with the coupon", "negative", "no days", "half a cent or less"}, kinds
 
     # These come last, so that a query which mixes in another trade's rows would show.
     for history in histories:
