@@ -1,7 +1,6 @@
 # Notes
 
 ## Open questions
-1. **What should happen when an ex-coupon accrual comes to 0.00?** The spec wants the accrual rounded half to even, and also negative exactly when settlement is ex-coupon. Both can't hold for a tiny quantity, or for a 30/360 bond that settles on the 30th before a coupon on the 31st, which counts as no days. Such terms are refused (422 `rounds_to_zero`), since that's the only way to keep both rules. If the desk does make such trades, the second rule has to become "never positive".
 2. **Is the ex-coupon period counted in calendar days?** It is here, since the spec gives no holiday calendar. A market that counts business days, as gilts do, will be off around weekends and holidays.
 3. **Does the sign depend on whether the desk buys or sells?** Not here. The accrual is what the buyer pays the seller, so a trade has no side.
 4. **Should an accrual ever be more than the coming coupon?** It can be here, by a few days' interest. Both 30/360 counts follow ISDA, which leaves February's end alone, so a monthly bond that paid on 28 February has accrued 32 days by 30 March. The US variant, which treats February's end as a 30th, isn't offered. Actual/360 and actual/365 can also pass an equal share of the year's interest in a long period.
@@ -14,16 +13,18 @@
 1. After any edit, a trade's entries add up to exactly one accrual, for its latest terms.
 2. A cancelled trade's entries add up to zero.
 3. An accrual is the interest by the bond's day count, in whole cents, rounded once and half to even.
-4. An accrual is negative exactly when settlement falls inside an ex-coupon period.
+4. An accrual is negative exactly when settlement is ex-coupon and the interest to the coming coupon rounds to a cent or more. An ex-coupon accrual is otherwise 0.00. By the owner's decision, rule 3 outranks SPEC.md's rule for the sign on just those terms.
 5. Amendment numbers run from one without gaps.
 6. No amendment or entry is ever changed or removed.
 7. Only the desk's clerks, its admin and its booking system can change a trade, and nobody outside can read one.
 8. A booking posts one accrual, an amendment a whole reversal and a whole new accrual, and a cancellation a reversal. Each entry says truly what posted it, who did, and for which terms.
 9. An edit that succeeds is recorded once. A booking or an amendment that no rule here refuses is accepted, with the terms that were sent.
 10. No entry is timed before the one that it follows.
+11. A booking or an amendment that settles during the bond's life is never refused because of what its accrual comes to.
 
 ## Other rules
 - An ex-coupon period is the `ex_coupon_days` before a coupon, up to and not including its date. Settlement on a coupon date accrues 0.00. The coupon at maturity has such a period too.
+- An ex-coupon accrual is 0.00 if its interest is half a cent or less, or if it counts no days, as 30/360 does from the 30th to a coupon on the 31st. It posts the usual entries, and no reply or download shows -0.00.
 - Settlement has to be on or after the issue date, and before maturity. It may be in the past.
 - Coupon dates aren't moved for weekends or holidays. The first period may be short, but a long first period or an odd last one can't be entered.
 - `ex_coupon_days` has to be under 28 for each month between coupons, and 0 if the rate is 0.

@@ -55,7 +55,8 @@ A clerk can do all that an auditor can, and the admin all that a clerk can. The 
 
 ## What's proved
 Of an accrual (src/accrual.stet, src/bond.stet and src/day_count.stet):
-- It's negative exactly when settlement is ex-coupon. Ex-coupon terms that would come to 0.00 are refused, and so is settlement outside the bond's life. All other terms are *fair*, and get an accrual.
+- Terms that settle during the bond's life are *fair*, and get an accrual, whatever it comes to. All others are refused.
+- It's negative exactly when settlement is ex-coupon and the interest to the coming coupon rounds to a cent or more. An ex-coupon accrual is otherwise 0.00.
 - It runs from the last coupon, or the issue if that's later, or when ex-coupon to the coming coupon.
 - It's the exact interest by the bond's day count, rounded once to whole cents, half to even. The claims define each of the five counts apart from the code.
 - It's never more than a whole period's interest, give or take a cent. That's the coupon for actual/actual, three days more for 30/360, and 31 days a month at 360 a year for the other two. So it fits the ledger's column.
@@ -86,7 +87,7 @@ Each edit locks its trade, and is rolled back unless the saved history adds up a
 
 ## What's only tested
 - That the five definitions give the amounts that were worked by hand, and agree with a plain model in test/desk.py.
-- Saving and loading, and what the replies and the CSV show. That model checks each line of 100 trades' histories, apart from its author and time, which scenes check.
+- Saving and loading, and what the replies and the CSV show, which is never -0.00. That model checks each line of 100 trades' histories, apart from its author and time, which scenes check.
 - That each of the database's rules refuses by itself, and that an edit which leaves a gap is rolled back.
 - Signing in, keys, each route's roles, and who can disable whom. That no reply to a stranger, a disabled account or a revoked key depends on a trade.
 - That any two overlapping writes to bonds and trades get the status and error code that they would in turn.

@@ -18,7 +18,7 @@ pub data Terms { quantity: Quantity, price: Price, settlement_date: Date }
 pub Terms is Json
 pub Terms is Row
 
-pub type Refusal = not_outstanding | rounds_to_zero
+pub type Refusal = not_outstanding
 
 pub fn accrued(bond: Bond, terms: Terms) -> Money {
   spec day = terms.settlement_date
@@ -51,11 +51,7 @@ pub fn accrued(bond: Bond, terms: Terms) -> Money {
 
   period_days = time.days_between(period.start, period.end)
   year = bond.day_count.days_in_year(period_days, 12 / bond.frequency.months)
-  cents = interest_in_cents(terms.quantity, bond.coupon_rate, days, year)
-
-  // No amount would be both rightly rounded and negative. See the open questions in NOTES.md.
-  if misses_coupon and cents == 0 { fail Refusal.rounds_to_zero }
-  Money.units(cents)
+  Money.units(interest_in_cents(terms.quantity, bond.coupon_rate, days, year))
 }
 
 // A rate's units are millionths of a percent, and one percent of a whole unit is a cent.

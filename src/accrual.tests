@@ -59,12 +59,14 @@ test "settlement has to be from the issue, and before maturity" {
   expect on("2035-03-15") fails :not_outstanding
 }
 
-test "ex-coupon terms that would accrue nothing are refused" {
-  expect on("2027-03-14", quantity: 1) fails :rounds_to_zero
+test "an ex-coupon accrual is 0.00 if it's half a cent or less, or counts no days" {
+  expect on("2027-03-14", quantity: 1) == 0
+  expect on("2027-03-14", counting(:actual_360), 36) == 0
+  expect on("2027-03-14", counting(:actual_360), 37) == -0.01
 
   month_end = Bond { ..counting(:thirty_e_360), maturity_date: date("2035-03-31"), coupon_day: 31 }
   expect on("2027-03-29", month_end) == -138.89
-  expect on("2027-03-30", month_end) fails :rounds_to_zero
+  expect on("2027-03-30", month_end) == 0
 }
 
 // The coupon is 4,166.67. See the open questions in NOTES.md.

@@ -250,11 +250,6 @@ fn explain(refusal: Refusal) -> error.Error {
       "settlement must be on or after the bond's issue date, and before it matures",
       code: "not_outstanding",
     )
-    :rounds_to_zero => error.new(
-      422,
-      "settlement is ex-coupon, so the accrual must be negative, but it comes to 0.00",
-      code: "rounds_to_zero",
-    )
   }
 }
 

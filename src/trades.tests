@@ -103,7 +103,7 @@ test "an amendment that's refused posts nothing, and uses no number" {
       (`{"quantity":-5}`, 400),
       (`{"bond":"DESK-2036","price":99}`, 400),
       (`{"settlement_date":"2025-03-14"}`, 422),
-      (`{"settlement_date":"2027-03-14","quantity":1}`, 422),
+      (`{"settlement_date":"2035-03-15","quantity":1}`, 422),
       (`{"number":2,"price":99}`, 409),
     ] {
       expect clerk.post(amendments, body).status() == status
