@@ -1,13 +1,7 @@
 # Notes
 
 ## Open questions
-2. **Is the ex-coupon period counted in calendar days?** It is here, since the spec gives no holiday calendar. A market that counts business days, as gilts do, will be off around weekends and holidays.
-3. **Does the sign depend on whether the desk buys or sells?** Not here. The accrual is what the buyer pays the seller, so a trade has no side.
-4. **Should an accrual ever be more than the coming coupon?** It can be here, by a few days' interest. Both 30/360 counts follow ISDA, which leaves February's end alone, so a monthly bond that paid on 28 February has accrued 32 days by 30 March. The US variant, which treats February's end as a 30th, isn't offered. Actual/360 and actual/365 can also pass an equal share of the year's interest in a long period.
-5. **Should a retry be recognized after the booking system changes its API key?** It isn't here, so an amendment with no `number` that's retried under the new key is recorded twice. The entries still add up, but it could undo an amendment made in between. The alternatives are to require `number`, or to let a new key replace an old one and take over its retries.
-6. **Will any other program add rows to these tables?** None is assumed to, and Postgres doesn't refuse an insert. A stray entry shows in `net_accrued` until the trade's next edit, whose reversal takes it back along with the accrual. A gap in a trade's numbers makes each edit of it fail with 500, and the stray row can't be deleted. The alternative is to have Postgres check the numbering too.
-7. **Is 1,000 amendments enough for a trade?** The spec has no limit, but each edit loads the whole history. Past it, the trade has to be cancelled and booked under another reference.
-8. **Do auditors open the CSV in a spreadsheet, or feed it to a program?** It's written for a spreadsheet. So a reference, code or name that one would run or change, such as `=A1`, `007` or `2027-001`, gets a `'` in front, which a program has to strip. One like `MAR12` gets none, and a spreadsheet may show it as a date.
+None.
 
 ## Rules that must always hold
 1. After any edit, a trade's entries add up to exactly one accrual, for its latest terms.
@@ -24,6 +18,9 @@
 
 ## Other rules
 - An ex-coupon period is the `ex_coupon_days` before a coupon, up to and not including its date. Settlement on a coupon date accrues 0.00. The coupon at maturity has such a period too.
+- `ex_coupon_days` counts calendar days, including weekends and holidays.
+- The accrual is what the buyer pays the seller, whichever of them the desk is. So a trade has no side.
+- An accrual may pass the coming coupon where its day count says so. Both 30/360 counts follow ISDA, which leaves February's end alone, so a monthly bond that paid on 28 February has accrued 32 days by 30 March. Actual/360 and actual/365 can pass it in a long period.
 - An ex-coupon accrual is 0.00 if its interest is half a cent or less, or if it counts no days, as 30/360 does from the 30th to a coupon on the 31st. It posts the usual entries, and no reply or download shows -0.00.
 - Settlement has to be on or after the issue date, and before maturity. It may be in the past.
 - Coupon dates aren't moved for weekends or holidays. The first period may be short, but a long first period or an odd last one can't be entered.
@@ -33,10 +30,13 @@
 - The price doesn't affect the accrual, but every amendment posts a reversal and a new accrual, even if the amount is the same or zero.
 - An edit's time is the server's clock as the edit starts, or the time of the trade's last entry if that's later. So after an edit on a server whose clock is ahead, that trade's times stand still until the clock catches up.
 - A cancellation isn't an amendment, and takes no number. A refused amendment takes none either.
-- A trade can have 1,000 amendments, and can still be cancelled after that.
+- A trade can have 1,000 amendments, and can still be cancelled after that. To change it further, cancel it and book it under another reference.
+- A retry under another API key is a new request, and `number` is the guard against it. An amendment without one is recorded twice, and could undo one that was made in between.
 - A reference can be booked only once, even if its trade is cancelled. A trade's bond can't be amended: cancel it, and book another.
 - A bond's terms can't be edited. If they're wrong and it has trades, add it again under another code, and cancel and rebook those.
 - The ledger records a person by name, and the booking system as `key:ID`. So a name can't have a colon, even in `ADMIN_NAME`, and accounts are never renamed or deleted.
+- The CSV is written for a spreadsheet. So a reference, code or name that one would run or change, such as `=A1`, `007` or `2027-001`, gets a `'` in front. One like `MAR12` gets none, and a spreadsheet may show it as a date.
+- No other program writes to these tables, though Postgres doesn't refuse an insert. A stray entry would show in `net_accrued` until the trade's next edit reversed it, and a gap in a trade's numbers would make each edit of it fail with 500.
 - `?reference=` can't be blank. A query parameter that's unknown, and a cancellation's body, are ignored.
 - `/healthz` says that the server is up, and doesn't ask the database.
 - A session lasts 12 hours. A key lasts until it's revoked, whatever happens to the admin who made it.

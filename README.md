@@ -1,6 +1,6 @@
 # accruals
 
-An HTTP service on Postgres that keeps bond trades with their amendments and cancellations, and a ledger of the interest accrued on each. Booking a trade posts its accrual. An amendment posts a reversal and a new accrual, and a cancellation posts just the reversal. Nothing that's recorded about a trade is ever changed. NOTES.md has the open questions and the finer rules.
+An HTTP service on Postgres that keeps bond trades with their amendments and cancellations, and a ledger of the interest accrued on each. Booking a trade posts its accrual. An amendment posts a reversal and a new accrual, and a cancellation posts just the reversal. Nothing that's recorded about a trade is ever changed. NOTES.md has the finer rules.
 
 ## Running it
 It needs Postgres 14 or later. `stet build` writes the program to tmp/main, and `stet release` writes one for production to out/.

@@ -143,7 +143,7 @@ spec fn is_rounded_half_even(whole: Int, numerator: Int, denominator: Int) -> Bo
 }
 
 // The most that a coupon period can earn, in 360ths of a year. Only actual/actual never passes the
-// coupon itself. See the open questions in NOTES.md.
+// coupon itself. NOTES.md says when the others do.
 spec fn longest_period(bond: Bond) -> Int {
   match bond.day_count {
     :actual_actual => 30 * bond.frequency.months

@@ -69,7 +69,7 @@ test "an ex-coupon accrual is 0.00 if it's half a cent or less, or counts no day
   expect on("2027-03-30", month_end) == 0
 }
 
-// The coupon is 4,166.67. See the open questions in NOTES.md.
+// The coupon is 4,166.67.
 test "30/360 from February's end can accrue more than the coupon" {
   monthly = Bond {
     ..counting(each(DayCount.thirty_360, DayCount.thirty_e_360)),
