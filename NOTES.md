@@ -1,7 +1,8 @@
 # Notes
 
 ## Open questions
-None.
+1. Should a short first period's ex-coupon period stop at the issue date? For now it doesn't, with or without a calendar. So its `ex_coupon_date` can be before the issue, and a trade that settles on the issue date is then ex-coupon. The "previous coupon date" that limits it is the one that the schedule would have had.
+2. What should happen when a holiday is declared after its year was entered, or was entered wrongly? For now a year can't be changed. Once a bond that names the calendar has trades, the only way is a new calendar and a new bond, and to cancel and rebook.
 
 ## Rules that must always hold
 1. After any edit, a trade's entries add up to exactly one accrual, for its latest terms.
@@ -15,10 +16,20 @@ None.
 9. An edit that succeeds is recorded once. A booking or an amendment that no rule here refuses is accepted, with the terms that were sent.
 10. No entry is timed before the one that it follows.
 11. A booking or an amendment that settles during the bond's life is never refused because of what its accrual comes to.
+12. Wherever a trade's coming coupon is listed, the trade is ex-coupon, in its reply and in its accrual, exactly when it settles on or after the `ex_coupon_date` shown.
+13. A live trade in a bond with a calendar always settles on a business day, in a year that has been entered.
+14. Nothing that's done to a calendar changes a booked trade's accrual. A year is never changed, and is removed only with its calendar, which no bond may then name.
+15. Only the desk's clerks and its admin can change a calendar. Auditors can read one, and keys can do neither.
 
 ## Other rules
 - An ex-coupon period is the `ex_coupon_days` before a coupon, up to and not including its date. Settlement on a coupon date accrues 0.00. The coupon at maturity has such a period too.
-- `ex_coupon_days` counts calendar days, including weekends and holidays.
+- If a bond has no calendar, `ex_coupon_days` counts calendar days, including weekends and holidays, and any day can be settled on.
+- If it has one, `ex_coupon_days` counts business days, which are Monday to Friday apart from the calendar's holidays. The period starts on the Nth of those before the coupon date, whether or not that date is one, but no earlier than the day after the previous coupon date. That day needn't be a business day.
+- With a calendar, a booking or an amendment is refused for the first of `not_outstanding`, `holidays_missing` and `not_a_business_day` that applies. It needs the years of settlement and of the coming coupon, even if `ex_coupon_days` is 0, and no others. So a trade can be booked while its coupon can't yet be listed.
+- A list of coupons needs only the years that counting back passes through, from the day before each coupon to its `ex_coupon_date`. If two are missing, it names the earlier, as a booking does.
+- A calendar's years are from 1900 to 2200. So a bond that names one can't be traded if settlement or the coming coupon is outside them.
+- A trade's `coupon_date` and `is_ex_coupon` are for its latest terms, even if it's cancelled or accrues 0.00.
+- A new bond whose calendar is unknown gets `unknown_calendar`, even if its code is taken too.
 - The accrual is what the buyer pays the seller, whichever of them the desk is. So a trade has no side.
 - An accrual may pass the coming coupon where its day count says so. Both 30/360 counts follow ISDA, which leaves February's end alone, so a monthly bond that paid on 28 February has accrued 32 days by 30 March. Actual/360 and actual/365 can pass it in a long period.
 - An ex-coupon accrual is 0.00 if its interest is half a cent or less, or if it counts no days, as 30/360 does from the 30th to a coupon on the 31st. It posts the usual entries, and no reply or download shows -0.00.
@@ -33,7 +44,7 @@ None.
 - A trade can have 1,000 amendments, and can still be cancelled after that. To change it further, cancel it and book it under another reference.
 - A retry under another API key is a new request, and `number` is the guard against it. An amendment without one is recorded twice, and could undo one that was made in between.
 - A reference can be booked only once, even if its trade is cancelled. A trade's bond can't be amended: cancel it, and book another.
-- A bond's terms can't be edited. If they're wrong and it has trades, add it again under another code, and cancel and rebook those.
+- A bond's terms can't be edited, and nor can its calendar be set or changed. If they're wrong and it has trades, add it again under another code, and cancel and rebook those.
 - The ledger records a person by name, and the booking system as `key:ID`. So a name can't have a colon, even in `ADMIN_NAME`, and accounts are never renamed or deleted.
 - The CSV is written for a spreadsheet. So a reference, code or name that one would run or change, such as `=A1`, `007` or `2027-001`, gets a `'` in front. One like `MAR12` gets none, and a spreadsheet may show it as a date.
 - No other program writes to these tables, though Postgres doesn't refuse an insert. A stray entry would show in `net_accrued` until the trade's next edit reversed it, and a gap in a trade's numbers would make each edit of it fail with 500.
