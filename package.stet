@@ -6,5 +6,5 @@ limits src/main.stet
   may connect to $DATABASE_URL
 
   // A trade's tables belong to the ledger, whose key for a group is the only unchecked SQL.
-  only src/bonds, src/ledger may use server/tables
+  only src/bonds, src/calendars, src/ledger may use server/tables
   only src/ledger may use db.unchecked

@@ -34,6 +34,10 @@ expect clerk_rank == Int(Role.clerk)
 // The ledger names a key as "key:ID", and a person mustn't pass for one.
 pub type PersonName = Text where not it.contains(":"), "can't have a colon"
 
+pub fn name_of(edit tx: Tx, person: SignedIn<Text>) -> PersonName {
+  row.required(tx.one<Text>("select name from {members_sql.member_names()} where id = {person.id}"))
+}
+
 // A clerk, the admin or the booking system, who may book, amend and cancel trades. The ledger
 // records them by `name`.
 pub check Booker { pub readonly name: Text }
@@ -47,8 +51,6 @@ pub Booker is verbs.Caller<Text> {
 
     if api_keys_sql.caller_key_id(by) is some(key_id) { return Booker { name: "key:{key_id}" } }
     if by.role < Int(Role.clerk) { fail error.forbidden("an auditor can't change a trade") }
-    found = tx.one<Text>("select name from {members_sql.member_names()} where id = {by.id}")
-    name: PersonName = row.required(found)
-    Booker { name }
+    Booker { name: name_of(edit tx, by) }
   }
 }

@@ -2,7 +2,9 @@
 import keys { FakeKeys }
 import server/scenarios { anonymous, as_user, move_clock }
 import server/two_worlds
-import ./desk { book_sample, hire, issue_key, open_desk, sample_trade, signed_in, with_server }
+import ./desk {
+  book_sample, gb_2027, hire, issue_key, open_desk, sample_trade, signed_in, with_server,
+}
 
 with scenarios, Keys, KeyChecks = FakeKeys.with_keys([("DATABASE_URL", "".bytes)])
 
@@ -27,6 +29,7 @@ test "no reply to a stranger, a leaver or a revoked key depends on a trade" {
       expect outsider.post("/trades", sample_trade).status() == 401
       expect outsider.post("/trades/1/amendments", `{"price":99}`).status() == 401
       expect outsider.post("/trades/1/cancellation", "").status() == 401
+      expect outsider.post("/calendars/GB/years", gb_2027()).status() == 401
     }
   })
 }

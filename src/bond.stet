@@ -4,6 +4,13 @@ import sql { Row }
 import time { Date }
 import ./day_count { DayCount }
 
+const code_chars = ascii_set_where(c => c is 'A'..='Z' | '0'..='9' | '-')
+
+// A bond's ISIN, or the desk's own code for a bond or a calendar.
+pub type Code = Text
+  where 1 <= it.size <= 40 and it.bytes.all(c => code_chars.has(c)),
+    "must be 1 to 40 capital letters, digits and hyphens"
+
 // A percentage of the face amount, for a year.
 pub type Rate = Decimal(6) where 0 <= it <= 100
 pub type DayOfMonth = Int where 1 <= it <= 31

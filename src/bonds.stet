@@ -11,7 +11,7 @@ import server/row_ids { Id }
 import server/tables
 import server/verbs { Verbs }
 import ./access { Clerk }
-import ./bond { Bond }
+import ./bond { Bond, Code }
 
 pub fn add_routes(edit router: http.Router<Text>) {
   router.change("POST /bonds", add_bond)
@@ -19,13 +19,6 @@ pub fn add_routes(edit router: http.Router<Text>) {
   router.query("GET /bonds/:code", show_bond)
   router.change("DELETE /bonds/:code", delete_bond)
 }
-
-const code_chars = ascii_set_where(c => c is 'A'..='Z' | '0'..='9' | '-')
-
-// An ISIN, or the desk's own code.
-pub type Code = Text
-  where 1 <= it.size <= 40 and it.bytes.all(c => code_chars.has(c)),
-    "must be 1 to 40 capital letters, digits and hyphens"
 
 pub type Bonds {}
 Bonds is tables.Shared { name = "bond" }

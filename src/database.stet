@@ -94,5 +94,24 @@ pub Migrations is db.Schema {
     db_rules.on_update("cancellation_is_final", "cancellation", "false"),
     db_rules.on_delete("cancellation_is_kept", "cancellation", "false"),
     api_keys_sql.create_table,
+    db.step(
+      "create_calendar",
+      """
+        create table calendar (code text primary key);
+        create table calendar_year (
+          calendar text not null references calendar on delete cascade,
+          year integer not null,
+          holidays date[] not null,
+          recorded_by text not null,
+          recorded_at timestamptz not null,
+          primary key (calendar, year))
+        """,
+    ),
+    db_rules.on_update("year_is_final", "calendar_year", "false"),
+    db_rules.on_delete(
+      "year_is_kept",
+      "calendar_year",
+      "not exists (select 1 from calendar where calendar.code = old.calendar)",
+    ),
   ]
 }

@@ -62,3 +62,22 @@ pub fn issue_key() -> (Text, TestClient) {
   client = as_user("booking system").with_header("authorization", "Bearer {reply.text_at("key")}")
   (reply.text_at("id"), client)
 }
+
+// The body that enters a year. Each holiday is written as MM-DD.
+pub fn year_of(year: Int, holidays: [Text]) -> Text {
+  json.object().put("year", year).put("holidays", holidays.map(day => "{year}-{day}")).finish()
+}
+
+pub fn gb_2027() -> Text {
+  year_of(2027, ["01-01", "03-26", "03-29", "05-03", "05-31", "08-30", "12-27", "12-28"])
+}
+
+pub fn gb_2028() -> Text {
+  year_of(2028, ["01-03", "04-14", "04-17", "05-01", "05-29", "08-28", "12-25", "12-26"])
+}
+
+// Adds the calendar GB, with only 2027.
+pub fn add_gb(clerk: TestClient) {
+  expect clerk.post("/calendars", `{"code":"GB"}`).status() == 201
+  expect clerk.post("/calendars/GB/years", gb_2027()).status() == 201
+}

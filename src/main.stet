@@ -14,13 +14,21 @@ import ./accounts
 import ./audit
 import ./bonds
 import ./booking_keys
+import ./calendars
 import ./database
 import ./ledger
 import ./trades
 
 // Apart from the library's accounts and keys, only these functions write to the database. So no
 // route can change a trade without `History.keep_rules`.
-claim never uses Db.write except [ledger.update, bonds.add_bond, bonds.delete_bond]
+claim never uses Db.write except [
+  ledger.update,
+  bonds.add_bond,
+  bonds.delete_bond,
+  calendars.add_calendar,
+  calendars.add_year,
+  calendars.delete_calendar,
+]
 
 // A trade is only edited for a caller whom `Booker` let in, during the same transaction.
 claim before ledger.update inside db.change { access.Booker.admit returned _ }
@@ -28,6 +36,7 @@ claim before ledger.update inside db.change { access.Booker.admit returned _ }
 fn add_routes(edit router: http.Router<Text>) {
   accounts.add_routes(edit router)
   booking_keys.add_routes(edit router)
+  calendars.add_routes(edit router)
   bonds.add_routes(edit router)
   router.with(access.people_and_keys, group => trades.add_routes(edit group))
   audit.add_routes(edit router)

@@ -8,8 +8,8 @@ import server/request_search
 import server/scenarios { Reply, TestClient }
 import server/test_db
 import ./desk {
-  book_sample, hire, issue_key, open_desk, password_of, sample_bond, sample_trade, signed_in,
-  with_server,
+  book_sample, gb_2027, hire, issue_key, open_desk, password_of, sample_bond, sample_trade,
+  signed_in, with_server,
 }
 
 with scenarios, Keys, KeyChecks = FakeKeys.with_keys([("DATABASE_URL", "".bytes)])
@@ -191,6 +191,8 @@ fn set_up_desk(name: Str) -> Customer {
   (clerk, auditor) = (hire("{name}-clerk", "clerk"), hire("{name}-auditor", "auditor"))
   code = name.upper_ascii()
   for suffix in ["", "-SPARE"] {
+    _ = clerk.post("/calendars", json.object().put("code", code + suffix).finish())
+    _ = clerk.post("/calendars/{code}{suffix}/years", gb_2027())
     _ = clerk.post("/bonds", sample_bond.replace("DESK-2035", code + suffix))
   }
 

@@ -8,6 +8,7 @@ import server/owned
 import server/verbs { Verbs }
 import ./access { Booker }
 import ./accrual { Terms }
+import ./bond { Code }
 import ./bonds
 import ./history { Changes, History, Stamp, Trade }
 import ./ledger { NumberedAmendment, Summary }
@@ -30,7 +31,7 @@ type Reference = Text
   where 1 <= it.size <= 100 and it.bytes.all(c => c is '!'..='~'),
     "must be 1 to 100 ASCII characters, with no spaces"
 
-data NewTrade is Json { reference: Reference, bond: bonds.Code, terms: Flat<Terms> }
+data NewTrade is Json { reference: Reference, bond: Code, terms: Flat<Terms> }
 
 fn book(booker: Booker, edit tx: Tx, new: NewTrade) -> Created<Summary> {
   // What's booked is what was sent, on the bond that it names, under the caller's name.

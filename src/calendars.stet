@@ -1,0 +1,95 @@
+// The holiday calendars that bonds can name. A year never changes once it's entered, since trades'
+// accruals rest on it.
+import error
+import format { Flat }
+import json { Json }
+import sql { Row }
+import time { Date }
+import server/db { Page, Tx }
+import server/http { Created, SignedIn }
+import server/owned
+import server/row_ids { Id }
+import server/tables
+import server/verbs { Verbs }
+import ./access { Clerk }
+import ./bond { Code }
+import ./history { Stamp }
+
+pub fn add_routes(edit router: http.Router<Text>) {
+  router.change("POST /calendars", add_calendar)
+  router.read("GET /calendars", list_calendars)
+  router.query("GET /calendars/:code", show_calendar)
+  router.change("POST /calendars/:code/years", add_year)
+  router.change("DELETE /calendars/:code", delete_calendar)
+}
+
+type Calendars {}
+Calendars is tables.Shared { name = "calendar" }
+
+Calendars is row_ids.Table {
+  fn column() -> row_ids.Column { Calendars.whole().ids_in("code") }
+}
+
+type Years {}
+Years is tables.Shared { name = "calendar_year" }
+
+data Named is Json, Row { code: Code }
+data EnteredYear is Json, Row { year: Int, holidays: List<Date>, stamp: Flat<Stamp> }
+
+data Calendar is Json { code: Id<Calendars>, years: List<EnteredYear> }
+Calendar is row_ids.Searchable { skip years }  // They're only ever deleted with it.
+
+// Returns false if there's no such calendar. If there is, it can't be deleted until the commit.
+pub fn hold(edit tx: Tx, code: Str) -> Bool {
+  tx.one<Text>("select code from {Calendars.rows()} where code = {code} for key share") is not none
+}
+
+fn find(edit tx: Tx, code: Str) -> Calendar {
+  Calendar {
+    code: error.found(
+      tx.one<Id<Calendars>>("select code from {Calendars.rows()} where code = {code}")
+    ),
+    years: tx.all<EnteredYear>(
+      "select * from {Years.rows()} where calendar = {code} order by year"
+    ),
+  }
+}
+
+fn add_calendar(_: Clerk, edit tx: Tx, new: Named) -> Created<Calendar> {
+  code = tx.execute_one<Id<Calendars>>("""
+    insert into {Calendars.rows()} (code) values ({new.code})
+    on conflict (code) do nothing returning code
+    """)
+    else fail error.conflict("a calendar already has that code", code: "code_taken")
+  Created(Calendar { code, years: [] })
+}
+
+fn list_calendars(_: SignedIn<Text>, paging: owned.Wanted<100>) -> Page<Named> {
+  db.page<Named>(Calendars.rows(), "code", paging.page())
+}
+
+fn show_calendar(_: SignedIn<Text>, edit tx: Tx, code: Code) -> Calendar { find(edit tx, code) }
+
+type Year = Int where 1900 <= it <= 2200
+
+data NewYear is Json { year: Year, holidays: List<Date> }
+  where @holidays.size <= 100, "a year can have at most 100 holidays",
+    @holidays.all(day => day.year == @year), "each holiday must be in that year",
+    Set.of(@holidays).size == @holidays.size, "a holiday can't be repeated"
+
+fn add_year(clerk: Clerk, edit tx: Tx, code: Code, new: NewYear) -> Created<Calendar> {
+  if not hold(edit tx, code) { fail error.not_found() }
+  name = access.name_of(edit tx, clerk.caller)
+  _ = tx.execute_one<Int>("""
+    insert into {Years.rows()} (calendar, year, holidays, recorded_by, recorded_at)
+    values ({code}, {new.year}, {new.holidays.sorted()}::date[], {name}, {Clock.now()})
+    on conflict (calendar, year) do nothing returning year
+    """)
+    else fail error.conflict("{new.year} has already been entered", code: "year_entered")
+  Created(find(edit tx, code))
+}
+
+// Its years go with it.
+fn delete_calendar(_: Clerk, edit tx: Tx, code: Code) {
+  tx.must_change("delete from {Calendars.rows()} where code = {code}")
+}

@@ -1,0 +1,106 @@
+import keys { FakeKeys }
+import server/scenarios { anonymous }
+import server/test_db
+import ./desk { add_gb, gb_2027, gb_2028, hire, issue_key, with_server, year_of }
+import ./samples { date }
+
+with scenarios, Keys, KeyChecks = FakeKeys.with_keys([("DATABASE_URL", "".bytes)])
+
+test "a calendar is added once, and shows its years and their holidays in order" {
+  with_server(() => {
+    (clerk, auditor) = (hire("ann", "clerk"), hire("bo", "auditor"))
+    added = clerk.post("/calendars", `{"code":"GB"}`)
+    expect added.status() == 201 and added.body == `{"code":"GB","years":[]}`
+    again = clerk.post("/calendars", `{"code":"GB"}`)
+    expect again.status() == 409 and again.text_at("code") == "code_taken"
+    expect clerk.post("/calendars", `{"code":"gb"}`).status() == 400
+
+    // 1 January 2028 is a Saturday.
+    expect clerk.post("/calendars/GB/years", year_of(2028, ["12-25", "01-01"])).status() == 201
+    entered = hire("cy", "clerk").post("/calendars/GB/years", year_of(2027, []))
+    expect entered.status() == 201 and entered.body == auditor.get("/calendars/GB").body
+    expect entered.int_at("years.size") == 2
+    expect entered.int_at("years.0.year") == 2027 and entered.json_at("years.0.holidays") == "[]"
+    expect entered.text_at("years.0.recorded_by") == "cy"
+    expect entered.text_at("years.0.recorded_at").starts_with("2027-03-01T09:")
+    expect entered.json_at("years.1.holidays") == `["2028-01-01","2028-12-25"]`
+    expect entered.text_at("years.1.recorded_by") == "ann"
+  })
+}
+
+test "calendars are listed by code, a page at a time" {
+  with_server(() => {
+    clerk = hire("ann", "clerk")
+    for code in ["US", "GB", "JP"] { _ = clerk.post("/calendars", "\{\"code\":\"{code}\"}") }
+    page = hire("bo", "auditor").get("/calendars?limit=2")
+    expect page.json_at("items") == `[{"code":"GB"},{"code":"JP"}]`
+    expect clerk.get("/calendars?after={page.text_at("next")}").json_at("items")
+      == `[{"code":"US"}]`
+  })
+}
+
+fn first_days(count: Int) -> List<Text> {
+  date("2028-01-01").through(date("2028-12-31"))[..count].map(day => Text("{day}"[5..]))
+}
+
+test "a year that's refused changes nothing" {
+  with_server(() => {
+    clerk = hire("ann", "clerk")
+    add_gb(clerk)
+    before = clerk.get("/calendars/GB").body
+
+    again = clerk.post("/calendars/GB/years", year_of(2027, ["07-01"]))
+    expect again.status() == 409 and again.text_at("code") == "year_entered"
+    for body in [
+      Text(`{"year":2028,"holidays":["2029-01-01"]}`),
+      Text(`{"year":2028}`),
+      year_of(2028, ["01-03", "04-14", "01-03"]),
+      year_of(2028, ["02-30"]),
+      year_of(2028, first_days(101)),
+      year_of(1899, []),
+      year_of(2201, []),
+    ] {
+      expect clerk.post("/calendars/GB/years", body).status() == 400
+    }
+
+    expect clerk.post("/calendars/XX/years", gb_2028()).status() == 404
+    expect clerk.get("/calendars/GB").body == before
+
+    for body in [year_of(2028, first_days(100)), year_of(1900, []), year_of(2200, [])] {
+      expect clerk.post("/calendars/GB/years", body).status() == 201
+    }
+  })
+}
+
+test "an auditor can't change a calendar, and a key or a stranger can't even read one" {
+  with_server(() => {
+    add_gb(hire("ann", "clerk"))
+    (auditor, booking_system) = (hire("bo", "auditor"), issue_key().1)
+    for (client, status) in [(auditor, 403), (copy booking_system, 401), (anonymous(), 401)] {
+      expect client.post("/calendars", `{"code":"US"}`).status() == status
+      expect client.post("/calendars/GB/years", gb_2028()).status() == status
+      expect client.delete("/calendars/GB").status() == status
+    }
+
+    for path in ["/calendars", "/calendars/GB"] {
+      expect booking_system.get(path).status() == 401 and anonymous().get(path).status() == 401
+    }
+  })
+}
+
+test "a calendar is deleted with its own years, and can be added again with none" {
+  with_server(() => {
+    clerk = hire("ann", "clerk")
+    add_gb(clerk)
+    expect clerk.post("/calendars", `{"code":"US"}`).status() == 201
+    expect clerk.post("/calendars/US/years", gb_2027()).int_at("years.size") == 1
+
+    expect clerk.delete("/calendars/GB").status() == 204
+    expect clerk.get("/calendars/GB").status() == 404
+    expect clerk.delete("/calendars/GB").status() == 404
+    expect test_db.rows("select year from calendar_year").size == 1
+
+    expect clerk.post("/calendars", `{"code":"GB"}`).status() == 201
+    expect clerk.get("/calendars/GB").json_at("years") == "[]"
+  })
+}
