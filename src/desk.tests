@@ -6,6 +6,7 @@ import server/scenarios { Reply, TestClient, anonymous, as_user }
 import server/test_db
 import ./database
 import ./main
+import ./samples
 
 pub fn with_server(scene: fn()) {
   settings: List<Text> = ["ADMIN_NAME=admin", "ADMIN_PASSWORD={password_of("admin")}"]
@@ -68,13 +69,8 @@ pub fn year_of(year: Int, holidays: [Text]) -> Text {
   json.object().put("year", year).put("holidays", holidays.map(day => "{year}-{day}")).finish()
 }
 
-pub fn gb_2027() -> Text {
-  year_of(2027, ["01-01", "03-26", "03-29", "05-03", "05-31", "08-30", "12-27", "12-28"])
-}
-
-pub fn gb_2028() -> Text {
-  year_of(2028, ["01-03", "04-14", "04-17", "05-01", "05-29", "08-28", "12-25", "12-26"])
-}
+pub fn gb_2027() -> Text { year_of(2027, samples.holidays_2027) }
+pub fn gb_2028() -> Text { year_of(2028, samples.holidays_2028) }
 
 // Adds the calendar GB, with only 2027.
 pub fn add_gb(clerk: TestClient) {
