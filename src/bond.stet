@@ -27,7 +27,7 @@ pub Frequency is Json
 pub Frequency is Row
 
 // Coupons are counted back from maturity. Each is on `coupon_day`, or on the last day of a month
-// that's shorter than that.
+// that's shorter than that. If there's a `calendar`, `ex_coupon_days` counts its business days.
 pub data Bond {
   coupon_rate: Rate,
   frequency: Frequency,
@@ -36,6 +36,7 @@ pub data Bond {
   maturity_date: Date,
   coupon_day: DayOfMonth,
   ex_coupon_days: ExCouponDays,
+  calendar: Code? = none,
 }
   where @issue_date.year >= 1, "issue_date must be after year 0",
     @issue_date < @maturity_date, "maturity_date must be after issue_date",
@@ -44,7 +45,7 @@ pub data Bond {
     "ex_coupon_days must be under 28 for each month between coupons",
     @coupon_rate > 0 or @ex_coupon_days == 0, "a bond with no coupon has no ex_coupon_days"
 
-pub Bond is Json
+pub Bond is Json { writes_null = true }
 pub Bond is Row
 
 // The coupon dates on either side of a day. In a short first period, `start` is before the issue.

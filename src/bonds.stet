@@ -12,6 +12,7 @@ import server/tables
 import server/verbs { Verbs }
 import ./access { Clerk }
 import ./bond { Bond, Code }
+import ./calendars
 
 pub fn add_routes(edit router: http.Router<Text>) {
   router.change("POST /bonds", add_bond)
@@ -41,13 +42,18 @@ data NewBond is Json { code: Code, terms: Flat<Bond> }
 
 fn add_bond(_: Clerk, edit tx: Tx, new: NewBond) -> Created<Listed> {
   terms = new.terms.value
+  if terms.calendar is some(calendar) and not calendars.hold(edit tx, calendar) {
+    fail error.new(422, "no calendar has that code", code: "unknown_calendar")
+  }
+
   Created(
     tx.execute_one<Listed>("""
       insert into {Bonds.rows()}
-        (code, coupon_rate, frequency, day_count, issue_date, maturity_date, coupon_day, ex_coupon_days)
+        (code, coupon_rate, frequency, day_count, issue_date, maturity_date, coupon_day,
+          ex_coupon_days, calendar)
       values (
         {new.code}, {terms.coupon_rate}, {terms.frequency}, {terms.day_count}, {terms.issue_date},
-        {terms.maturity_date}, {terms.coupon_day}, {terms.ex_coupon_days})
+        {terms.maturity_date}, {terms.coupon_day}, {terms.ex_coupon_days}, {terms.calendar})
       on conflict (code) do nothing returning *
       """)
       else fail error.conflict("a bond already has that code", code: "code_taken")

@@ -1,6 +1,6 @@
 import keys { FakeKeys }
 import server/scenarios
-import ./desk { hire, sample_bond, with_server }
+import ./desk { gilt_desk, hire, sample_bond, sample_gilt, with_server }
 
 with scenarios, Keys, KeyChecks = FakeKeys.with_keys([("DATABASE_URL", "".bytes)])
 
@@ -35,5 +35,33 @@ test "terms that make no sense are refused, with the reason" {
       reply = clerk.post("/bonds", sample_bond.replace(good, bad))
       expect reply.status() == 400 and reply.contains(reason)
     }
+  })
+}
+
+test "a bond shows its calendar, or null, and can't name an unknown one" {
+  with_server(() => {
+    clerk = gilt_desk()
+    expect clerk.post("/bonds", sample_bond).json_at("calendar") == "null"
+    expect clerk.get("/bonds/GILT").text_at("calendar") == "GB"
+    listed = clerk.get("/bonds")
+    expect listed.json_at("items.0.calendar") == "null"
+    expect listed.text_at("items.1.calendar") == "GB"
+
+    other = sample_gilt.replace("GILT", "OTHER")
+    unknown = clerk.post("/bonds", other.replace("GB", "XX"))
+    expect unknown.status() == 422 and unknown.text_at("code") == "unknown_calendar"
+    expect clerk.post("/bonds", other.replace("GB", "")).status() == 400
+    expect clerk.post("/bonds", other.replace(`days":7`, `days":168`)).status() == 400
+    expect clerk.post("/bonds", other.replace(`"GB"`, "null")).json_at("calendar") == "null"
+  })
+}
+
+test "a calendar can't be deleted while a bond names it, even one with no trades" {
+  with_server(() => {
+    clerk = gilt_desk()
+    expect clerk.delete("/calendars/GB").status() == 409
+    expect clerk.get("/calendars/GB").int_at("years.size") == 1
+    expect clerk.delete("/bonds/GILT").status() == 204
+    expect clerk.delete("/calendars/GB").status() == 204
   })
 }

@@ -89,7 +89,7 @@ fn add_year(clerk: Clerk, edit tx: Tx, code: Code, new: NewYear) -> Created<Cale
   Created(find(edit tx, code))
 }
 
-// Its years go with it.
+// Its years go with it. While a bond names it, the foreign key refuses with 409.
 fn delete_calendar(_: Clerk, edit tx: Tx, code: Code) {
   tx.must_change("delete from {Calendars.rows()} where code = {code}")
 }

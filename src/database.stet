@@ -113,5 +113,14 @@ pub Migrations is db.Schema {
       "calendar_year",
       "not exists (select 1 from calendar where calendar.code = old.calendar)",
     ),
+
+    // An older build would count these bonds' ex-coupon days as calendar days, so it mustn't start.
+    db.step(
+      "add_bond_calendar",
+      """
+        alter table bond add column calendar text references calendar;
+        create index bond_by_calendar on bond (calendar)
+        """,
+    ).block_rollback(),
   ]
 }

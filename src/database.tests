@@ -4,7 +4,7 @@ import keys { FakeKeys }
 import sql
 import server/scenarios
 import server/test_db
-import ./desk { add_gb, book_sample, open_desk, with_server }
+import ./desk { book_sample, gilt_desk, open_desk, with_server }
 
 with scenarios, Keys, KeyChecks = FakeKeys.with_keys([("DATABASE_URL", "".bytes)])
 
@@ -56,13 +56,15 @@ test "the database itself refuses to change or remove what's recorded" {
   })
 }
 
-test "the database itself refuses to change a year, or to remove it from its calendar" {
+test "the database itself refuses to change a year, or to take one from a bond" {
   with_server(() => {
-    add_gb(open_desk())
+    _ = gilt_desk()
     before = test_db.read_rows()
     expect outcome("update calendar_year set holidays = '\{}'").contains("rule year_is_final")
     expect outcome("delete from calendar_year").contains("rule year_is_kept")
     expect outcome("truncate calendar_year").contains("55000")
+    expect outcome("delete from calendar").contains("bond_calendar_fkey")
+    expect outcome("update bond set calendar = null").contains("rule bond_is_final")
     expect test_db.read_rows() == before
   })
 }

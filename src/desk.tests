@@ -77,3 +77,18 @@ pub fn add_gb(clerk: TestClient) {
   expect clerk.post("/calendars", `{"code":"GB"}`).status() == 201
   expect clerk.post("/calendars/GB/years", gb_2027()).status() == 201
 }
+
+// It pays on 7 June and 7 December, and goes ex-coupon 7 of GB's business days before.
+pub const sample_gilt: Str = """
+  \{"code":"GILT","coupon_rate":4.25,"frequency":"semiannual","day_count":"actual_actual",
+  "issue_date":"2025-06-07","maturity_date":"2035-06-07","coupon_day":7,"ex_coupon_days":7,
+  "calendar":"GB"}
+  """
+
+// Returns a clerk, who has entered GB and the bond.
+pub fn gilt_desk(bond: Str = sample_gilt) -> TestClient {
+  clerk = hire("ann", "clerk")
+  add_gb(clerk)
+  expect clerk.post("/bonds", bond).status() == 201
+  clerk
+}
