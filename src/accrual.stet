@@ -3,6 +3,8 @@ import json { Json }
 import sql { Row }
 import time { Date }
 import ./bond { Bond, Frequency, Period, Rate }
+import ./coupons { is_ex_coupon }
+import ./holidays { Holidays }
 
 pub type Money = Decimal(2)
 
@@ -18,18 +20,29 @@ pub data Terms { quantity: Quantity, price: Price, settlement_date: Date }
 pub Terms is Json
 pub Terms is Row
 
-pub type Refusal = not_outstanding
+pub type Refusal = not_outstanding | holidays_missing(year: Int) | not_a_business_day
 
-pub fn accrued(bond: Bond, terms: Terms) -> Money {
+// `holidays` are those of the bond's calendar, and are ignored if it has none.
+pub fn accrued(bond: Bond, holidays: Holidays, terms: Terms) -> Money {
   spec day = terms.settlement_date
   claim never panics
-  claim succeeds == is_fair(bond, terms)
+  claim succeeds == is_fair(bond, holidays, terms)
   claim (fails :not_outstanding) == (day < bond.issue_date or day >= bond.maturity_date)
-  claim if succeeds { is_interest(result.units, bond, terms, bond.period_of(day)) }
+  claim (fails :not_a_business_day)
+    == (bond.calendar is not none and has_years(bond, holidays, day) and not holidays.is_open(day))
+  claim if fails :holidays_missing(missing) {
+    not holidays.by_year.has(missing)
+      and missing
+        == if holidays.by_year.has(day.year) { bond.period_of(day).end.year } else { day.year }
+  }
+
+  claim if succeeds {
+    is_interest(result.units, bond, holidays, terms, bond.period_of(day))
+  }
 
   // It's negative exactly when settlement is ex-coupon and the interest rounds to a cent or more.
   claim if succeeds {
-    if not is_ex_coupon(bond, day) {
+    if not is_ex_coupon(bond, holidays, day) {
       result >= 0
     } else if earns_a_cent_by_coupon(bond, terms, bond.period_of(day)) {
       result < 0
@@ -42,8 +55,15 @@ pub fn accrued(bond: Bond, terms: Terms) -> Money {
   if not bond.is_outstanding(settles) { fail Refusal.not_outstanding }
 
   period = bond.period_of(settles)
-  misses_coupon = time.days_between(settles, period.end) <= bond.ex_coupon_days
-  days = if misses_coupon {
+  if bond.calendar is not none {
+    if holidays.missing_year(settles, period.end) is some(missing) {
+      fail Refusal.holidays_missing(missing)
+    }
+
+    if not holidays.is_business_day(settles) { fail Refusal.not_a_business_day }
+  }
+
+  days = if coupons.misses_coupon(bond, holidays, settles) {
     -bond.day_count.days(settles, period.end)
   } else {
     bond.day_count.days(max(period.start, bond.issue_date), settles)
@@ -67,20 +87,20 @@ fn interest_in_cents(quantity: Quantity, rate: Rate, days: Int, year: Int) -> In
 
 // Nobody is charged for more than one coupon period. So any accrual has at most 15 digits, and fits
 // the ledger's column.
-pub proof fn never_overcharges(bond: Bond, terms: Terms) {
-  claim if accrued(bond, terms) returns amount {
+pub proof fn never_overcharges(bond: Bond, holidays: Holidays, terms: Terms) {
+  claim if accrued(bond, holidays, terms) returns amount {
     is_at_most(amount.units, terms.quantity * bond.coupon_rate.units, longest_period(bond))
       and -10_000_000_000_000 < amount < 10_000_000_000_000
   }
 
-  if accrued(bond, terms) returns amount {
+  if accrued(bond, holidays, terms) returns amount {
     day = terms.settlement_date
     period = bond.period_of(day)
 
     rounds_within_period(
       amount.units,
       terms.quantity * bond.coupon_rate.units,
-      days_due(bond, day, period),
+      days_due(bond, holidays, day, period),
       year_of(bond, period),
       longest_period(bond),
     )
@@ -90,18 +110,27 @@ pub proof fn never_overcharges(bond: Bond, terms: Terms) {
 // ## What the claims mean
 
 // Terms that the desk has to accept, whatever their accrual comes to.
-pub spec fn is_fair(bond: Bond, terms: Terms) -> Bool {
-  bond.issue_date <= terms.settlement_date < bond.maturity_date
+pub spec fn is_fair(bond: Bond, holidays: Holidays, terms: Terms) -> Bool {
+  day = terms.settlement_date
+  bond.issue_date <= day < bond.maturity_date
+    and (bond.calendar is none or (has_years(bond, holidays, day) and holidays.is_open(day)))
 }
 
-spec fn is_ex_coupon(bond: Bond, day: Date) -> Bool {
-  any coupon: Date {
-    bond.is_on_schedule(coupon) and 0 < time.days_between(day, coupon) <= bond.ex_coupon_days
-  }
+// The years of settlement and of the coming coupon have both been entered.
+spec fn has_years(bond: Bond, holidays: Holidays, day: Date) -> Bool {
+  bond.is_outstanding(day)
+    and holidays.by_year.has(day.year)
+    and holidays.by_year.has(bond.period_of(day).end.year)
 }
 
-spec fn is_interest(cents: Int, bond: Bond, terms: Terms, period: Period) -> Bool {
-  days = days_due(bond, terms.settlement_date, period)
+spec fn is_interest(
+  cents: Int,
+  bond: Bond,
+  holidays: Holidays,
+  terms: Terms,
+  period: Period,
+) -> Bool {
+  days = days_due(bond, holidays, terms.settlement_date, period)
   year = year_of(bond, period)
   is_rounded_half_even(cents, terms.quantity * bond.coupon_rate.units * days, 1_000_000 * year)
 }
@@ -113,9 +142,9 @@ spec fn earns_a_cent_by_coupon(bond: Bond, terms: Terms, period: Period) -> Bool
   2 * terms.quantity * bond.coupon_rate.units * days > 1_000_000 * year_of(bond, period)
 }
 
-spec fn days_due(bond: Bond, day: Date, period: Period) -> Int {
+spec fn days_due(bond: Bond, holidays: Holidays, day: Date, period: Period) -> Int {
   since = if period.start < bond.issue_date { bond.issue_date } else { period.start }
-  if is_ex_coupon(bond, day) {
+  if is_ex_coupon(bond, holidays, day) {
     -bond.day_count.defined_days(day, period.end)
   } else {
     bond.day_count.defined_days(since, day)

@@ -3,7 +3,7 @@ import ./day_count { DayCount }
 import ./samples { date, five_percent }
 
 fn on(day: Str, bond: Bond = five_percent(), quantity: Quantity = 1_000_000) -> Money {
-  accrued(bond, Terms { quantity, price: 100, settlement_date: date(day) })
+  accrued(bond, Holidays {}, Terms { quantity, price: 100, settlement_date: date(day) })
 }
 
 fn counting(day_count: DayCount) -> Bond { Bond { ..five_percent(), day_count } }

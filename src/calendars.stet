@@ -14,6 +14,7 @@ import server/verbs { Verbs }
 import ./access { Clerk }
 import ./bond { Code }
 import ./history { Stamp }
+import ./holidays { Holidays }
 
 pub fn add_routes(edit router: http.Router<Text>) {
   router.change("POST /calendars", add_calendar)
@@ -44,15 +45,17 @@ pub fn hold(edit tx: Tx, code: Str) -> Bool {
   tx.one<Text>("select code from {Calendars.rows()} where code = {code} for key share") is not none
 }
 
+fn years_of(edit tx: Tx, code: Str) -> List<EnteredYear> {
+  tx.all<EnteredYear>("select * from {Years.rows()} where calendar = {code} order by year")
+}
+
+pub fn holidays_of(edit tx: Tx, code: Str) -> Holidays {
+  Holidays { by_year: Map.of(years_of(edit tx, code), entered => (entered.year, entered.holidays)) }
+}
+
 fn find(edit tx: Tx, code: Str) -> Calendar {
-  Calendar {
-    code: error.found(
-      tx.one<Id<Calendars>>("select code from {Calendars.rows()} where code = {code}")
-    ),
-    years: tx.all<EnteredYear>(
-      "select * from {Years.rows()} where calendar = {code} order by year"
-    ),
-  }
+  found = tx.one<Id<Calendars>>("select code from {Calendars.rows()} where code = {code}")
+  Calendar { code: error.found(found), years: years_of(edit tx, code) }
 }
 
 fn add_calendar(_: Clerk, edit tx: Tx, new: Named) -> Created<Calendar> {

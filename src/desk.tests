@@ -92,3 +92,12 @@ pub fn gilt_desk(bond: Str = sample_gilt) -> TestClient {
   expect clerk.post("/bonds", bond).status() == 201
   clerk
 }
+
+// Its reference is the day that it settles on.
+pub fn gilt_trade(day: Str) -> Text {
+  sample_trade
+    .replace("DESK-2035", "GILT")
+    .replace("1000000", "10000000")
+    .replace("2027-01-07", day)
+    .replace("T-1", day)
+}

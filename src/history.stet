@@ -7,6 +7,7 @@ import sql { Row }
 import time { Date }
 import ./accrual { Money, Price, Quantity, Refusal, Terms }
 import ./bond { Bond }
+import ./holidays { Holidays }
 
 // Who did something, and when.
 pub data Stamp is Json, Row { recorded_by: Text, recorded_at: Moment }
@@ -36,6 +37,7 @@ pub data Entry is Row {
 // Each Map is keyed by its rows' numbers within the trade.
 pub data History {
   bond: Bond,
+  holidays: Holidays = Holidays {},  // Those of the bond's calendar.
   trade: Trade? = none,
   amendments: Map<Int, Amendment> = Map(),
   cancellation: Stamp? = none,
@@ -66,7 +68,7 @@ pub fn History.book(edit self, trade: Trade) {
 
   // Fair terms are always booked, once, and are kept as they were sent.
   claim if (old self).is_valid() {
-    succeeds == ((old @trade) is none and accrual.is_fair(@bond, trade.terms))
+    succeeds == ((old @trade) is none and accrual.is_fair(@bond, @holidays, trade.terms))
   }
 
   claim if succeeds and (old self).is_valid() {
@@ -79,7 +81,7 @@ pub fn History.book(edit self, trade: Trade) {
     fail error.conflict("the trade is already booked")
   }
 
-  amount = accrued_or_refuse(@bond, trade.terms)
+  amount = accrued_or_refuse(@bond, @holidays, trade.terms)
   @trade = trade
   @post(Entry { event: :booking, kind: :accrual, terms: trade.terms, amount, stamp: trade.stamp })
 }
@@ -141,7 +143,7 @@ pub fn History.amend(edit self, changes: Changes, stamp: Stamp) {
     settlement_date: changes.settlement_date else was.settlement_date,
   }
 
-  amount = accrued_or_refuse(@bond, terms)
+  amount = accrued_or_refuse(@bond, @holidays, terms)
   maps.insert(edit @amendments, number, Amendment { terms, stamp })
   @reverse(:amendment, number, was, stamp)
   @post(Entry { event: :amendment, amendment: number, kind: :accrual, terms, amount, stamp })
@@ -176,7 +178,7 @@ spec fn History.can_amend(self, changes: Changes) -> Bool {
   @cancellation is none
     and @amendments.size < 1_000
     and (changes.number is none or changes.number == @amendments.size + 1)
-    and accrual.is_fair(@bond, asked)
+    and accrual.is_fair(@bond, @holidays, asked)
 }
 
 pub fn History.cancel(edit self, stamp: Stamp) {
@@ -202,7 +204,7 @@ pub fn History.try_edit(edit self, changes: Changes?, stamp: Stamp) {
   claim never panics
 
   proof {
-    if @latest_terms() is some(terms) { accrual.never_overcharges(@bond, terms) }
+    if @latest_terms() is some(terms) { accrual.never_overcharges(@bond, @holidays, terms) }
   }
 
   // The sum is one accrual, so it's small enough to reverse.
@@ -239,8 +241,8 @@ fn History.post(edit self, entry: Entry) {
   maps.insert(edit @entries, @entries.size + 1, entry)
 }
 
-fn accrued_or_refuse(bond: Bond, terms: Terms) -> Money {
-  accrual.accrued(bond, terms) catch refusal { fail explain(refusal) }
+fn accrued_or_refuse(bond: Bond, holidays: Holidays, terms: Terms) -> Money {
+  accrual.accrued(bond, holidays, terms) catch refusal { fail explain(refusal) }
 }
 
 fn explain(refusal: Refusal) -> error.Error {
@@ -249,6 +251,16 @@ fn explain(refusal: Refusal) -> error.Error {
       422,
       "settlement must be on or after the bond's issue date, and before it matures",
       code: "not_outstanding",
+    )
+    :holidays_missing(year) => error.new(
+      422,
+      "the holidays for {year} haven't been entered in the bond's calendar",
+      code: "holidays_missing",
+    )
+    :not_a_business_day => error.new(
+      422,
+      "settlement must be on a business day, by the bond's calendar",
+      code: "not_a_business_day",
     )
   }
 }
@@ -267,7 +279,7 @@ fn History.adds_up(self) -> Bool {
 
   if @cancellation is not none { return @net_cents() == 0 }
   terms = @latest_terms() else return false
-  due = accrual.accrued(@bond, terms) catch _ { return false }
+  due = accrual.accrued(@bond, @holidays, terms) catch _ { return false }
   @net_cents() == due.units
 }
 
@@ -304,7 +316,7 @@ fn History.accrues(
   terms: Terms,
   stamp: Stamp,
 ) -> Bool {
-  amount = accrual.accrued(@bond, terms) catch _ { return false }
+  amount = accrual.accrued(@bond, @holidays, terms) catch _ { return false }
   @entries.get(at) == Entry { event, amendment, kind: :accrual, terms, amount, stamp }
 }
 
@@ -335,8 +347,8 @@ spec fn History.event_count(self) -> Int {
 }
 
 // A trade starts with no rows, which keeps both rules. `keep_rules` carries them on from there.
-pub proof fn starts_sound(bond: Bond) {
-  claim History { bond }.is_valid() and History { bond }.is_itemized()
+pub proof fn starts_sound(bond: Bond, holidays: Holidays) {
+  claim History { bond, holidays }.is_valid() and History { bond, holidays }.is_itemized()
 }
 
 // Every edit that's saved goes through here, so these claims are proved of each, including any
@@ -344,7 +356,7 @@ pub proof fn starts_sound(bond: Bond) {
 pub fn History.keep_rules(edit self, change: pure fn(edit History) fails error.Error) {
   claim if succeeds and (old self).is_valid() { @is_valid() }
   claim if succeeds and (old self).is_valid() and (old self).is_itemized() { @is_itemized() }
-  claim @bond == old @bond
+  claim @bond == old @bond and identical(@holidays, old @holidays)
   claim if (old @trade) is not none { @trade == old @trade }
   claim keeps_rows(old @amendments, @amendments) and keeps_rows(old @entries, @entries)
 
@@ -364,6 +376,6 @@ pub fn History.keep_rules(edit self, change: pure fn(edit History) fails error.E
   claim if (old @cancellation) is not none { identical(self, old self) }
 
   // A new field won't compile until it's listed here. Decide what its rules are then.
-  History { bond: _, trade: _, amendments: _, cancellation: _, entries: _ } = self
+  History { bond: _, holidays: _, trade: _, amendments: _, cancellation: _, entries: _ } = self
   change(edit self)
 }

@@ -48,7 +48,9 @@ test "after any edits, the entries are each accrual in turn and its exact revers
       history.apply(changes)
       amounts.push(-amounts[amounts.size - 1])
       (terms, is_live) = (wanted, changes is not none)
-      if is_live { amounts.push(accrual.accrued(five_percent(), terms)) }
+      if is_live {
+        amounts.push(accrual.accrued(five_percent(), Holidays {}, terms))
+      }
     }
 
     expect history.entries.values().map(entry => entry.amount) == amounts

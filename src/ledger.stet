@@ -10,7 +10,9 @@ import server/tables
 import ./accrual { Money, Terms }
 import ./bond { Bond }
 import ./bonds
+import ./calendars
 import ./history { Entry, History, Stamp }
+import ./holidays { Holidays }
 
 pub type Trades {}
 Trades is tables.Shared { name = "trade" }
@@ -44,9 +46,18 @@ pub fn update(edit tx: Tx, id: Int, bond: Bond, change: pure fn(edit History) fa
   claim if succeeds { History.keep_rules returned _ }
 
   key = db_group.key(["{id}"])
-  _ = db_group.update(edit tx, key, History { bond }, tables_of, History.is_valid, history => {
+  empty = History { bond, holidays: holidays_in_turn(edit tx, id, bond) }
+  _ = db_group.update(edit tx, key, empty, tables_of, History.is_valid, history => {
     history.keep_rules(change)
   })
+}
+
+// This waits for the trade's earlier edits before it reads the calendar. Otherwise one of them
+// could move the trade into a year that was entered since.
+fn holidays_in_turn(edit tx: Tx, id: Int, bond: Bond) -> Holidays {
+  calendar = bond.calendar else return Holidays {}
+  _ = tx.one<Int>("select id from {Trades.rows()} where id = {id} for no key update")
+  calendars.holidays_of(edit tx, calendar)
 }
 
 // Returns false if a trade has that reference. Any other booking of it waits here until this one

@@ -1,0 +1,36 @@
+// Who gets a bond's coupon.
+import time { Date }
+import ./bond { Bond }
+import ./holidays { Holidays }
+
+// Whether a buyer who settles on `day` misses the coming coupon. It counts back no further than
+// `day`, so it needs no earlier year, even if the ex-coupon period starts in one.
+pub fn misses_coupon(bond: Bond, holidays: Holidays, day: Date) -> Bool {
+  require bond.is_outstanding(day)
+  claim never panics
+  claim result == is_ex_coupon(bond, holidays, day)
+
+  period = bond.period_of(day)
+  if bond.ex_coupon_days == 0 or day == period.start { return false }
+  if bond.calendar is none {
+    return time.days_between(day, period.end) <= bond.ex_coupon_days
+  }
+
+  holidays.count_back(period.end, bond.ex_coupon_days, day) == day
+}
+
+// ## What the claims mean
+
+// With a calendar, a day is on or after the Nth business day before the coupon if fewer than N lie
+// between the two.
+pub spec fn is_ex_coupon(bond: Bond, holidays: Holidays, day: Date) -> Bool {
+  if bond.calendar is none {
+    return any coupon: Date {
+      bond.is_on_schedule(coupon) and 0 < time.days_between(day, coupon) <= bond.ex_coupon_days
+    }
+  }
+
+  bond.is_outstanding(day)
+    and not bond.is_on_schedule(day)
+    and holidays.open_between(day, bond.period_of(day).end) < bond.ex_coupon_days
+}
