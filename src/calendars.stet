@@ -31,7 +31,7 @@ Calendars is row_ids.Table {
   fn column() -> row_ids.Column { Calendars.whole().ids_in("code") }
 }
 
-type Years {}
+pub type Years {}
 Years is tables.Shared { name = "calendar_year" }
 
 data Named is Json, Row { code: Code }
@@ -39,6 +39,8 @@ data EnteredYear is Json, Row { year: Int, holidays: List<Date>, stamp: Flat<Sta
 
 data Calendar is Json { code: Id<Calendars>, years: List<EnteredYear> }
 Calendar is row_ids.Searchable { skip years }  // They're only ever deleted with it.
+
+pub fn all_years() -> sql.Rows<Years> { Years.rows().read_only() }
 
 // Returns false if there's no such calendar. If there is, it can't be deleted until the commit.
 pub fn hold(edit tx: Tx, code: Str) -> Bool {

@@ -3,6 +3,7 @@ import error
 import format { Flat }
 import json { Json }
 import sql { Row }
+import time { Date }
 import server/db { Page, Tx }
 import server/db_group
 import server/row_ids { Id }
@@ -11,6 +12,7 @@ import ./accrual { Money, Terms }
 import ./bond { Bond }
 import ./bonds
 import ./calendars
+import ./coupons
 import ./history { Entry, History, Stamp }
 import ./holidays { Holidays }
 
@@ -82,7 +84,7 @@ pub fn bond_of(edit tx: Tx, id: Int) -> Bond {
 // ## Reading
 
 // A trade as it stands. `net_accrued` is the sum of its entries.
-pub data Summary is Json, Row {
+pub data Summary is Json {
   id: Id<Trades>,
   reference: Text,
   bond: Text,
@@ -90,32 +92,82 @@ pub data Summary is Json, Row {
   amendments: Int,
   is_cancelled: Bool,
   net_accrued: Money,
+  coupon_date: Date,
+  is_ex_coupon: Bool,
 }
 
-fn summaries() -> sql.Rows<Summary> {
+// What a Summary is made from. The coming coupon is at most a year after settlement, so it takes
+// just two years of the bond's calendar.
+data Standing is Row {
+  id: Id<Trades>,
+  reference: Text,
+  code: Text,
+  bond: Bond,
+  terms: Terms,
+  amendments: Int,
+  is_cancelled: Bool,
+  net_accrued: Money,
+  holidays_that_year: List<Date>?,
+  holidays_next_year: List<Date>?,
+}
+
+fn standings() -> sql.Rows<Standing> {
   """
-    select trade.id, trade.reference, bond.code as bond,
+    select trade.id, trade.reference, bond.code, bond.coupon_rate, bond.frequency, bond.day_count,
+      bond.issue_date, bond.maturity_date, bond.coupon_day, bond.ex_coupon_days, bond.calendar,
       coalesce(latest.quantity, trade.quantity) as quantity,
       coalesce(latest.price, trade.price) as price,
-      coalesce(latest.settlement_date, trade.settlement_date) as settlement_date,
+      settles.settlement_date,
       coalesce(latest.number, 0) as amendments,
       exists (select 1 from {Cancellations.rows()} where cancellation.trade_id = trade.id)
         as is_cancelled,
       (select coalesce(sum(entry.amount), 0) from {Entries.rows()} where entry.trade_id = trade.id)
-        as net_accrued
+        as net_accrued,
+      (select calendar_year.holidays from {calendars.all_years()}
+        where calendar_year.calendar = bond.calendar
+          and calendar_year.year = extract(year from settles.settlement_date)::int)
+        as holidays_that_year,
+      (select calendar_year.holidays from {calendars.all_years()}
+        where calendar_year.calendar = bond.calendar
+          and calendar_year.year = extract(year from settles.settlement_date)::int + 1)
+        as holidays_next_year
     from {Trades.rows()} join {bonds.all()} on bond.id = trade.bond_id
     left join lateral (
       select * from {Amendments.rows()} where amendment.trade_id = trade.id
       order by amendment.number desc limit 1) latest on true
+    cross join lateral (
+      select coalesce(latest.settlement_date, trade.settlement_date) as settlement_date) settles
     """
 }
 
-pub fn summary(edit tx: Tx, id: Int) -> Summary { error.found(tx.find<Summary>(summaries(), id)) }
+fn Standing.summary(self) -> Summary {
+  day = @terms.settlement_date
+  var holidays = Holidays {}
+  if @holidays_that_year is some(dates) { holidays.by_year[day.year] = dates }
+  if @holidays_next_year is some(dates) { holidays.by_year[day.year + 1] = dates }
+
+  Summary {
+    id: @id,
+    reference: @reference,
+    bond: @code,
+    terms: Flat(@terms),
+    amendments: @amendments,
+    is_cancelled: @is_cancelled,
+    net_accrued: @net_accrued,
+    coupon_date: @bond.period_of(day).end,
+    is_ex_coupon: coupons.misses_coupon(@bond, holidays, day),
+  }
+}
+
+pub fn summary(edit tx: Tx, id: Int) -> Summary {
+  error.found(tx.find<Standing>(standings(), id)).summary()
+}
 
 pub fn list(edit tx: Tx, reference: Str?, wanted: db.PageRequest) -> Page<Summary> {
-  var rows = summaries()
+  var rows = standings()
   if reference is some(text) { rows = rows.where("reference = {text}") }
-  tx.page<Summary>(rows, "id", wanted)
+  page = tx.page<Standing>(rows, "id", wanted)
+  Page { items: page.items.map(standing => standing.summary()), next: page.next }
 }
 
 pub data NumberedAmendment is Json, Row { number: Int, terms: Flat<Terms>, stamp: Flat<Stamp> }

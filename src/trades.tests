@@ -75,7 +75,8 @@ test "each amendment reverses the last accrual, and posts one for the new terms"
     last = clerk.post("{trade}/amendments", `{"price":101.25}`)
     expect last.body
       == `{"id":1,"reference":"T-1","bond":"DESK-2035","quantity":2000000,"price":101.25000000,`
-        + `"settlement_date":"2027-03-08","amendments":3,"is_cancelled":false,"net_accrued":-1933.70}`
+        + `"settlement_date":"2027-03-08","amendments":3,"is_cancelled":false,"net_accrued":-1933.70,`
+        + `"coupon_date":"2027-03-15","is_ex_coupon":true}`
     expect entries() == [
       "booking accrual 15745.86",
       "amendment reversal -15745.86",
@@ -176,6 +177,7 @@ test "an ex-coupon trade that counts no days is booked at 0.00, and can be cance
     clerk = month_end_desk("thirty_e_360")
     expect accepted(clerk.post("/trades", booking(5_000_000, "2027-03-30"))) == "0.00"
     expect downloaded(clerk) == ["booking,,accrual,0.00,0.00"]
+    expect clerk.get("/trades/1").json_at("is_ex_coupon") == "true"
 
     expect accepted(clerk.post("/trades/1/cancellation", "")) == "0.00"
     expect downloaded(clerk) == ["booking,,accrual,0.00,0.00", "cancellation,,reversal,0.00,0.00"]
