@@ -93,3 +93,19 @@ pub fn Bond.period_of(self, day: Date) -> Period {
   if @coupon_date(periods) <= day { periods -= 1 }
   Period { start: @coupon_date(periods + 1), end: @coupon_date(periods) }
 }
+
+pub type Year = Int where 1 <= it <= 9999
+
+// The periods whose coupons are paid in `year`, in order.
+pub fn Bond.periods_ending_in(self, year: Year) -> List<Period> {
+  var found = List<Period>()
+  for month in 1..13 {
+    months_left = month_number(@maturity_date) - (year * 12 + month)
+    if months_left < 0 or months_left % @frequency.months != 0 { continue }
+    periods = months_left / @frequency.months
+    end = @coupon_date(periods)
+    if end > @issue_date { found.push(Period { start: @coupon_date(periods + 1), end }) }
+  }
+
+  found
+}

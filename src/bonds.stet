@@ -11,13 +11,17 @@ import server/row_ids { Id }
 import server/tables
 import server/verbs { Verbs }
 import ./access { Clerk }
-import ./bond { Bond, Code }
+import ./bond { Bond, Code, Year }
 import ./calendars
+import ./coupons { Coupon }
+import ./history
+import ./holidays { Holidays }
 
 pub fn add_routes(edit router: http.Router<Text>) {
   router.change("POST /bonds", add_bond)
   router.read("GET /bonds", list_bonds)
   router.query("GET /bonds/:code", show_bond)
+  router.query("GET /bonds/:code/coupons", list_coupons)
   router.change("DELETE /bonds/:code", delete_bond)
 }
 
@@ -64,8 +68,28 @@ fn list_bonds(_: SignedIn<Text>, paging: owned.Wanted<100>) -> Page<Listed> {
   db.page<Listed>(Bonds.rows(), "code", paging.page())
 }
 
-fn show_bond(_: SignedIn<Text>, edit tx: Tx, code: Code) -> Listed {
+fn find(edit tx: Tx, code: Str) -> Listed {
   error.found(tx.one<Listed>("select * from {Bonds.rows()} where code = {code}"))
+}
+
+fn show_bond(_: SignedIn<Text>, edit tx: Tx, code: Code) -> Listed { find(edit tx, code) }
+
+data InYear is http.Query { year: Year }
+data Coupons is Json { items: List<Coupon> }
+
+fn list_coupons(_: SignedIn<Text>, edit tx: Tx, code: Code, wanted: InYear) -> Coupons {
+  bond = find(edit tx, code).terms.value
+  holidays = if bond.calendar is some(calendar) {
+    calendars.holidays_of(edit tx, calendar)
+  } else {
+    Holidays {}
+  }
+
+  items = coupons.paid_in(bond, holidays, wanted.year) catch missing {
+    fail history.explain(:holidays_missing(missing.year))
+  }
+
+  Coupons { items }
 }
 
 // This frees the code of a bond that was entered wrongly. Once it has a trade, the foreign key

@@ -1,6 +1,7 @@
 // Who gets a bond's coupon.
+import json { Json }
 import time { Date }
-import ./bond { Bond }
+import ./bond { Bond, Period, Year }
 import ./holidays { Holidays }
 
 // Whether a buyer who settles on `day` misses the coming coupon. It counts back no further than
@@ -17,6 +18,34 @@ pub fn misses_coupon(bond: Bond, holidays: Holidays, day: Date) -> Bool {
   }
 
   holidays.count_back(period.end, bond.ex_coupon_days, day) == day
+}
+
+pub data Coupon { coupon_date: Date, ex_coupon_date: Date? }
+pub Coupon is Json { writes_null = true }
+
+pub data YearMissing { year: Int }
+
+pub fn paid_in(bond: Bond, holidays: Holidays, year: Year) -> List<Coupon> {
+  var found = List<Coupon>()
+  for period in bond.periods_ending_in(year) {
+    found.push(Coupon { coupon_date: period.end, ex_coupon_date: goes_ex(bond, holidays, period) })
+  }
+
+  found
+}
+
+// The first day that's ex-coupon, if any is. In a short first period, it may be before the issue.
+fn goes_ex(bond: Bond, holidays: Holidays, period: Period) -> Date? {
+  if bond.ex_coupon_days == 0 { return none }
+  if bond.calendar is none { return shift(period.end, -bond.ex_coupon_days) }
+
+  first = holidays.count_back(period.end, bond.ex_coupon_days, shift(period.start, 1))
+  if holidays.missing_year(first, shift(period.end, -1)) is some(year) { fail YearMissing { year } }
+  first
+}
+
+fn shift(day: Date, days: Int) -> Date {
+  day.plus_days(days) else panic("it stays inside a coupon period")
 }
 
 // ## What the claims mean

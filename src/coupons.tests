@@ -2,7 +2,7 @@
 import keys { FakeKeys }
 import server/scenarios { Reply, TestClient }
 import server/test_db
-import ./desk { gb_2028, gilt_desk, gilt_trade, sample_gilt, with_server, year_of }
+import ./desk { gb_2028, gilt_desk, gilt_trade, hire, issue_key, sample_gilt, with_server, year_of }
 
 with scenarios, Keys, KeyChecks = FakeKeys.with_keys([("DATABASE_URL", "".bytes)])
 
@@ -23,6 +23,15 @@ fn accepted(reply: Reply) -> Text {
   shown(reply)
 }
 
+fn ask(client: TestClient, year: Int) -> Reply { client.get("/bonds/GILT/coupons?year={year}") }
+
+fn listed(client: TestClient, year: Int) -> List<Text> {
+  reply = ask(client, year)
+  List.filled_by(reply.int_at("items.size"), at => {
+    "{reply.text_at("items.{at}.coupon_date")} from {reply.text_at("items.{at}.ex_coupon_date")}"
+  })
+}
+
 fn refusal(reply: Reply) -> Text {
   expect reply.status() == 422
   reply.text_at("code")
@@ -35,6 +44,7 @@ fn lacks(reply: Reply, year: Int) -> Bool {
 test "a gilt goes ex-coupon seven business days before each coupon" {
   with_server(() => {
     clerk = gilt_desk()
+    expect listed(clerk, 2027) == ["2027-06-07 from 2027-05-26", "2027-12-07 from 2027-11-26"]
     expect accepted(book(clerk, "2027-05-25")) == "197321.43 2027-06-07 false"
     expect accepted(move_to(clerk, "2027-05-26")) == "-14010.99 2027-06-07 true"
     expect accepted(move_to(clerk, "2027-11-25")) == "198565.57 2027-12-07 false"
@@ -68,7 +78,7 @@ test "a booking that lacked a year can be sent again once that's entered" {
   with_server(() => {
     clerk = gilt_desk()
     sender = clerk.with_header("idempotency-key", "booking 1")
-    expect lacks(book(sender, "2027-12-08"), 2028)
+    expect lacks(book(sender, "2027-12-08"), 2028) and lacks(ask(clerk, 2028), 2028)
     expect clerk.post("/calendars/GB/years", gb_2028()).status() == 201
     expect accepted(book(sender, "2027-12-08")) == "1161.20 2028-06-07 false"
   })
@@ -80,6 +90,7 @@ test "an ex-coupon period can start in the year before its coupon" {
   with_server(() => {
     clerk = gilt_desk(january_gilt())
     expect clerk.post("/calendars/GB/years", gb_2028()).status() == 201
+    expect listed(clerk, 2028) == ["2028-01-07 from 2027-12-24", "2028-07-07 from 2028-06-28"]
     expect accepted(book(clerk, "2027-12-23")) == "195176.63 2028-01-07 false"
     expect accepted(book(clerk, "2027-12-24")) == "-16168.48 2028-01-07 true"
   })
@@ -98,9 +109,9 @@ test "each trade in the list goes by its own calendar, on both sides of the new 
     other = gilt_trade("2027-12-24").replace("GILT", "OTHER").replace(`nce":"`, `nce":"other-`)
     _ = clerk.post("/trades", other)
 
-    listed = clerk.get("/trades")
-    expect shown(listed, "items.0.") == "-16168.48 2028-01-07 true"
-    expect shown(listed, "items.1.") == "196331.52 2028-01-07 false"  // 212,500 * 170 / 184
+    page = clerk.get("/trades")
+    expect shown(page, "items.0.") == "-16168.48 2028-01-07 true"
+    expect shown(page, "items.1.") == "196331.52 2028-01-07 false"  // 212,500 * 170 / 184
   })
 }
 
@@ -111,6 +122,7 @@ test "a booking needs no year before its own, even if its ex-coupon period start
     _ = clerk.post("/calendars/LATE/years", gb_2028())
     _ = clerk.delete("/bonds/GILT")
     expect clerk.post("/bonds", january_gilt().replace("GB", "LATE")).status() == 201
+    expect lacks(ask(clerk, 2028), 2027)
     expect accepted(book(clerk, "2028-01-04")) == "-3464.67 2028-01-07 true"
   })
 }
@@ -118,6 +130,7 @@ test "a booking needs no year before its own, even if its ex-coupon period start
 test "a coupon on a Sunday isn't moved, and is counted back from" {
   with_server(() => {
     clerk = gilt_desk(sample_gilt.replace("-06-07", "-03-07"))
+    expect listed(clerk, 2027)[0] == "2027-03-07 from 2027-02-25"
     expect accepted(book(clerk, "2027-02-24")) == "199585.64 2027-03-07 false"
     expect accepted(book(clerk, "2027-02-25")) == "-11740.33 2027-03-07 true"
   })
@@ -132,6 +145,9 @@ test "an ex-coupon period starts no earlier than the day after the previous coup
 
   with_server(() => {
     clerk = gilt_desk(monthly)
+    expect listed(clerk, 2027)
+      == ["2027-05-07 from 2027-04-08", "2027-06-07 from 2027-05-08", "2027-07-07 from 2027-06-08"]
+    expect listed(clerk, 2028).is_empty()
     expect accepted(book(clerk, "2027-05-07")) == "0.00 2027-06-07 false"
     expect accepted(book(clerk, "2027-05-10")) == "-31989.25 2027-06-07 true"
   })
@@ -142,6 +158,7 @@ test "with no ex-coupon days there's no period, but settlement still follows the
     clerk = gilt_desk(sample_gilt.replace(`days":7`, `days":0`))
 
     // 212,500 * 179 / 182
+    expect ask(clerk, 2035).body == `{"items":[{"coupon_date":"2035-06-07","ex_coupon_date":null}]}`
     expect accepted(book(clerk, "2027-06-04")) == "208997.25 2027-06-07 false"
     expect refusal(book(clerk, "2027-06-05")) == "not_a_business_day"
     expect lacks(book(clerk, "2027-12-08"), 2028)
@@ -151,7 +168,53 @@ test "with no ex-coupon days there's no period, but settlement still follows the
 test "a bond with no calendar counts calendar days, and settles on any of them" {
   with_server(() => {
     clerk = gilt_desk(sample_gilt.replace(`"GB"`, "null"))
+    expect listed(clerk, 2027) == ["2027-06-07 from 2027-05-31", "2027-12-07 from 2027-11-30"]
     expect accepted(book(clerk, "2027-05-29")) == "201991.76 2027-06-07 false"
     expect accepted(book(clerk, "2027-05-31")) == "-8173.08 2027-06-07 true"
+  })
+}
+
+test "a coupon on 1 January is listed without its own year, which counting back never reaches" {
+  annual = sample_gilt
+    .replace("semiannual", "annual")
+    .replace("-06-07", "-01-01")
+    .replace(`day":7`, `day":1`)
+
+  with_server(() => {
+    clerk = gilt_desk(annual)
+    expect listed(clerk, 2028) == ["2028-01-01 from 2027-12-21"]
+    expect lacks(book(clerk, "2027-12-21"), 2028)
+  })
+}
+
+test "a list of coupons that lacks two years names the earlier" {
+  with_server(() => { expect lacks(ask(gilt_desk(january_gilt()), 2030), 2029) })
+}
+
+test "a short first period can be ex-coupon from before the issue" {
+  with_server(() => {
+    clerk = gilt_desk(sample_gilt.replace("2025-06-07", "2027-06-01"))
+    expect listed(clerk, 2027)[0] == "2027-06-07 from 2027-05-26"
+    expect accepted(book(clerk, "2027-06-01")) == "-7005.49 2027-06-07 true"  // 212,500 * 6 / 182
+  })
+}
+
+test "an auditor can list any year's coupons from 1 to 9999, and a key can't" {
+  longest = sample_gilt
+    .replace(`"GB"`, "null")
+    .replace("2025-06-07", "0001-01-01")
+    .replace("2035-06-07", "9999-07-07")
+
+  with_server(() => {
+    _ = gilt_desk(longest)
+    auditor = hire("bo", "auditor")
+    expect listed(auditor, 1) == ["0001-01-07 from 0000-12-31", "0001-07-07 from 0001-06-30"]
+    expect listed(auditor, 9999) == ["9999-01-07 from 9998-12-31", "9999-07-07 from 9999-06-30"]
+    for query in ["", "?year=", "?year=0", "?year=10000", "?year=next"] {
+      expect auditor.get("/bonds/GILT/coupons{query}").status() == 400
+    }
+
+    expect auditor.get("/bonds/OTHER/coupons?year=2027").status() == 404
+    expect ask(issue_key().1, 2027).status() == 401
   })
 }

@@ -245,7 +245,7 @@ fn accrued_or_refuse(bond: Bond, holidays: Holidays, terms: Terms) -> Money {
   accrual.accrued(bond, holidays, terms) catch refusal { fail explain(refusal) }
 }
 
-fn explain(refusal: Refusal) -> error.Error {
+pub fn explain(refusal: Refusal) -> error.Error {
   match refusal {
     :not_outstanding => error.new(
       422,

@@ -35,15 +35,11 @@ pub fn Holidays.count_back(self, from: Date, count: Int, earliest: Date) -> Date
     invariant left == count - @open_days(day.day_number(), from.day_number())
     invariant left > 0 or @is_open(day)
 
-    day = day_before(day)
+    day = day.plus_days(-1) else panic("it's after `earliest`")
     if @is_business_day(day) { left -= 1 }
   }
 
   day
-}
-
-pub fn day_before(day: Date) -> Date {
-  day.plus_days(-1) else panic("no coupon is counted back from the first day of year 0")
 }
 
 // ## What the claims mean

@@ -198,6 +198,7 @@ fn set_up_desk(name: Str) -> Customer {
 
   booked = clerk.post("/trades", sample_trade.replace("DESK-2035", code).replace("T-1", name))
   _ = clerk.post("/trades/{booked.int_at("id")}/amendments", `{"number":1,"price":99}`)
+  _ = clerk.get("/bonds/{code}/coupons?year=2027")
   booking_system = issue_key().1
 
   // The test copies this request, since it can't guess a password.
