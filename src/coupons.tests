@@ -106,8 +106,7 @@ test "each trade in the list goes by its own calendar, on both sides of the new 
 
     // It takes GB's holidays in both years to make this day ex-coupon.
     _ = book(clerk, "2027-12-24")
-    other = gilt_trade("2027-12-24").replace("GILT", "OTHER").replace(`nce":"`, `nce":"other-`)
-    _ = clerk.post("/trades", other)
+    _ = clerk.post("/trades", gilt_trade("2027-12-24", "OTHER"))
 
     page = clerk.get("/trades")
     expect shown(page, "items.0.") == "-16168.48 2028-01-07 true"

@@ -93,11 +93,11 @@ pub fn gilt_desk(bond: Str = sample_gilt) -> TestClient {
   clerk
 }
 
-// Its reference is the day that it settles on.
-pub fn gilt_trade(day: Str) -> Text {
+// Its reference is the bond's code and the day.
+pub fn gilt_trade(day: Str, bond: Str = "GILT") -> Text {
   sample_trade
-    .replace("DESK-2035", "GILT")
+    .replace("DESK-2035", bond)
     .replace("1000000", "10000000")
     .replace("2027-01-07", day)
-    .replace("T-1", day)
+    .replace("T-1", "{bond}/{day}")
 }

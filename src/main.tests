@@ -8,9 +8,12 @@ import server/request_search
 import server/scenarios { Reply, TestClient }
 import server/test_db
 import ./desk {
-  book_sample, gb_2027, hire, issue_key, open_desk, password_of, sample_bond, sample_trade,
-  signed_in, with_server,
+  book_sample, gb_2027, gb_2028, gilt_desk, gilt_trade, sample_gilt, hire, issue_key, open_desk,
+  password_of, sample_bond, sample_trade, signed_in, with_server,
 }
+import ./history { Changes, Stamp }
+import ./ledger
+import ./samples
 
 with scenarios, Keys, KeyChecks = FakeKeys.with_keys([("DATABASE_URL", "".bytes)])
 
@@ -151,6 +154,90 @@ test "any two writes that overlap get the answers that they'd get in turn" {
   })
 }
 
+type CalendarWrite = add | enter_year | delete | name_in_bond
+
+// Adds a calendar that has no years, and that no bond names.
+fn new_calendar(clerk: TestClient, code: Str) -> Text {
+  expect send_to_calendar(clerk, code, :add) == "201"
+  code
+}
+
+fn send_to_calendar(clerk: TestClient, code: Str, write: CalendarWrite) -> Text {
+  outcome(match write {
+    :add => clerk.post("/calendars", json.object().put("code", code).finish())
+    :enter_year => clerk.post("/calendars/{code}/years", gb_2027())
+    :delete => clerk.delete("/calendars/{code}")
+    :name_in_bond => clerk.post("/bonds", sample_gilt.replace("GILT", code).replace("GB", code))
+  })
+}
+
+test "any two writes to a calendar that overlap get the answers that they'd get in turn" {
+  set_time_limit(5m)
+  first = each(CalendarWrite.all)
+  with_server(() => {
+    clerk = hire("ann", "clerk")
+    for number, second in CalendarWrite.all {
+      writes = [first, second]
+      (a, b) = (new_calendar(clerk, "A{number}"), new_calendar(clerk, "B{number}"))
+      in_turn = [
+        [0, 1].map(i => send_to_calendar(clerk, a, writes[i])),
+        [1, 0].map(i => send_to_calendar(clerk, b, writes[i])).reversed(),
+      ]
+
+      c = new_calendar(clerk, "C{number}")
+      before_bond =
+        overlap("lock table bond in share mode", i => send_to_calendar(clerk, c, writes[i]))
+      expect in_turn.has(before_bond)
+
+      d = new_calendar(clerk, "D{number}")
+      before_year = overlap(
+        "lock table calendar_year in share mode",
+        i => send_to_calendar(clerk, d, writes[i]),
+      )
+      expect in_turn.has(before_year)
+    }
+  })
+}
+
+// Stands for another copy of the server. It amends the first trade twice, without letting go of it.
+fn reprice_and_move(day: Str) -> Text {
+  stamp = Stamp { recorded_by: "cy", recorded_at: Clock.now() }
+  with db.Pool = db.new_pool(), db.Db = test_db.of_scene() {
+    db.read_committed(tx => {
+      bond = ledger.bond_of(edit tx, 1)
+      ledger.update(edit tx, 1, bond, history => history.amend(Changes { price: 98 }, stamp))
+      changes = Changes { settlement_date: samples.date(day) }
+      ledger.update(edit tx, 1, bond, history => history.amend(changes, stamp))
+    })
+  }
+
+  "moved"
+}
+
+test "an amendment that waits its turn sees a year that was entered meanwhile" {
+  with_server(() => {
+    clerk = gilt_desk()
+    expect clerk.post("/trades", gilt_trade("2027-05-25")).status() == 201
+
+    // The other copy is held up with the trade locked. The clerk's amendment then arrives, and
+    // 2028 is entered only after that.
+    (_, outcomes) = tasks.all(
+      () => hold("lock table entry in share mode", 400ms),
+      () => tasks.map_index(3, i => {
+        _ = tasks.sleep(100ms * (i + 1))
+        match i {
+          0 => reprice_and_move("2027-12-08")
+          1 => outcome(clerk.post("/trades/1/amendments", `{"quantity":20000000}`))
+          else => outcome(clerk.post("/calendars/GB/years", gb_2028()))
+        }
+      }),
+    )
+
+    expect outcomes == ["moved", "201", "201"]
+    expect stored("select sum(amount) from entry") == ["2322.40"]  // 425,000 / 183
+  })
+}
+
 test "a booking that's retried after any failure is posted exactly once" {
   set_time_limit(5m)
   with_server(() => {
@@ -198,7 +285,10 @@ fn set_up_desk(name: Str) -> Customer {
 
   booked = clerk.post("/trades", sample_trade.replace("DESK-2035", code).replace("T-1", name))
   _ = clerk.post("/trades/{booked.int_at("id")}/amendments", `{"number":1,"price":99}`)
-  _ = clerk.get("/bonds/{code}/coupons?year=2027")
+  gilt = "{code}-GILT"
+  _ = clerk.post("/bonds", sample_gilt.replace("GILT", gilt).replace("GB", code))
+  _ = clerk.post("/trades", gilt_trade("2027-05-26", gilt))
+  _ = clerk.get("/bonds/{gilt}/coupons?year=2027")
   booking_system = issue_key().1
 
   // The test copies this request, since it can't guess a password.
