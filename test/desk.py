@@ -1,7 +1,7 @@
 #!/usr/bin/env python3
 """Runs two copies of the built server on one database. It compares their accruals, and each line
 that an auditor downloads, with a plain model, and races them to take the largest trade to the most
-amendments."""
+amendments. It then does the same comparison for bonds that have calendars, up to the largest."""
 import calendar
 import csv
 import io
@@ -87,11 +87,39 @@ def years_between(bond, start, end, period):
     return end.year - start.year + Fraction(end.month - start.month, 12) + Fraction(last - first, 360)
 
 
+# The model knows all of each calendar's holidays, and the server only those of the years entered.
+HOLIDAYS, ENTERED = {}, {}
+
+
+def is_business_day(bond, day):
+    return day.weekday() < 5 and day not in HOLIDAYS[bond["calendar"]]
+
+
+def period_of(bond, day):
+    dates = coupons(bond)
+    return max(each for each in dates if each <= day), min(each for each in dates if each > day)
+
+
+def ex_coupon_date(bond, coupon):
+    count = bond["ex_coupon_days"]
+    if count == 0:
+        return None
+    if "calendar" not in bond:
+        return coupon - timedelta(count)
+    previous, _ = period_of(bond, coupon - timedelta(1))
+    earlier = [coupon - timedelta(back) for back in range(1, (coupon - previous).days)]
+    business_days = [day for day in earlier if is_business_day(bond, day)]
+    return business_days[count - 1] if len(business_days) >= count else previous + timedelta(1)
+
+
+def missing_years(bond, *days):
+    return sorted({day.year for day in days} - ENTERED[bond["calendar"]]) if "calendar" in bond else []
+
+
 def exact_interest(bond, quantity, day):
     """Returns the interest before it's rounded, and whether settlement is ex-coupon."""
-    last = max(coupon for coupon in coupons(bond) if coupon <= day)
-    coming = min(coupon for coupon in coupons(bond) if coupon > day)
-    is_ex_coupon = day >= coming - timedelta(bond["ex_coupon_days"])
+    last, coming = period_of(bond, day)
+    is_ex_coupon = day >= (ex_coupon_date(bond, coming) or coming)
     if is_ex_coupon:
         years = -years_between(bond, day, coming, coming - last)
     else:
@@ -103,6 +131,10 @@ def expected(bond, quantity, day):
     """Returns the accrual, or the code of the refusal."""
     if not bond["issue_date"] <= day < bond["maturity_date"]:
         return "not_outstanding"
+    if missing_years(bond, day, period_of(bond, day)[1]):
+        return "holidays_missing"
+    if "calendar" in bond and not is_business_day(bond, day):
+        return "not_a_business_day"
     interest, _ = exact_interest(bond, quantity, day)
     return Decimal(round(interest * 100)) / 100  # Python rounds half to even.
 
@@ -110,7 +142,7 @@ def expected(bond, quantity, day):
 def kind_of(bond, quantity, day):
     """Sorts the drawn terms, to show that each kind was tried."""
     amount = expected(bond, quantity, day)
-    if amount == "not_outstanding":
+    if isinstance(amount, str):
         return amount
     interest, is_ex_coupon = exact_interest(bond, quantity, day)
     if not is_ex_coupon:
@@ -154,6 +186,34 @@ def audit(admin, trade, bond, versions, is_cancelled):
     latest = call(path, admin)[1]
     assert (shown(latest), latest["amendments"]) == (shown(versions[-1]), len(versions) - 1), latest
     assert (latest["is_cancelled"], latest["net_accrued"]) == (is_cancelled, balances[-1]), latest
+    check_coupon(latest, bond, versions[-1]["settlement_date"])
+
+
+def check_coupon(trade, bond, day):
+    wanted = str(period_of(bond, day)[1]), exact_interest(bond, 1, day)[1]
+    assert (trade["coupon_date"], trade["is_ex_coupon"]) == wanted, (bond, trade)
+
+
+def check_listed_coupons(admin, bond):
+    """Returns the statuses that it saw."""
+    statuses = set()
+    for year in range(2025, 2032):
+        paid = sorted(each for each in coupons(bond) if each.year == year and each > bond["issue_date"])
+        starts = [ex_coupon_date(bond, each) for each in paid]
+        reached = [day for each, start in zip(paid, starts) if start for day in (start, each - timedelta(1))]
+        missing = missing_years(bond, *reached)
+        status, reply = call(f"/bonds/{bond['code']}/coupons?year={year}", admin)
+        if missing:
+            assert (status, reply["code"]) == (422, "holidays_missing"), (bond, year, reply)
+            assert any(str(each) in reply["error"] for each in missing), (bond, year, reply)
+        else:
+            wanted = [
+                {"coupon_date": str(each), "ex_coupon_date": start and str(start)}
+                for each, start in zip(paid, starts)
+            ]
+            assert reply == {"items": wanted}, (bond, year, reply)
+        statuses.add(status)
+    return statuses
 
 
 def compare_with_model(admin, key):
@@ -197,6 +257,105 @@ def compare_with_model(admin, key):
     # These come last, so that a query which mixes in another trade's rows would show.
     for history in histories:
         audit(admin, *history)
+        check_listed_coupons(admin, history[1])
+
+
+def add_calendar(admin, rng, code, years, per_year):
+    create("/calendars", admin, {"code": code})
+    HOLIDAYS[code] = {
+        date(year, 1, 1) + timedelta(offset) for year in years for offset in rng.sample(range(365), per_year)
+    }
+    ENTERED[code] = set()
+
+
+def enter_year(admin, code, year):
+    holidays = [day for day in HOLIDAYS[code] if day.year == year]
+    ENTERED[code].add(year)
+    return create(f"/calendars/{code}/years", admin, {"year": year, "holidays": holidays})
+
+
+def compare_calendars_with_model(admin, key):
+    """Trades on calendars that each lack two years, and then enters those."""
+    rng = random.Random(2)
+    years, codes = range(2025, 2032), [f"C-{number}" for number in range(7)]
+    for number, code in enumerate(codes):
+        add_calendar(admin, rng, code, years, [0, 8, 100][number % 3])
+        for year in rng.sample(years, 5):
+            enter_year(admin, code, year)
+
+    kinds, statuses, histories = set(), set(), []
+    for number in range(80):
+        coupon_day, frequency = rng.choice([1, 2, 7, 30, 31]), list(MONTHS)[number % 4]
+        bond = {
+            "code": f"G-{number}",
+            "coupon_rate": 4.25,
+            "frequency": frequency,
+            "day_count": DAY_COUNTS[number % 5],
+            "issue_date": date(2026, 1, 1) + timedelta(rng.randrange(365)),
+            "maturity_date": day_in(2030, rng.choice([1, 12, rng.randint(1, 12)]), coupon_day),
+            "coupon_day": coupon_day,
+            "ex_coupon_days": rng.choice([0, 1, 7, 7, 18, 28 * MONTHS[frequency] - 1]),
+            "calendar": codes[number % 7],
+        }
+        create("/bonds", admin, bond)
+        statuses |= check_listed_coupons(admin, bond)
+        trade, versions = None, []
+        for _ in range(25):
+            coupon = rng.choice(coupons(bond)[:-1])
+            near = rng.choice([coupon, ex_coupon_date(bond, coupon) or coupon])
+            day = near + timedelta(rng.choice([-3, -1, 0, 0, 1, rng.randrange(365)]))
+            terms = {"quantity": 10**7, "price": 99.5, "settlement_date": day}
+            if trade:
+                status, reply = call(f"/trades/{trade['id']}/amendments", key, terms, rng.randrange(2))
+            else:
+                status, reply = call("/trades", key, {"reference": bond["code"], "bond": bond["code"], **terms})
+            got = reply["net_accrued"] if status == 201 else reply["code"]
+            assert got == expected(bond, 10**7, day), (bond, day, reply)
+            kinds.add(kind_of(bond, 10**7, day))
+            if got == "holidays_missing":
+                assert str(missing_years(bond, day, period_of(bond, day)[1])[0]) in reply["error"], (bond, day, reply)
+            if status == 201:
+                check_coupon(reply, bond, day)
+                trade, versions = reply, versions + [terms]
+        histories.append((trade, bond, versions))
+    assert kinds >= {"not_outstanding", "holidays_missing", "not_a_business_day", "with the coupon", "negative"}, kinds
+    assert statuses == {200, 422}
+
+    for code in codes:
+        for year in set(years) - ENTERED[code]:
+            enter_year(admin, code, year)
+    for trade, bond, versions in histories:
+        assert check_listed_coupons(admin, bond) == {200}
+        again = create(f"/trades/{trade['id']}/amendments", key, versions[-1])
+        assert again["net_accrued"] == trade["net_accrued"], (trade, again)
+        audit(admin, trade, bond, versions + versions[-1:], False)
+
+
+def use_the_largest_calendar(admin, key):
+    code, years = "C" * 40, range(1900, 2201)
+    add_calendar(admin, random.Random(3), code, years, 100)
+    for year in years:
+        entered = enter_year(admin, code, year)
+    assert [day for each in entered["years"] for day in each["holidays"]] == sorted(map(str, HOLIDAYS[code]))
+
+    bond = {
+        "code": "LONGEST",
+        "coupon_rate": 100,
+        "frequency": "annual",
+        "day_count": "actual_360",
+        "issue_date": date(1900, 6, 30),
+        "maturity_date": date(2200, 6, 30),
+        "coupon_day": 30,
+        "ex_coupon_days": 335,
+        "calendar": code,
+    }
+    create("/bonds", admin, bond)
+    assert call("/bonds/LONGEST/coupons?year=2200", admin)[1]["items"][0]["ex_coupon_date"] == "2199-07-01"
+    day = min(day for day in (date(2199, 7, n) for n in range(1, 32)) if is_business_day(bond, day))
+    terms = {"quantity": 10**12, "price": 10**6, "settlement_date": day}
+    trade = create("/trades", key, {"reference": "LONGEST", "bond": "LONGEST", **terms})
+    amended = create(f"/trades/{trade['id']}/amendments", key, {"quantity": 10**11})
+    assert amended["net_accrued"] == expected(bond, 10**11, day) < 0
 
 
 def race_to_the_limit(admin, key):
@@ -256,6 +415,8 @@ def main():
         compare_with_model(admin, key)
         race_to_the_limit(admin, key)
         list_every_trade(key)
+        compare_calendars_with_model(admin, key)
+        use_the_largest_calendar(admin, key)
     finally:
         for server in servers:
             server.terminate()
