@@ -107,6 +107,19 @@ pub proof fn never_overcharges(bond: Bond, holidays: Holidays, terms: Terms) {
   }
 }
 
+// Entering more years never changes an accrual, or gets its terms refused.
+pub proof fn outlasts_new_years(bond: Bond, before: Holidays, after: Holidays, terms: Terms) {
+  require every year: Int {
+    if before.by_year.has(year) { before.agrees(after, year) }
+  }
+
+  claim if accrued(bond, before, terms) returns amount { accrued(bond, after, terms) == amount }
+
+  if bond.calendar is not none and is_fair(bond, before, terms) {
+    coupons.ignores_other_years(bond, before, after, terms.settlement_date)
+  }
+}
+
 // ## What the claims mean
 
 // Terms that the desk has to accept, whatever their accrual comes to.

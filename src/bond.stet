@@ -96,10 +96,42 @@ pub fn Bond.period_of(self, day: Date) -> Period {
 
 pub type Year = Int where 1 <= it <= 9999
 
+pub spec fn Bond.is_paid_in(self, day: Date, year: Int) -> Bool {
+  @is_on_schedule(day) and day > @issue_date and day.year == year
+}
+
+pub spec fn Bond.is_period(self, period: Period) -> Bool {
+  @is_on_schedule(period.start)
+    and @is_on_schedule(period.end)
+    and period.months() == @frequency.months
+}
+
 // The periods whose coupons are paid in `year`, in order.
 pub fn Bond.periods_ending_in(self, year: Year) -> List<Period> {
+  claim never panics
+  claim every period in result { @is_paid_in(period.end, year) and @is_period(period) }
+  claim every day: Date {
+    if @is_paid_in(day, year) {
+      any period in result { period.end == day }
+    }
+  }
+
+  claim every at in 1..result.size { result[at - 1].end < result[at].end }
+
   var found = List<Period>()
   for month in 1..13 {
+    invariant every period in found {
+      @is_paid_in(period.end, year) and @is_period(period) and period.end.month < month
+    }
+
+    invariant every day: Date {
+      if @is_paid_in(day, year) and day.month < month {
+        any period in found { period.end == day }
+      }
+    }
+
+    invariant every at in 1..found.size { found[at - 1].end < found[at].end }
+
     months_left = month_number(@maturity_date) - (year * 12 + month)
     if months_left < 0 or months_left % @frequency.months != 0 { continue }
     periods = months_left / @frequency.months

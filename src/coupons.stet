@@ -26,8 +26,34 @@ pub Coupon is Json { writes_null = true }
 pub data YearMissing { year: Int }
 
 pub fn paid_in(bond: Bond, holidays: Holidays, year: Year) -> List<Coupon> {
+  claim never panics
+  claim if bond.calendar is none
+      or (holidays.by_year.has(year - 1) and holidays.by_year.has(year)) {
+    succeeds
+  }
+
+  // These are all of the year's coupons, in order.
+  claim if succeeds {
+    (every coupon in result { bond.is_paid_in(coupon.coupon_date, year) })
+      and (every day: Date {
+        if bond.is_paid_in(day, year) {
+          any coupon in result { coupon.coupon_date == day }
+        }
+      })
+      and every at in 1..result.size { result[at - 1].coupon_date < result[at].coupon_date }
+  }
+
+  claim if succeeds {
+    every coupon in result { is_truthful(bond, holidays, coupon) }
+  }
+
   var found = List<Coupon>()
-  for period in bond.periods_ending_in(year) {
+  periods = bond.periods_ending_in(year)
+  for at, period in periods {
+    invariant found.size == at
+    invariant every i in 0..at { found[i].coupon_date == periods[i].end }
+    invariant every coupon in found { is_truthful(bond, holidays, coupon) }
+
     found.push(Coupon { coupon_date: period.end, ex_coupon_date: goes_ex(bond, holidays, period) })
   }
 
@@ -36,6 +62,17 @@ pub fn paid_in(bond: Bond, holidays: Holidays, year: Year) -> List<Coupon> {
 
 // The first day that's ex-coupon, if any is. In a short first period, it may be before the issue.
 fn goes_ex(bond: Bond, holidays: Holidays, period: Period) -> Date? {
+  proved require bond.is_period(period)
+  claim never panics
+  claim if fails {
+    bond.calendar is not none
+      and not (holidays.by_year.has(period.end.year - 1) and holidays.by_year.has(period.end.year))
+  }
+
+  claim if succeeds {
+    is_truthful(bond, holidays, Coupon { coupon_date: period.end, ex_coupon_date: result })
+  }
+
   if bond.ex_coupon_days == 0 { return none }
   if bond.calendar is none { return shift(period.end, -bond.ex_coupon_days) }
 
@@ -62,4 +99,24 @@ pub spec fn is_ex_coupon(bond: Bond, holidays: Holidays, day: Date) -> Bool {
   bond.is_outstanding(day)
     and not bond.is_on_schedule(day)
     and holidays.open_between(day, bond.period_of(day).end) < bond.ex_coupon_days
+}
+
+// A trade whose coming coupon this is is ex-coupon exactly when it settles on or after the date
+// shown.
+spec fn is_truthful(bond: Bond, holidays: Holidays, coupon: Coupon) -> Bool {
+  every day: Date {
+    if bond.is_outstanding(day) and bond.period_of(day).end == coupon.coupon_date {
+      is_ex_coupon(bond, holidays, day) == (coupon.ex_coupon_date is some(first) and day >= first)
+    }
+  }
+}
+
+// A trade is ex-coupon or not whatever a calendar has for years other than those of its settlement
+// and its coming coupon.
+pub proof fn ignores_other_years(bond: Bond, a: Holidays, b: Holidays, day: Date) {
+  require bond.is_outstanding(day)
+  require a.agrees(b, day.year), a.agrees(b, bond.period_of(day).end.year)
+  claim is_ex_coupon(bond, a, day) == is_ex_coupon(bond, b, day)
+
+  holidays.counts_own_years(a, b, day, bond.period_of(day).end)
 }

@@ -372,6 +372,14 @@ pub fn History.keep_rules(edit self, change: pure fn(edit History) fails error.E
     }
   }
 
+  // A live trade never settles when its calendar's market is shut, or might be.
+  claim if succeeds and (old self).is_valid() and @bond.calendar is not none {
+    if @cancellation is none and @latest_terms() is some(terms) {
+      day = terms.settlement_date
+      day.weekday() <= 5 and @holidays.by_year.get(day.year) is some(shut) and not shut.has(day)
+    }
+  }
+
   // A cancellation is final.
   claim if (old @cancellation) is not none { identical(self, old self) }
 

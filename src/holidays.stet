@@ -29,14 +29,30 @@ pub fn Holidays.count_back(self, from: Date, count: Int, earliest: Date) -> Date
   claim @open_between(result, from) < count
   claim result == earliest or (@is_open(result) and @open_between(result, from) == count - 1)
 
+  // So the days from there on are those that have fewer than `count` business days after them.
+  claim every other: Date {
+    if earliest <= other < from { (other >= result) == (@open_between(other, from) < count) }
+  }
+
   var day = from, left = count
   while left > 0 and day > earliest {
     invariant earliest <= day <= from and 0 <= left <= count
     invariant left == count - @open_days(day.day_number(), from.day_number())
     invariant left > 0 or @is_open(day)
+    decreases time.days_between(earliest, day)
 
     day = day.plus_days(-1) else panic("it's after `earliest`")
     if @is_business_day(day) { left -= 1 }
+  }
+
+  prove every other: Date {
+    if earliest <= other < from { (other >= day) == (@open_between(other, from) < count) }
+  } by {
+    if other >= day {
+      earlier_counts_more(self, day.day_number() + 1, other.day_number() + 1, from.day_number())
+    } else {
+      earlier_counts_more(self, other.day_number() + 1, day.day_number(), from.day_number())
+    }
   }
 
   day
@@ -60,4 +76,30 @@ pub spec fn Holidays.open_days(self, first: Int, end: Int) -> Int {
 
   if first >= end { return 0 }
   Int(@is_open(time.date_of_epoch_day(first))) + @open_days(first + 1, end)
+}
+
+// Both have entered the year with the same holidays, or neither has entered it.
+pub spec fn Holidays.agrees(self, other: Holidays, year: Int) -> Bool {
+  @by_year.get(year) == other.by_year.get(year)
+}
+
+// ## Lemmas
+
+proof fn earlier_counts_more(holidays: Holidays, early: Int, late: Int, end: Int) {
+  require early <= late
+  claim holidays.open_days(early, end) >= holidays.open_days(late, end)
+  decreases late - early
+
+  if early < late { earlier_counts_more(holidays, early + 1, late, end) }
+}
+
+pub proof fn counts_own_years(a: Holidays, b: Holidays, after: Date, before: Date) {
+  require before.year <= after.year + 1, a.agrees(b, after.year), a.agrees(b, before.year)
+  claim a.open_between(after, before) == b.open_between(after, before)
+  decreases max(time.days_between(after, before), 0)
+
+  if after.plus_days(1) is some(next) and next < before {
+    prove after < next
+    counts_own_years(a, b, next, before)
+  }
 }
