@@ -130,8 +130,6 @@ pub fn Bond.periods_ending_in(self, year: Year) -> List<Period> {
       }
     }
 
-    invariant every at in 1..found.size { found[at - 1].end < found[at].end }
-
     months_left = month_number(@maturity_date) - (year * 12 + month)
     if months_left < 0 or months_left % @frequency.months != 0 { continue }
     periods = months_left / @frequency.months

@@ -118,5 +118,6 @@ pub proof fn ignores_other_years(bond: Bond, a: Holidays, b: Holidays, day: Date
   require a.agrees(b, day.year), a.agrees(b, bond.period_of(day).end.year)
   claim is_ex_coupon(bond, a, day) == is_ex_coupon(bond, b, day)
 
+  // Every day that's counted is in one of those two years.
   holidays.counts_own_years(a, b, day, bond.period_of(day).end)
 }

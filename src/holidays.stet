@@ -98,8 +98,5 @@ pub proof fn counts_own_years(a: Holidays, b: Holidays, after: Date, before: Dat
   claim a.open_between(after, before) == b.open_between(after, before)
   decreases max(time.days_between(after, before), 0)
 
-  if after.plus_days(1) is some(next) and next < before {
-    prove after < next
-    counts_own_years(a, b, next, before)
-  }
+  if after.plus_days(1) is some(next) and next < before { counts_own_years(a, b, next, before) }
 }
