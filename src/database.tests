@@ -5,6 +5,7 @@ import sql
 import server/scenarios
 import server/test_db
 import ./desk { book_sample, gilt_desk, open_desk, with_server }
+import ./main
 
 with scenarios, Keys, KeyChecks = FakeKeys.with_keys([("DATABASE_URL", "".bytes)])
 
@@ -95,5 +96,24 @@ test "an edit is rolled back if the saved history would have a gap" {
     expect clerk.post("{trade}/cancellation", "").status() == 500
     expect test_db.rows("select number from entry").size == 1
     expect test_db.rows("select trade_id from cancellation").is_empty()
+  })
+}
+
+test "a trade from before there were calendars shows its coupon, and accrues as it did" {
+  stored: Sql = """
+    insert into bond values (1, 'OLD', 4.25, 'semiannual', 'actual_actual', '2025-06-07', '2035-06-07', 7, 7);
+    insert into trade values (1, 'T-1', 1, 10000000, 99.5, '2027-05-31', 'ann', now());
+    insert into entry values (1, 1, 'booking', 'accrual', 10000000, 99.5, '2027-05-31', -8173.08, 'ann', now())
+    """
+
+  settings: List<Text> = ["ADMIN_NAME=admin", "ADMIN_PASSWORD={desk.password_of("admin")}"]
+  test_db.run(main.main, Migrations.steps[..18], settings: settings, inserts: [stored], () => {
+    admin = desk.signed_in("admin")
+    expect admin.get("/bonds/OLD").json_at("calendar") == "null"
+    trade = admin.get("/trades/1")
+    expect trade.text_at("coupon_date") == "2027-06-07" and trade.json_at("is_ex_coupon") == "true"
+
+    saturday = admin.post("/trades/1/amendments", `{"settlement_date":"2027-05-29"}`)
+    expect saturday.json_at("net_accrued") == "201991.76"
   })
 }

@@ -279,12 +279,12 @@ fn set_up_desk(name: Str) -> Customer {
   code = name.upper_ascii()
   for suffix in ["", "-SPARE"] {
     _ = clerk.post("/calendars", json.object().put("code", code + suffix).finish())
-    _ = clerk.post("/calendars/{code}{suffix}/years", gb_2027())
     _ = clerk.post("/bonds", sample_bond.replace("DESK-2035", code + suffix))
   }
 
   booked = clerk.post("/trades", sample_trade.replace("DESK-2035", code).replace("T-1", name))
   _ = clerk.post("/trades/{booked.int_at("id")}/amendments", `{"number":1,"price":99}`)
+  _ = clerk.post("/calendars/{code}/years", gb_2027())
   gilt = "{code}-GILT"
   _ = clerk.post("/bonds", sample_gilt.replace("GILT", gilt).replace("GB", code))
   _ = clerk.post("/trades", gilt_trade("2027-05-26", gilt))
