@@ -27,6 +27,20 @@ To try it on a development database, run `kit/bin/with-database tmp/main` in pla
 
     curl $URL/trades/1/entries.csv -H "$AUTH"
 
+A bond that names a holiday calendar counts its `ex_coupon_days` in business days, and settles only on those. A trade needs the calendar's years for its settlement and for the coming coupon.
+
+    curl $URL/calendars -H "$AUTH" --json '{"code": "GB"}'
+    curl $URL/calendars/GB/years -H "$AUTH" --json '{"year": 2027, "holidays": ["2027-01-01",
+      "2027-03-26", "2027-03-29", "2027-05-03", "2027-05-31", "2027-08-30", "2027-12-27", "2027-12-28"]}'
+    curl $URL/bonds -H "$AUTH" --json '{"code": "GILT", "coupon_rate": 4.25, "frequency": "semiannual",
+      "day_count": "actual_actual", "issue_date": "2025-06-07", "maturity_date": "2035-06-07",
+      "coupon_day": 7, "ex_coupon_days": 7, "calendar": "GB"}'
+
+    # They go ex-coupon on 2027-05-26 and 2027-11-26.
+    curl "$URL/bonds/GILT/coupons?year=2027" -H "$AUTH"
+
+When you upgrade from a build that has no calendars, stop every old copy before a bond names one. An old copy can't start again, but one that's still running would count that bond's days as calendar days.
+
 ## Routes
 A clerk can do all that an auditor can, and the admin all that a clerk can. The booking system sends its key as a bearer token, and can use only the routes marked "key".
 
@@ -35,11 +49,15 @@ A clerk can do all that an auditor can, and the admin all that a clerk can. The 
 | `POST /trades` | clerk, key | Books a trade, as above |
 | `POST /trades/:id/amendments` | clerk, key | Changes any of `quantity`, `price` and `settlement_date`. If it has a `number`, that has to be the next one |
 | `POST /trades/:id/cancellation` | clerk, key | Cancels the trade |
-| `GET /trades`, `GET /trades/:id` | auditor, key | Latest terms and `net_accrued`. The list takes `?reference=` |
+| `GET /trades`, `GET /trades/:id` | auditor, key | Latest terms, `net_accrued`, the coming `coupon_date` and `is_ex_coupon`. The list takes `?reference=` |
 | `GET /trades/:id/amendments` | auditor, key | Each amendment, and who made it |
 | `GET /trades/:id/entries.csv` | auditor | Each entry, with its terms and the running balance |
 | `POST /bonds`, `DELETE /bonds/:code` | clerk | Adds a bond, as above, or deletes one that has no trades |
-| `GET /bonds`, `GET /bonds/:code` | auditor | Bonds' terms |
+| `GET /bonds`, `GET /bonds/:code` | auditor | Bonds' terms, with the `calendar` or null |
+| `GET /bonds/:code/coupons?year=` | auditor | That year's coupons, each with its `coupon_date` and `ex_coupon_date` |
+| `POST /calendars`, `DELETE /calendars/:code` | clerk | Adds a calendar, or deletes one that no bond names |
+| `POST /calendars/:code/years` | clerk | Enters a `year` from 1900 to 2200, once, with up to 100 `holidays` |
+| `GET /calendars`, `GET /calendars/:code` | auditor | The codes, or one calendar's years and who entered each |
 | `POST /accounts` | admin | Adds a `name` and `password`, whose `role` is `auditor` or `clerk` |
 | `GET /accounts`, `POST /accounts/:id/disable` | admin | Lists accounts, or shuts one out, even an earlier admin's |
 | `POST /keys` | admin | Takes a `label` and the admin's `password`, and shows a new `key` once |
@@ -50,19 +68,27 @@ A clerk can do all that an auditor can, and the admin all that a clerk can. The 
 - `quantity` is the face amount, `price` is for each 100 of it, and `coupon_rate` is a percentage for a year.
 - `frequency` is `annual`, `semiannual`, `quarterly` or `monthly`. Coupons are counted back from maturity, and fall on `coupon_day`, where 31 means each month's end.
 - `day_count` is `actual_actual` (ICMA), `actual_365` (fixed), `actual_360`, `thirty_360` (bond basis) or `thirty_e_360` (Eurobond basis).
-- Trades and bonds are listed 100 at a time at most. Pass a page's `next` as `?after=`.
+- Trades, bonds and calendars are listed 100 at a time at most. Pass a page's `next` as `?after=`.
 - To retry a booking, an amendment or a cancellation safely, send it with the same `Idempotency-Key` header, within a day, as the same person or with the same API key. Under another API key it counts as a new request, so give each amendment its `number` too.
 
 ## What's proved
-Of an accrual (src/accrual.stet, src/bond.stet and src/day_count.stet):
-- Terms that settle during the bond's life are *fair*, and get an accrual, whatever it comes to. All others are refused.
+Of an accrual (src/accrual.stet, src/bond.stet, src/coupons.stet, src/day_count.stet and src/holidays.stet):
+- Terms are *fair* if they settle during the bond's life and, if it has a calendar, on a business day, with the years of settlement and of the coming coupon entered. Fair terms get an accrual, whatever it comes to. All others are refused, for the first of those reasons in the order of NOTES.md, and a missing year that's named is the earlier.
+- With a calendar, settlement is ex-coupon exactly when it isn't on a coupon date and fewer than `ex_coupon_days` business days lie between it and the coming coupon.
+- Entering more years never changes an accrual, or gets its terms refused.
 - It's negative exactly when settlement is ex-coupon and the interest to the coming coupon rounds to a cent or more. An ex-coupon accrual is otherwise 0.00.
 - It runs from the last coupon, or the issue if that's later, or when ex-coupon to the coming coupon.
 - It's the exact interest by the bond's day count, rounded once to whole cents, half to even. The claims define each of the five counts apart from the code.
 - It's never more than a whole period's interest, give or take a cent. That's the coupon for actual/actual, three days more for 30/360, and 31 days a month at 360 a year for the other two. So it fits the ledger's column.
 
+Of a year's coupons (src/coupons.stet):
+- The list has each of that year's coupons after the issue and up to maturity, in order, and no others.
+- A trade whose coming coupon is listed is ex-coupon exactly when it settles on or after the `ex_coupon_date`. That's so of its accrual, and of the function that gives `is_ex_coupon`.
+- The list isn't refused if the bond has no calendar, or if that year and the one before are entered. Just when it's refused otherwise is only tested.
+
 Of each edit to a trade (src/history.stet):
 - Afterward its entries add up to one accrual for its latest terms, or to zero if it's cancelled.
+- If it's live and its bond has a calendar, it then settles on a weekday that's no holiday, in a year that has been entered.
 - The entries are exactly these, in order: the booking's accrual, a reversal and a new accrual for each amendment, and a cancellation's reversal. A reversal has the terms and the opposite amount of the entry before it. An accrual has the terms that were booked or amended, and their amount. Each entry has the event, amendment number, author and time of the edit that posted it.
 - If it succeeds, it records exactly one booking, amendment or cancellation, and times no entry before the one that it follows.
 - Amendments and entries are numbered from one without gaps, and none is changed or removed.
@@ -73,22 +99,24 @@ Of each edit to a trade (src/history.stet):
 Of the routes (src/main.stet, src/trades.stet and src/access.stet):
 - No route edits a trade unless the caller signed in as a clerk, the admin or a key.
 - Booking, amending and cancelling each make the edit that was sent, on the trade or bond that was looked up for the request, and under the name that was found for the caller. None of them succeeds without making it.
-- The app's own code writes to the database only to add or delete a bond, or through the function that keeps the rules above.
+- The app's own code writes to the database only to add or delete a bond or a calendar, to enter a year, or through the function that keeps the rules above.
 
 ### Where the proofs stop
 - The rules about edits hold of a trade with no rows, and each edit keeps them. They say nothing of a trade to which another program has added rows.
-- They see no SQL. So they don't cover locking, saving and loading, or that `ledger.update` saves just what the edit left. Nor do they cover the queries that find a bond or a caller's name, or the refusal of a repeated reference or an unknown bond.
+- They see no SQL. So they don't cover locking, saving and loading, or that `ledger.update` saves just what the edit left. Nor do they cover the queries that find a bond, its calendar's holidays or a caller's name, or the refusal of a repeated reference, an unknown bond or an unknown calendar.
 - They put an edit's times in order, but don't say that they come from the clock.
 - They start once a request has been read and its caller identified, and end before the reply. A route can still fail on fair terms, as when the database is down.
-- Apart from working out an accrual and editing a history, a call may panic. It's then rolled back.
+- Apart from working out an accrual or a year's coupons, and editing a history, a call may panic. It's then rolled back.
 
 ## What's checked as it runs
-Each edit locks its trade, and is rolled back unless the saved history adds up and has no gaps. That check doesn't look at each entry's other fields. An edit is also rolled back if a person's name could pass for a key's. Postgres itself refuses an update to a bond, and an update or delete of a trade, amendment, cancellation or entry.
+Each edit locks its trade, and is rolled back unless the saved history adds up and has no gaps. That check doesn't look at each entry's other fields. An edit is also rolled back if a person's name could pass for a key's. Postgres itself refuses an update to a bond, and an update or delete of a trade, amendment, cancellation or entry. It also refuses to update a calendar's year, to delete one without its calendar, and to delete a calendar that a bond names.
 
 ## What's only tested
 - That the five definitions give the amounts that were worked by hand, and agree with a plain model in test/desk.py.
 - Saving and loading, and what the replies and the CSV show, which is never -0.00. That model checks each line of 100 trades' histories, apart from its author and time, which scenes check.
+- Entering, showing and deleting calendars, and that the right holidays reach an accrual, a reply and a list of coupons. The model checks 80 more bonds that have calendars, before and after their missing years are entered.
+- That bonds and trades from before there were calendars still open.
 - That each of the database's rules refuses by itself, and that an edit which leaves a gap is rolled back.
 - Signing in, keys, each route's roles, and who can disable whom. That no reply to a stranger, a disabled account or a revoked key depends on a trade.
-- That any two overlapping writes to bonds and trades get the status and error code that they would in turn.
+- That any two overlapping writes to bonds and trades, or any two that add, extend, delete or name a calendar, get the status and error code that they would in turn. That an edit which waits its turn sees a year that was entered meanwhile.
 - Edits that race, a booking, amendment or cancellation that's retried after a failure, and that generated requests get no 500.
