@@ -1,8 +1,7 @@
 # Notes
 
 ## Open questions
-1. Should a short first period's ex-coupon period stop at the issue date? For now it doesn't, with or without a calendar. So its `ex_coupon_date` can be before the issue, and a trade that settles on the issue date is then ex-coupon. The "previous coupon date" that limits it is the one that the schedule would have had.
-2. What should happen when a holiday is declared after its year was entered, or was entered wrongly? For now a year can't be changed. Once a bond that names the calendar has trades, the only way is a new calendar and a new bond, and to cancel and rebook.
+1. What should a correction do to a live trade that it would leave settling on a holiday, or with another accrual? The ticket lets a clerk correct a year, but doesn't lift rules 1, 13 and 14. So for now just those corrections are refused, with 409 `trade_affected`, even if the trade settled long ago. The clerk has to move or cancel each such trade first, and can then move it back if its day is still open. Reposting accruals would spare that, but it needs a new kind of entry, and a choice of day for a trade whose own has become a holiday.
 
 ## Rules that must always hold
 1. After any edit, a trade's entries add up to exactly one accrual, for its latest terms.
@@ -18,17 +17,23 @@
 11. A booking or an amendment that settles during the bond's life is never refused because of what its accrual comes to.
 12. Wherever a trade's coming coupon is listed, the trade is ex-coupon, in its reply and in its accrual, exactly when it settles on or after the `ex_coupon_date` shown.
 13. A live trade in a bond with a calendar always settles on a business day, in a year that has been entered.
-14. Nothing that's done to a calendar changes a booked trade's accrual. A year is never changed, and is removed only with its calendar, which no bond may then name.
+14. Nothing that's done to a calendar changes a booked trade's accrual. A year is removed only with its calendar, which no bond may then name.
 15. Only the desk's clerks and its admin can change a calendar. Auditors can read one, and keys can do neither.
+16. Once a correction is accepted, the lists of coupons, and every later booking and amendment, go by the corrected holidays.
+17. A correction changes no other year and no other calendar, and one that's refused changes nothing.
 
 ## Other rules
 - An ex-coupon period is the `ex_coupon_days` before a coupon, up to and not including its date. Settlement on a coupon date accrues 0.00. The coupon at maturity has such a period too.
 - If a bond has no calendar, `ex_coupon_days` counts calendar days, including weekends and holidays, and any day can be settled on.
 - If it has one, `ex_coupon_days` counts business days, which are Monday to Friday apart from the calendar's holidays. The period starts on the Nth of those before the coupon date, whether or not that date is one, but no earlier than the day after the previous coupon date. That day needn't be a business day.
+- In a short first period, the ex-coupon period may start before the issue date, with or without a calendar. A trade that settles on the issue date is then ex-coupon. The "previous coupon date" that limits it is the one that the schedule would have had.
 - With a calendar, a booking or an amendment is refused for the first of `not_outstanding`, `holidays_missing` and `not_a_business_day` that applies. It needs the years of settlement and of the coming coupon, even if `ex_coupon_days` is 0, and no others. So a trade can be booked while its coupon can't yet be listed.
 - A list of coupons needs only the years that counting back passes through, from the day before each coupon to its `ex_coupon_date`. If two are missing, it names the earlier, as a booking does.
 - A calendar's years are from 1900 to 2200. So a bond that names one can't be traded if settlement or the coming coupon is outside them.
-- A trade's `coupon_date` and `is_ex_coupon` are for its latest terms, even if it's cancelled or accrues 0.00.
+- Only a live trade's latest terms can get a correction refused, and the refusal names the lowest id of those trades. Entries for earlier terms, and a cancelled trade's, stay as they were posted, by the holidays of that time.
+- A trade's `coupon_date` and `is_ex_coupon` are for its latest terms and the calendar as it is now. So a correction can change `is_ex_coupon` for a trade that's cancelled, or that accrues 0.00 either way.
+- A correction with a bad list gets 400, even if its calendar or its year is unknown too. One for a year outside 1900 to 2200 gets 404.
+- While a correction is checked, edits to trades in that calendar's bonds wait for it.
 - A new bond whose calendar is unknown gets `unknown_calendar`, even if its code is taken too.
 - The accrual is what the buyer pays the seller, whichever of them the desk is. So a trade has no side.
 - An accrual may pass the coming coupon where its day count says so. Both 30/360 counts follow ISDA, which leaves February's end alone, so a monthly bond that paid on 28 February has accrued 32 days by 30 March. Actual/360 and actual/365 can pass it in a long period.
