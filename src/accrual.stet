@@ -74,6 +74,12 @@ pub fn accrued(bond: Bond, holidays: Holidays, terms: Terms) -> Money {
   Money.units(interest_in_cents(terms.quantity, bond.coupon_rate, days, year))
 }
 
+// Whether a live trade whose entries add up to `posted` is still right by these holidays.
+pub fn still_stands(bond: Bond, holidays: Holidays, terms: Terms, posted: Money) -> Bool {
+  due = accrued(bond, holidays, terms) catch _ { return false }
+  due == posted
+}
+
 // A rate's units are millionths of a percent, and one percent of a whole unit is a cent.
 fn interest_in_cents(quantity: Quantity, rate: Rate, days: Int, year: Int) -> Int {
   require days.abs() <= 10_000_000, 336 <= year <= 372  // So the answer fits in an Int.
