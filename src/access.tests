@@ -30,6 +30,7 @@ test "no reply to a stranger, a leaver or a revoked key depends on a trade" {
       expect outsider.post("/trades/1/amendments", `{"price":99}`).status() == 401
       expect outsider.post("/trades/1/cancellation", "").status() == 401
       expect outsider.post("/calendars/GB/years", gb_2027()).status() == 401
+      expect outsider.put("/calendars/GB/years/2027", `{"holidays":[]}`).status() == 401
     }
   })
 }

@@ -1,5 +1,5 @@
-// The holiday calendars that bonds can name. A year never changes once it's entered, since trades'
-// accruals rest on it.
+// The holiday calendars that bonds can name. Trades' accruals rest on them, so a year that has been
+// entered changes only by way of corrections.stet.
 import error
 import format { Flat }
 import json { Json }
@@ -24,10 +24,10 @@ pub fn add_routes(edit router: http.Router<Text>) {
   router.change("DELETE /calendars/:code", delete_calendar)
 }
 
-type Calendars {}
+pub type Calendars {}
 Calendars is tables.Shared { name = "calendar" }
 
-Calendars is row_ids.Table {
+pub Calendars is row_ids.Table {
   fn column() -> row_ids.Column { Calendars.whole().ids_in("code") }
 }
 
@@ -35,10 +35,10 @@ pub type Years {}
 Years is tables.Shared { name = "calendar_year" }
 
 data Named is Json, Row { code: Code }
-data EnteredYear is Json, Row { year: Int, holidays: List<Date>, stamp: Flat<Stamp> }
+pub data EnteredYear is Json, Row { year: Int, holidays: List<Date>, stamp: Flat<Stamp> }
 
-data Calendar is Json { code: Id<Calendars>, years: List<EnteredYear> }
-Calendar is row_ids.Searchable { skip years }  // They're only ever deleted with it.
+pub data Calendar is Json { code: Id<Calendars>, years: List<EnteredYear> }
+pub Calendar is row_ids.Searchable { skip years }  // They're only ever deleted with it.
 
 pub fn all_years() -> sql.Rows<Years> { Years.rows().read_only() }
 
@@ -55,7 +55,7 @@ pub fn holidays_of(edit tx: Tx, code: Str) -> Holidays {
   Holidays { by_year: Map.of(years_of(edit tx, code), entered => (entered.year, entered.holidays)) }
 }
 
-fn find(edit tx: Tx, code: Str) -> Calendar {
+pub fn find(edit tx: Tx, code: Str) -> Calendar {
   found = tx.one<Id<Calendars>>("select code from {Calendars.rows()} where code = {code}")
   Calendar { code: error.found(found), years: years_of(edit tx, code) }
 }
@@ -75,7 +75,7 @@ fn list_calendars(_: SignedIn<Text>, paging: owned.Wanted<100>) -> Page<Named> {
 
 fn show_calendar(_: SignedIn<Text>, edit tx: Tx, code: Code) -> Calendar { find(edit tx, code) }
 
-type Year = Int where 1900 <= it <= 2200
+pub type Year = Int where 1900 <= it <= 2200
 
 data NewYear is Json { year: Year, holidays: List<Date> }
   where @holidays.size <= 100, "a year can have at most 100 holidays",
@@ -92,6 +92,15 @@ fn add_year(clerk: Clerk, edit tx: Tx, code: Code, new: NewYear) -> Created<Cale
     """)
     else fail error.conflict("{new.year} has already been entered", code: "year_entered")
   Created(find(edit tx, code))
+}
+
+pub fn replace_year(edit tx: Tx, code: Str, year: Int, holidays: List<Date>, stamp: Stamp) {
+  tx.must_change("""
+    update {Years.rows()}
+    set holidays = {holidays}::date[], recorded_by = {stamp.recorded_by},
+      recorded_at = {stamp.recorded_at}
+    where calendar = {code} and year = {year}
+    """)
 }
 
 // Its years go with it. While a bond names it, the foreign key refuses with 409.

@@ -2,7 +2,7 @@ import keys { FakeKeys }
 import server/scenarios { anonymous }
 import server/test_db
 import ./desk { add_gb, gb_2027, gb_2028, hire, issue_key, with_server, year_of }
-import ./samples { date }
+import ./samples { first_days }
 
 with scenarios, Keys, KeyChecks = FakeKeys.with_keys([("DATABASE_URL", "".bytes)])
 
@@ -37,10 +37,6 @@ test "calendars are listed by code, a page at a time" {
     expect clerk.get("/calendars?after={page.text_at("next")}").json_at("items")
       == `[{"code":"US"}]`
   })
-}
-
-fn first_days(count: Int) -> List<Text> {
-  date("2028-01-01").through(date("2028-12-31"))[..count].map(day => Text("{day}"[5..]))
 }
 
 test "a year that's refused changes nothing" {
@@ -79,6 +75,7 @@ test "an auditor can't change a calendar, and a key or a stranger can't even rea
     for (client, status) in [(auditor, 403), (copy booking_system, 401), (anonymous(), 401)] {
       expect client.post("/calendars", `{"code":"US"}`).status() == status
       expect client.post("/calendars/GB/years", gb_2028()).status() == status
+      expect client.put("/calendars/GB/years/2027", `{"holidays":[]}`).status() == status
       expect client.delete("/calendars/GB").status() == status
     }
 

@@ -122,5 +122,13 @@ pub Migrations is db.Schema {
         create index bond_by_calendar on bond (calendar)
         """,
     ).block_rollback(),
+
+    // A year's holidays can be corrected, but moving its row would be as bad as deleting it.
+    db_rules.on_update(
+      "year_stays_put",
+      "calendar_year",
+      "new.calendar = old.calendar and new.year = old.year",
+    ),
+    db_rules.drop("year_is_final"),
   ]
 }

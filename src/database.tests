@@ -57,11 +57,12 @@ test "the database itself refuses to change or remove what's recorded" {
   })
 }
 
-test "the database itself refuses to change a year, or to take one from a bond" {
+test "the database itself refuses to move a year, or to take one from a bond" {
   with_server(() => {
-    _ = gilt_desk()
+    expect gilt_desk().post("/calendars", `{"code":"US"}`).status() == 201
     before = test_db.read_rows()
-    expect outcome("update calendar_year set holidays = '\{}'").contains("rule year_is_final")
+    expect outcome("update calendar_year set year = 2028").contains("rule year_stays_put")
+    expect outcome("update calendar_year set calendar = 'US'").contains("rule year_stays_put")
     expect outcome("delete from calendar_year").contains("rule year_is_kept")
     expect outcome("truncate calendar_year").contains("55000")
     expect outcome("delete from calendar").contains("bond_calendar_fkey")

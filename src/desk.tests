@@ -69,6 +69,11 @@ pub fn year_of(year: Int, holidays: [Text]) -> Text {
   json.object().put("year", year).put("holidays", holidays.map(day => "{year}-{day}")).finish()
 }
 
+pub fn correct(client: TestClient, holidays: [Text], year: Int = 2027, code: Str = "GB") -> Reply {
+  body = json.object().put("holidays", holidays.map(day => "{year}-{day}")).finish()
+  client.put("/calendars/{code}/years/{year}", body)
+}
+
 pub fn gb_2027() -> Text { year_of(2027, samples.holidays_2027) }
 pub fn gb_2028() -> Text { year_of(2028, samples.holidays_2028) }
 

@@ -170,6 +170,29 @@ pub fn list(edit tx: Tx, reference: Str?, wanted: db.PageRequest) -> Page<Summar
   Page { items: page.items.map(standing => standing.summary()), next: page.next }
 }
 
+data Posted is Row { id: Int, bond: Bond, terms: Terms, net_accrued: Money }
+
+// The first live trade that wouldn't stand if the calendar had these holidays, which differ from
+// its own only in `year`. That year can matter to trades that settle in it, or in the one before.
+pub fn first_upset_by(edit tx: Tx, calendar: Str, year: Int, holidays: Holidays) -> Int? {
+  live = standings().where("""
+    calendar = {calendar} and not is_cancelled
+      and extract(year from settlement_date)::int between {year - 1} and {year}
+    """)
+
+  var wanted = db.PageRequest { limit: 1_000 }
+  loop {
+    page = tx.page<Posted>(live, "id", wanted)
+    for trade in page.items {
+      if not accrual.still_stands(trade.bond, holidays, trade.terms, trade.net_accrued) {
+        return trade.id
+      }
+    }
+
+    wanted.after = page.next else return none
+  }
+}
+
 pub data NumberedAmendment is Json, Row { number: Int, terms: Flat<Terms>, stamp: Flat<Stamp> }
 
 pub fn amendments(edit tx: Tx, id: Int) -> List<NumberedAmendment> {

@@ -15,6 +15,7 @@ import ./audit
 import ./bonds
 import ./booking_keys
 import ./calendars
+import ./corrections
 import ./database
 import ./ledger
 import ./trades
@@ -27,6 +28,7 @@ claim never uses Db.write except [
   bonds.delete_bond,
   calendars.add_calendar,
   calendars.add_year,
+  calendars.replace_year,
   calendars.delete_calendar,
 ]
 
@@ -37,6 +39,7 @@ fn add_routes(edit router: http.Router<Text>) {
   accounts.add_routes(edit router)
   booking_keys.add_routes(edit router)
   calendars.add_routes(edit router)
+  corrections.add_routes(edit router)
   bonds.add_routes(edit router)
   router.with(access.people_and_keys, group => trades.add_routes(edit group))
   audit.add_routes(edit router)

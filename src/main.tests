@@ -8,8 +8,8 @@ import server/request_search
 import server/scenarios { Reply, TestClient }
 import server/test_db
 import ./desk {
-  book_sample, gb_2027, gb_2028, gilt_desk, gilt_trade, sample_gilt, hire, issue_key, open_desk,
-  password_of, sample_bond, sample_trade, signed_in, with_server,
+  book_sample, correct, gb_2027, gb_2028, gilt_desk, gilt_trade, sample_gilt, hire, issue_key,
+  open_desk, password_of, sample_bond, sample_trade, signed_in, with_server,
 }
 import ./history { Changes, Stamp }
 import ./ledger
@@ -289,6 +289,7 @@ fn set_up_desk(name: Str) -> Customer {
   _ = clerk.post("/bonds", sample_gilt.replace("GILT", gilt).replace("GB", code))
   _ = clerk.post("/trades", gilt_trade("2027-05-26", gilt))
   _ = clerk.get("/bonds/{gilt}/coupons?year=2027")
+  _ = correct(clerk, samples.holidays_2027 + ["11-30"], code: code)
   booking_system = issue_key().1
 
   // The test copies this request, since it can't guess a password.

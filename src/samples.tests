@@ -26,6 +26,11 @@ pub const holidays_2028: List<Text> = [
   "01-03", "04-14", "04-17", "05-01", "05-29", "08-28", "12-25", "12-26",
 ]
 
+// As MM-DD, from 1 January. February has 28 days, so any year has them all.
+pub fn first_days(count: Int) -> List<Text> {
+  date("2027-01-01").through(date("2027-12-31"))[..count].map(day => Text("{day}"[5..]))
+}
+
 // It has 2027 and 2028.
 pub fn gb() -> Holidays {
   Holidays {

@@ -1,0 +1,45 @@
+// Correcting a year's holidays. It posts nothing, so it's refused if a live trade would then settle
+// on a holiday, or accrue another amount.
+import error
+import json { Json }
+import time { Date }
+import server/db { Tx }
+import server/http
+import server/verbs { Verbs }
+import ./access { Clerk }
+import ./bond { Code }
+import ./calendars { Calendar, Year }
+import ./history { Stamp }
+import ./ledger
+
+pub fn add_routes(edit router: http.Router<Text>) {
+  router.change("PUT /calendars/:code/years/:year", correct_year)
+}
+
+// It's checked as a new year's list is, once the path has given the year.
+data Correction is Json { holidays: List<Date> }
+  where @holidays.size <= 100, "a year can have at most 100 holidays",
+    Set.of(@holidays).size == @holidays.size, "a holiday can't be repeated"
+
+fn correct_year(clerk: Clerk, edit tx: Tx, code: Code, year: Year, new: Correction) -> Calendar {
+  if not new.holidays.all(day => day.year == year) {
+    fail error.bad_request("each holiday must be in that year")
+  }
+
+  if not calendars.hold(edit tx, code) { fail error.not_found() }
+  var holidays = calendars.holidays_of(edit tx, code)
+  dates = new.holidays.sorted()
+  if dates == error.found(holidays.by_year.get(year)) { return calendars.find(edit tx, code) }
+
+  holidays.by_year[year] = dates
+  if ledger.first_upset_by(edit tx, code, year, holidays) is some(id) {
+    fail error.conflict(
+      "trade {id} would settle on a holiday or accrue another amount, so move or cancel it first",
+      code: "trade_affected",
+    )
+  }
+
+  stamp = Stamp { recorded_by: access.name_of(edit tx, clerk.caller), recorded_at: Clock.now() }
+  calendars.replace_year(edit tx, code, year, dates, stamp)
+  calendars.find(edit tx, code)
+}
