@@ -47,6 +47,22 @@ pub fn hold(edit tx: Tx, code: Str) -> Bool {
   tx.one<Text>("select code from {Calendars.rows()} where code = {code} for key share") is not none
 }
 
+// Edits to trades share this lock, and a correction has it alone. It's on the name, since an
+// endless stream of edits could share a row's lock, and keep a correction waiting for good.
+fn lock_key(code: Str) -> sql.Fragment<Calendars> {
+  "hashtextextended(current_schema() || ' calendar ' || {code}, 0)"
+}
+
+// Waits for any correction, and keeps the next one out until the commit.
+pub fn lock_for_edit(edit tx: Tx, code: Str) {
+  _ = tx.one<Text>("select pg_advisory_xact_lock_shared({lock_key(code)})::text")
+}
+
+// Waits for the edits and corrections that have begun, and keeps others out until the commit.
+pub fn lock_for_correction(edit tx: Tx, code: Str) {
+  _ = tx.one<Text>("select pg_advisory_xact_lock({lock_key(code)})::text")
+}
+
 fn years_of(edit tx: Tx, code: Str) -> List<EnteredYear> {
   tx.all<EnteredYear>("select * from {Years.rows()} where calendar = {code} order by year")
 }

@@ -26,6 +26,7 @@ fn correct_year(clerk: Clerk, edit tx: Tx, code: Code, year: Year, new: Correcti
     fail error.bad_request("each holiday must be in that year")
   }
 
+  calendars.lock_for_correction(edit tx, code)
   if not calendars.hold(edit tx, code) { fail error.not_found() }
   var holidays = calendars.holidays_of(edit tx, code)
   dates = new.holidays.sorted()

@@ -55,10 +55,12 @@ pub fn update(edit tx: Tx, id: Int, bond: Bond, change: pure fn(edit History) fa
 }
 
 // This waits for the trade's earlier edits before it reads the calendar. Otherwise one of them
-// could move the trade into a year that was entered since.
+// could move the trade into a year that was entered since. The calendar then can't be corrected
+// until this edit has been saved.
 fn holidays_in_turn(edit tx: Tx, id: Int, bond: Bond) -> Holidays {
   calendar = bond.calendar else return Holidays {}
   _ = tx.one<Int>("select id from {Trades.rows()} where id = {id} for no key update")
+  calendars.lock_for_edit(edit tx, calendar)
   calendars.holidays_of(edit tx, calendar)
 }
 

@@ -154,11 +154,12 @@ test "any two writes that overlap get the answers that they'd get in turn" {
   })
 }
 
-type CalendarWrite = add | enter_year | delete | name_in_bond
+type CalendarWrite = add | enter_year | correct_year | delete | name_in_bond
 
-// Adds a calendar that has no years, and that no bond names.
+// Adds a calendar that has only 2028, and that no bond names.
 fn new_calendar(clerk: TestClient, code: Str) -> Text {
   expect send_to_calendar(clerk, code, :add) == "201"
+  expect clerk.post("/calendars/{code}/years", gb_2028()).status() == 201
   code
 }
 
@@ -166,6 +167,7 @@ fn send_to_calendar(clerk: TestClient, code: Str, write: CalendarWrite) -> Text 
   outcome(match write {
     :add => clerk.post("/calendars", json.object().put("code", code).finish())
     :enter_year => clerk.post("/calendars/{code}/years", gb_2027())
+    :correct_year => correct(clerk, [], 2028, code)
     :delete => clerk.delete("/calendars/{code}")
     :name_in_bond => clerk.post("/bonds", sample_gilt.replace("GILT", code).replace("GB", code))
   })
@@ -196,6 +198,74 @@ test "any two writes to a calendar that overlap get the answers that they'd get 
       )
       expect in_turn.has(before_year)
     }
+  })
+}
+
+// Each edit moves a trade onto or off 25 May, which a holiday on 4 June makes ex-coupon.
+type Edit = book | move_onto | move_off | cancel
+
+// The case has a calendar and a bond of its own, with a trade that's ready for the edit.
+fn Case.with_calendar(clerk: TestClient, name: Str, change: Edit) -> Case {
+  expect send_to_calendar(clerk, name, :add) == "201"
+  expect send_to_calendar(clerk, name, :enter_year) == "201"
+  expect send_to_calendar(clerk, name, :name_in_bond) == "201"
+  day = if change is :move_off | :cancel { "2027-05-25" } else { "2027-05-24" }
+  Case { name, trade: "/trades/{clerk.post("/trades", gilt_trade(day, name)).int_at("id")}" }
+}
+
+// With no edit, it sends the correction.
+fn Case.edit_or_correct(self, clerk: TestClient, change: Edit?) -> Text {
+  given = change else return outcome(correct(clerk, samples.holidays_2027 + ["06-04"], code: @name))
+  reply = match given {
+    :book => clerk.post("/trades", gilt_trade("2027-05-25", @name))
+    :move_onto => clerk.post("{@trade}/amendments", `{"settlement_date":"2027-05-25"}`)
+    :move_off => clerk.post("{@trade}/amendments", `{"settlement_date":"2027-05-24"}`)
+    :cancel => clerk.post("{@trade}/cancellation", "")
+  }
+
+  reply.json_at("net_accrued")
+}
+
+test "a correction and an edit that overlap take turns" {
+  set_time_limit(5m)
+  (change, edit_first, correction_first) = each(
+    (Edit.book, "197321.43, 409 trade_affected", "200, -15178.57"),
+    (Edit.move_onto, "197321.43, 409 trade_affected", "200, -15178.57"),
+    (Edit.move_off, "196153.85, 200", "409 trade_affected, 196153.85"),
+    (Edit.cancel, "0.00, 200", "409 trade_affected, 0.00"),
+  )
+
+  with_server(() => {
+    clerk = hire("ann", "clerk")
+    (a, b) = (Case.with_calendar(clerk, "A", change), Case.with_calendar(clerk, "B", change))
+    first = overlap("lock table entry in share mode", i => {
+      a.edit_or_correct(clerk, if i == 0 { change } else { none })
+    })
+
+    second = overlap("lock table calendar_year in share mode", i => {
+      b.edit_or_correct(clerk, if i == 1 { change } else { none })
+    })
+
+    expect first.join(", ") == edit_first and second.join(", ") == correction_first
+  })
+}
+
+// Each correction starts the ex-coupon period a day sooner. It takes both to reach 22 December.
+test "corrections to two years that overlap can't upset a trade between them" {
+  with_server(() => {
+    clerk = gilt_desk(sample_gilt.replace("-06-07", "-01-07"))
+    _ = clerk.post("/calendars/GB/years", gb_2028())
+    expect clerk.post("/trades", gilt_trade("2027-12-22")).status() == 201
+    outcomes = overlap("lock table calendar_year in share mode", i => {
+      if i == 0 {
+        return outcome(correct(clerk, samples.holidays_2027 + ["12-31"]))
+      }
+
+      outcome(correct(clerk, samples.holidays_2028 + ["01-04"], 2028))
+    })
+
+    expect outcomes == ["200", "409 trade_affected"]
+    expect clerk.get("/trades/1").json_at("is_ex_coupon") == "false"
   })
 }
 
