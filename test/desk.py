@@ -1,7 +1,8 @@
 #!/usr/bin/env python3
 """Runs two copies of the built server on one database. It compares their accruals, and each line
 that an auditor downloads, with a plain model, and races them to take the largest trade to the most
-amendments. It then does the same comparison for bonds that have calendars, up to the largest."""
+amendments. It then does the same comparison for bonds that have calendars, up to the largest, and
+for corrections to those."""
 import calendar
 import csv
 import io
@@ -25,12 +26,12 @@ DAY_COUNTS = ["actual_actual", "actual_365", "actual_360", "thirty_360", "thirty
 opener = urllib.request.build_opener(urllib.request.ProxyHandler({}))
 
 
-def call(path, token=None, body=None, copy=0):
+def call(path, token=None, body=None, copy=0, method=None):
     headers = {"content-type": "application/json"}
     if token:
         headers["authorization"] = f"Bearer {token}"
     data = None if body is None else json.dumps(body, default=str).encode()
-    request = urllib.request.Request(f"http://127.0.0.1:{PORTS[copy]}{path}", data, headers)
+    request = urllib.request.Request(f"http://127.0.0.1:{PORTS[copy]}{path}", data, headers, method=method)
     try:
         reply = opener.open(request, timeout=60)
     except urllib.error.HTTPError as refusal:
@@ -329,6 +330,65 @@ def compare_calendars_with_model(admin, key):
         again = create(f"/trades/{trade['id']}/amendments", key, versions[-1])
         assert again["net_accrued"] == trade["net_accrued"], (trade, again)
         audit(admin, trade, bond, versions + versions[-1:], False)
+    return histories
+
+
+def correct(admin, code, year, holidays, copy=0):
+    body = {"holidays": [day for day in holidays if day.year == year]}
+    return call(f"/calendars/{code}/years/{year}", admin, body, copy, "PUT")
+
+
+def compare_corrections_with_model(admin, key, histories):
+    """Opens and shuts days near trades and their coupons. The model tries each correction on every
+    live trade, whatever its year and its calendar."""
+    rng = random.Random(4)
+    live = {trade["id"]: (bond, versions[-1]["settlement_date"]) for trade, bond, versions in histories}
+    posted = {trade["id"]: trade["net_accrued"] for trade, _, _ in histories}
+    kinds = set()
+    for step in range(300):
+        chosen = rng.choice(sorted(live))
+        bond, day = live[chosen]
+        code, coupon = bond["calendar"], period_of(bond, day)[1]
+
+        # The trade goes to the edge of its ex-coupon period, by the holidays as they now are.
+        day = (ex_coupon_date(bond, coupon) or coupon) - timedelta(rng.randrange(2))
+        status, reply = call(f"/trades/{chosen}/amendments", key, {"settlement_date": day}, step % 2)
+        assert (reply["net_accrued"] if status == 201 else reply["code"]) == expected(bond, 10**7, day), (bond, day)
+        if status == 201:
+            live[chosen], posted[chosen] = (bond, day), reply["net_accrued"]
+        if step % 10 == 0:
+            create(f"/trades/{chosen}/cancellation", key, {})
+            del live[chosen]
+            posted[chosen] = 0
+
+        before = HOLIDAYS[code]
+        toggled = rng.choice([day, coupon - timedelta(rng.randrange(10)), day + timedelta(rng.randrange(-60, 60))])
+        HOLIDAYS[code] = before ^ {toggled}
+        due = {each: expected(held, 10**7, settles) for each, (held, settles) in live.items()}
+        upset = min((each for each in live if due[each] != posted[each]), default=None)
+        status, reply = correct(admin, code, toggled.year, HOLIDAYS[code], rng.randrange(2))
+        if sum(each.year == toggled.year for each in HOLIDAYS[code]) > 100:
+            assert status == 400, reply
+            kinds.add("too many")
+        elif upset:
+            assert (status, reply["code"]) == (409, "trade_affected"), (bond, toggled, reply)
+            assert reply["error"].startswith(f"trade {upset} "), (upset, reply)
+            kinds.add("shut" if due[upset] == "not_a_business_day" else "to ex" if due[upset] < 0 else "from ex")
+            kinds.add("same year" if live[upset][1].year == toggled.year else "year before")
+        else:
+            assert status == 200, (bond, toggled, reply)
+            kinds.add("accepted")
+        if status != 200:
+            HOLIDAYS[code] = before
+        years = call(f"/calendars/{code}", admin)[1]["years"]
+        assert [day for each in years for day in each["holidays"]] == sorted(map(str, HOLIDAYS[code]))
+    assert kinds == {"accepted", "too many", "shut", "to ex", "from ex", "same year", "year before"}, kinds
+
+    for trade, bond, _ in histories:
+        check_listed_coupons(admin, bond)
+        latest = call(f"/trades/{trade['id']}", admin)[1]
+        assert latest["net_accrued"] == posted[trade["id"]], latest
+        check_coupon(latest, bond, date.fromisoformat(latest["settlement_date"]))
 
 
 def use_the_largest_calendar(admin, key):
@@ -356,6 +416,23 @@ def use_the_largest_calendar(admin, key):
     trade = create("/trades", key, {"reference": "LONGEST", "bond": "LONGEST", **terms})
     amended = create(f"/trades/{trade['id']}/amendments", key, {"quantity": 10**11})
     assert amended["net_accrued"] == expected(bond, 10**11, day) < 0
+
+    # Both copies book on another day while a year is corrected back and forth. That takes the
+    # trades past the 1,000 that a correction reads at a time, and only the last is in its way.
+    other, last = [each for each in (date(2199, 8, n) for n in range(1, 32)) if is_business_day(bond, each)][:2]
+
+    def book(n, settles=other):
+        body = {"reference": f"L-{n}", "bond": "LONGEST", **terms, "settlement_date": settles}
+        return create("/trades", key, body, n % 2)["id"]
+
+    fewer = sorted(each for each in HOLIDAYS[code] if each.year == 2199)[1:]
+    with ThreadPoolExecutor(4) as pool:
+        ids = pool.map(book, range(1000))
+        for holidays in [fewer, HOLIDAYS[code]] * 5:
+            assert correct(admin, code, 2199, holidays)[0] == 200
+        assert len(set(ids)) == 1000
+    in_the_way = book(1000, last)
+    assert correct(admin, code, 2199, fewer + [last])[1]["error"].startswith(f"trade {in_the_way} ")
 
 
 def race_to_the_limit(admin, key):
@@ -415,7 +492,7 @@ def main():
         compare_with_model(admin, key)
         race_to_the_limit(admin, key)
         list_every_trade(key)
-        compare_calendars_with_model(admin, key)
+        compare_corrections_with_model(admin, key, compare_calendars_with_model(admin, key))
         use_the_largest_calendar(admin, key)
     finally:
         for server in servers:
