@@ -172,26 +172,40 @@ pub fn list(edit tx: Tx, reference: Str?, wanted: db.PageRequest) -> Page<Summar
   Page { items: page.items.map(standing => standing.summary()), next: page.next }
 }
 
-data Posted is Row { id: Int, bond: Bond, terms: Terms, net_accrued: Money }
+data Live is Row { trade_id: Int, bond: Bond, terms: Terms, amount: Money }
 
 // The first live trade that wouldn't stand if the calendar had these holidays, which differ from
 // its own only in `year`. That year can matter to trades that settle in it, or in the one before.
 pub fn first_upset_by(edit tx: Tx, calendar: Str, year: Int, holidays: Holidays) -> Int? {
-  live = standings().where("""
-    calendar = {calendar} and not is_cancelled
-      and extract(year from settlement_date)::int between {year - 1} and {year}
-    """)
-
-  var wanted = db.PageRequest { limit: 1_000 }
+  // Each batch is a range of ids. With a `limit` on the join, Postgres may scan all trades each time.
+  var done = 0
   loop {
-    page = tx.page<Posted>(live, "id", wanted)
-    for trade in page.items {
-      if not accrual.still_stands(trade.bond, holidays, trade.terms, trade.net_accrued) {
-        return trade.id
+    last = tx.one<Int>("""
+      select id from (select id from {Trades.rows()} where id > {done} order by id limit 1000) batch
+      order by id desc limit 1
+      """)
+      else return none
+
+    // A trade is live if its last entry is an accrual, which then has its terms and its balance.
+    batch = tx.all<Live>("""
+      select trade.id as trade_id, bond.*, latest.*
+      from {Trades.rows()} join {bonds.all()} on bond.id = trade.bond_id
+      cross join lateral (
+        select entry.kind, entry.quantity, entry.price, entry.settlement_date, entry.amount
+        from {Entries.rows()} where entry.trade_id = trade.id
+        order by entry.number desc limit 1) latest
+      where trade.id > {done} and trade.id <= {last} and bond.calendar = {calendar}
+        and latest.kind = 'accrual'
+        and extract(year from latest.settlement_date)::int between {year - 1} and {year}
+      order by trade.id
+      """)
+    for live in batch {
+      if not accrual.still_stands(live.bond, holidays, live.terms, live.amount) {
+        return live.trade_id
       }
     }
 
-    wanted.after = page.next else return none
+    done = last
   }
 }
 

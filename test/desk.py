@@ -340,7 +340,7 @@ def correct(admin, code, year, holidays, copy=0):
 
 def compare_corrections_with_model(admin, key, histories):
     """Opens and shuts days near trades and their coupons. The model tries each correction on every
-    live trade, whatever its year and its calendar."""
+    live trade of the calendar, whatever its year."""
     rng = random.Random(4)
     live = {trade["id"]: (bond, versions[-1]["settlement_date"]) for trade, bond, versions in histories}
     posted = {trade["id"]: trade["net_accrued"] for trade, _, _ in histories}
@@ -364,8 +364,8 @@ def compare_corrections_with_model(admin, key, histories):
         before = HOLIDAYS[code]
         toggled = rng.choice([day, coupon - timedelta(rng.randrange(10)), day + timedelta(rng.randrange(-60, 60))])
         HOLIDAYS[code] = before ^ {toggled}
-        due = {each: expected(held, 10**7, settles) for each, (held, settles) in live.items()}
-        upset = min((each for each in live if due[each] != posted[each]), default=None)
+        due = {each: expected(held, 10**7, on) for each, (held, on) in live.items() if held["calendar"] == code}
+        upset = min((each for each in due if due[each] != posted[each]), default=None)
         status, reply = correct(admin, code, toggled.year, HOLIDAYS[code], rng.randrange(2))
         if sum(each.year == toggled.year for each in HOLIDAYS[code]) > 100:
             assert status == 400, reply
