@@ -76,6 +76,16 @@ pub fn accrued(bond: Bond, holidays: Holidays, terms: Terms) -> Money {
 
 // Whether a live trade whose entries add up to `posted` is still right by these holidays.
 pub fn still_stands(bond: Bond, holidays: Holidays, terms: Terms, posted: Money) -> Bool {
+  spec day = terms.settlement_date
+  claim never panics
+  claim result == (accrued(bond, holidays, terms) returns amount and amount == posted)
+
+  // No trade is left to settle when the market is shut, or with an accrual of the wrong sign.
+  claim if result and bond.calendar is not none { holidays.is_open(day) }
+  claim if result {
+    if is_ex_coupon(bond, holidays, day) { posted <= 0 } else { posted >= 0 }
+  }
+
   due = accrued(bond, holidays, terms) catch _ { return false }
   due == posted
 }
@@ -120,6 +130,23 @@ pub proof fn outlasts_new_years(bond: Bond, before: Holidays, after: Holidays, t
   }
 
   claim if accrued(bond, before, terms) returns amount { accrued(bond, after, terms) == amount }
+
+  if bond.calendar is not none and is_fair(bond, before, terms) {
+    coupons.ignores_other_years(bond, before, after, terms.settlement_date)
+  }
+}
+
+// Correcting a year can only matter to a trade that settles in it, or in the year before.
+pub proof fn outlasts_other_corrections(
+  bond: Bond,
+  before: Holidays,
+  after: Holidays,
+  corrected: Int,
+  terms: Terms,
+) {
+  require every year: Int { year == corrected or before.agrees(after, year) }
+  require not (corrected - 1 <= terms.settlement_date.year <= corrected)
+  claim if accrued(bond, before, terms) returns amount { still_stands(bond, after, terms, amount) }
 
   if bond.calendar is not none and is_fair(bond, before, terms) {
     coupons.ignores_other_years(bond, before, after, terms.settlement_date)

@@ -22,6 +22,11 @@ data Correction is Json { holidays: List<Date> }
     Set.of(@holidays).size == @holidays.size, "a holiday can't be repeated"
 
 fn correct_year(clerk: Clerk, edit tx: Tx, code: Code, year: Year, new: Correction) -> Calendar {
+  // What's saved is what was sent, for the year in the path.
+  claim before calendars.replace_year(_, named, replaced, saved, _) {
+    named == code and replaced == year and is_permutation(saved, new.holidays)
+  }
+
   if not new.holidays.all(day => day.year == year) {
     fail error.bad_request("each holiday must be in that year")
   }

@@ -105,6 +105,7 @@ pub Changes is Json { null_is_none = false }
 pub fn History.amend(edit self, changes: Changes, stamp: Stamp) {
   claim if succeeds and (old self).is_valid() { @is_valid() }
   claim if succeeds and (old self).is_valid() and (old self).is_itemized() { @is_itemized() }
+  claim if succeeds and (old self).is_valid() { @accrues_truly_after(old @entries.size) }
   claim keeps_rows(old @amendments, @amendments) and keeps_rows(old @entries, @entries)
 
   // A fair amendment to a live trade is always accepted, and no other is.
@@ -290,13 +291,16 @@ fn is_numbered_from_one<V>(rows: Map<Int, V>) -> Bool {
 
 // Each entry is what an auditor expects at its place: the booking's accrual, then for each
 // amendment a whole reversal and a whole new accrual, and last a cancellation's reversal. This is
-// proved of each edit, and never runs in the server.
+// proved of each edit, and never runs in the server. It asks nothing of the holidays, which may
+// have been corrected since an entry was posted, so `keep_rules` says what a new accrual comes to.
 fn History.is_itemized(self) -> Bool {
   trade = @trade else return @entries.is_empty()
   last = 2 * @amendments.size + 1
   is_ended = match @cancellation {
     some(stamp) => @entries.size == last + 1 and @reverses(last + 1, :cancellation, none, stamp)
     none => @entries.size == last
+      and @entries.get(last) is some(held)
+      and held.amount.units == @net_cents()
   }
 
   is_ended
@@ -316,8 +320,16 @@ fn History.accrues(
   terms: Terms,
   stamp: Stamp,
 ) -> Bool {
-  amount = accrual.accrued(@bond, @holidays, terms) catch _ { return false }
-  @entries.get(at) == Entry { event, amendment, kind: :accrual, terms, amount, stamp }
+  entry = @entries.get(at) else return false
+  entry == Entry { event, amendment, kind: :accrual, terms, amount: entry.amount, stamp }
+}
+
+spec fn History.accrues_truly_after(self, count: Int) -> Bool {
+  every number, entry in @entries {
+    if number > count and entry.kind == :accrual {
+      accrual.accrued(@bond, @holidays, entry.terms) returns due and entry.amount == due
+    }
+  }
 }
 
 // It takes back the entry just before it, and names that one's terms.
@@ -351,6 +363,19 @@ pub proof fn starts_sound(bond: Bond, holidays: Holidays) {
   claim History { bond, holidays }.is_valid() and History { bond, holidays }.is_itemized()
 }
 
+// A correction looks at just a trade's last entry. If that's an accrual, the trade keeps both rules
+// under the new holidays exactly when it still stands. Any other trade keeps them regardless.
+pub proof fn outlasts_correction(history: History, holidays: Holidays) {
+  require history.is_valid(), history.is_itemized()
+  claim History { ..history, holidays }.is_itemized()
+  claim History { ..history, holidays }.is_valid()
+    == match history.entries.get(history.entries.size) {
+      some(last) if last.kind == :accrual =>
+        accrual.still_stands(history.bond, holidays, last.terms, last.amount)
+      else => true
+    }
+}
+
 // Every edit that's saved goes through here, so these claims are proved of each, including any
 // that's added later.
 pub fn History.keep_rules(edit self, change: pure fn(edit History) fails error.Error) {
@@ -362,6 +387,10 @@ pub fn History.keep_rules(edit self, change: pure fn(edit History) fails error.E
 
   // An edit that succeeds is one booking, amendment or cancellation, and never two or none.
   claim if succeeds and (old self).is_valid() { @event_count() == (old self).event_count() + 1 }
+
+  // Each accrual that it posts is the amount for that entry's terms, by the holidays as they are
+  // now.
+  claim if succeeds and (old self).is_valid() { @accrues_truly_after(old @entries.size) }
 
   // No entry is timed before the one that it follows.
   claim if succeeds and (old self).is_valid() {

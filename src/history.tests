@@ -121,3 +121,14 @@ test "a slip in any field of any entry isn't itemized" {
 
   expect not history.is_itemized()
 }
+
+test "a history is still itemized when an earlier entry's day has become a holiday" {
+  var history = History { bond: Bond { ..five_percent(), calendar: "GB" }, holidays: samples.gb() }
+  history.book(Trade { reference: "T-1", bond_id: 1, terms: first_terms(), stamp: stamp() })
+  history.amend(Changes { settlement_date: date("2027-01-08") }, stamp())
+  history.holidays.by_year[2027] = [date("2027-01-07")]
+  expect history.is_valid() and history.is_itemized()
+
+  history.holidays.by_year[2027] = [date("2027-01-08")]
+  expect not history.is_valid()
+}

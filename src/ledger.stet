@@ -177,7 +177,8 @@ data Live is Row { trade_id: Int, bond: Bond, terms: Terms, amount: Money }
 // The first live trade that wouldn't stand if the calendar had these holidays, which differ from
 // its own only in `year`. That year can matter to trades that settle in it, or in the one before.
 pub fn first_upset_by(edit tx: Tx, calendar: Str, year: Int, holidays: Holidays) -> Int? {
-  // Each batch is a range of ids. With a `limit` on the join, Postgres may scan all trades each time.
+  // Each batch is a range of ids. With a `limit` on the join, Postgres may scan all trades each
+  // time.
   var done = 0
   loop {
     last = tx.one<Int>("""

@@ -35,6 +35,18 @@ claim never uses Db.write except [
 // A trade is only edited for a caller whom `Booker` let in, during the same transaction.
 claim before ledger.update inside db.change { access.Booker.admit returned _ }
 
+// A year is only replaced under its calendar's lock, once no trade was found that those dates
+// upset.
+claim before calendars.replace_year(_, code, year, dates, _) inside db.change {
+  any ledger.first_upset_by(_, checked, checked_year, holidays) returned none {
+    checked == code and checked_year == year and holidays.by_year.get(year) == dates
+  }
+}
+
+claim before ledger.first_upset_by(_, code, _, _) inside db.change {
+  any calendars.lock_for_correction(_, locked) returned _ { locked == code }
+}
+
 fn add_routes(edit router: http.Router<Text>) {
   accounts.add_routes(edit router)
   booking_keys.add_routes(edit router)
