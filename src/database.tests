@@ -118,3 +118,20 @@ test "a trade from before there were calendars shows its coupon, and accrues as 
     expect saturday.json_at("net_accrued") == "201991.76"
   })
 }
+
+test "a year from before there were corrections can be corrected, unless its trade would change" {
+  stored: Sql = """
+    insert into calendar values ('GB');
+    insert into calendar_year values ('GB', 2027, '\{2027-05-31}', 'ann', now());
+    insert into bond values (1, 'GILT', 4.25, 'semiannual', 'actual_actual', '2025-06-07', '2035-06-07', 7, 7, 'GB');
+    insert into trade values (1, 'T-1', 1, 10000000, 99.5, '2027-05-26', 'ann', now());
+    insert into entry values (1, 1, 'booking', 'accrual', 10000000, 99.5, '2027-05-26', -14010.99, 'ann', now())
+    """
+
+  settings: List<Text> = ["ADMIN_NAME=admin", "ADMIN_PASSWORD={desk.password_of("admin")}"]
+  test_db.run(main.main, Migrations.steps[..22], settings: settings, inserts: [stored], () => {
+    admin = desk.signed_in("admin")
+    expect desk.correct(admin, []).text_at("code") == "trade_affected"
+    expect desk.correct(admin, ["06-04"]).json_at("years.0.holidays") == `["2027-06-04"]`
+  })
+}
