@@ -39,7 +39,15 @@ A bond that names a holiday calendar counts its `ex_coupon_days` in business day
     # They go ex-coupon on 2027-05-26 and 2027-11-26.
     curl "$URL/bonds/GILT/coupons?year=2027" -H "$AUTH"
 
-When you upgrade from a build that has no calendars, stop every old copy before a bond names one. An old copy can't start again, but one that's still running would count that bond's days as calendar days.
+To correct a year, send its whole new list.
+
+    # The June coupon now goes ex on 2027-05-25.
+    curl -X PUT $URL/calendars/GB/years/2027 -H "$AUTH" --json '{"holidays": ["2027-01-01", "2027-03-26",
+      "2027-03-29", "2027-05-03", "2027-05-31", "2027-06-04", "2027-08-30", "2027-12-27", "2027-12-28"]}'
+
+A correction posts nothing. So if a live trade would then settle on a holiday, or accrue another amount, it gets 409 `trade_affected`, which names the first such trade. Move or cancel that trade, and send the correction again. Checking takes 5 to 10 seconds for a million trades, or longer if they have months of `ex_coupon_days`, and has to end within a request's 30. Edits to that calendar's trades wait meanwhile.
+
+When you upgrade from a build that has no corrections, stop every old copy before a year is corrected, since its edits don't wait for one. When you upgrade from a build that has no calendars, stop every old copy before a bond names one. An old copy can't start again, but one that's still running would count that bond's days as calendar days.
 
 ## Routes
 A clerk can do all that an auditor can, and the admin all that a clerk can. The booking system sends its key as a bearer token, and can use only the routes marked "key".
@@ -57,7 +65,8 @@ A clerk can do all that an auditor can, and the admin all that a clerk can. The 
 | `GET /bonds/:code/coupons?year=` | auditor | That year's coupons, each with its `coupon_date` and `ex_coupon_date` |
 | `POST /calendars`, `DELETE /calendars/:code` | clerk | Adds a calendar, or deletes one that no bond names |
 | `POST /calendars/:code/years` | clerk | Enters a `year` from 1900 to 2200, once, with up to 100 `holidays` |
-| `GET /calendars`, `GET /calendars/:code` | auditor | The codes, or one calendar's years and who entered each |
+| `PUT /calendars/:code/years/:year` | clerk | Replaces an entered year's `holidays`, and who recorded them. The same dates change nothing |
+| `GET /calendars`, `GET /calendars/:code` | auditor | The codes, or one calendar's years and who entered or last corrected each |
 | `POST /accounts` | admin | Adds a `name` and `password`, whose `role` is `auditor` or `clerk` |
 | `GET /accounts`, `POST /accounts/:id/disable` | admin | Lists accounts, or shuts one out, even an earlier admin's |
 | `POST /keys` | admin | Takes a `label` and the admin's `password`, and shows a new `key` once |
@@ -89,17 +98,22 @@ Of a year's coupons (src/coupons.stet):
 Of each edit to a trade (src/history.stet):
 - Afterward its entries add up to one accrual for its latest terms, or to zero if it's cancelled.
 - If it's live and its bond has a calendar, it then settles on a weekday that's no holiday, in a year that has been entered.
-- The entries are exactly these, in order: the booking's accrual, a reversal and a new accrual for each amendment, and a cancellation's reversal. A reversal has the terms and the opposite amount of the entry before it. An accrual has the terms that were booked or amended, and their amount. Each entry has the event, amendment number, author and time of the edit that posted it.
+- The entries are exactly these, in order: the booking's accrual, a reversal and a new accrual for each amendment, and a cancellation's reversal. A reversal has the terms and the opposite amount of the entry before it. An accrual has the terms that were booked or amended, and their amount by the holidays when it was posted. Each entry has the event, amendment number, author and time of the edit that posted it.
 - If it succeeds, it records exactly one booking, amendment or cancellation, and times no entry before the one that it follows.
 - Amendments and entries are numbered from one without gaps, and none is changed or removed.
 - A new trade is booked exactly when its terms are fair, and keeps the terms that were sent.
 - An amendment is accepted exactly when the trade is live and has under 1,000, any `number` is the next, and the new terms are fair. It leaves the terms that it asked for.
 - A live trade can always be cancelled, and nothing changes it after that. A refused edit changes nothing, and no edit panics.
 
+Of a correction (src/accrual.stet, src/history.stet, src/corrections.stet and src/main.stet):
+- A live trade passes its check exactly when, by the corrected holidays, its latest terms are fair and its entries still add up to their accrual. So one that passes settles on a business day, and its accrual hasn't the wrong sign. A cancelled trade keeps the rules above whatever the holidays are.
+- Only a trade that settles in the corrected year, or the one before, can be affected.
+- A year is replaced only with the dates that were sent for it, after its calendar was locked and a search for an affected trade found none. That the search looks at the right trades, and that the lock keeps edits out, is only tested.
+
 Of the routes (src/main.stet, src/trades.stet and src/access.stet):
 - No route edits a trade unless the caller signed in as a clerk, the admin or a key.
 - Booking, amending and cancelling each make the edit that was sent, on the trade or bond that was looked up for the request, and under the name that was found for the caller. None of them succeeds without making it.
-- The app's own code writes to the database only to add or delete a bond or a calendar, to enter a year, or through the function that keeps the rules above.
+- The app's own code writes to the database only to add or delete a bond or a calendar, to enter or correct a year, or through the function that keeps the rules above.
 
 ### Where the proofs stop
 - The rules about edits hold of a trade with no rows, and each edit keeps them. They say nothing of a trade to which another program has added rows.
@@ -109,14 +123,15 @@ Of the routes (src/main.stet, src/trades.stet and src/access.stet):
 - Apart from working out an accrual or a year's coupons, and editing a history, a call may panic. It's then rolled back.
 
 ## What's checked as it runs
-Each edit locks its trade, and is rolled back unless the saved history adds up and has no gaps. That check doesn't look at each entry's other fields. An edit is also rolled back if a person's name could pass for a key's. Postgres itself refuses an update to a bond, and an update or delete of a trade, amendment, cancellation or entry. It also refuses to update a calendar's year, to delete one without its calendar, and to delete a calendar that a bond names.
+Each edit locks its trade, and is rolled back unless the saved history adds up and has no gaps. That check doesn't look at each entry's other fields. An edit is also rolled back if a person's name could pass for a key's. Postgres itself refuses an update to a bond, and an update or delete of a trade, amendment, cancellation or entry. It also refuses to give a year's row another year or calendar, to delete one without its calendar, and to delete a calendar that a bond names. It doesn't check a change to a year's holidays against the trades.
 
 ## What's only tested
 - That the five definitions give the amounts that were worked by hand, and agree with a plain model in test/desk.py.
 - Saving and loading, and what the replies and the CSV show, which is never -0.00. That model checks each line of 100 trades' histories, apart from its author and time, which scenes check.
 - Entering, showing and deleting calendars, and that the right holidays reach an accrual, a reply and a list of coupons. The model checks 80 more bonds that have calendars, before and after their missing years are entered.
-- That bonds and trades from before there were calendars still open.
+- That later lists, bookings and amendments go by a correction, that it changes no other year or calendar, and that one that's refused or has the same dates changes nothing. In test/calendars.py, the model says which of 300 corrections are refused, and for which trade.
+- That bonds and trades from before there were calendars still open, and that a year from before there were corrections can be corrected.
 - That each of the database's rules refuses by itself, and that an edit which leaves a gap is rolled back.
 - Signing in, keys, each route's roles, and who can disable whom. That no reply to a stranger, a disabled account or a revoked key depends on a trade.
-- That any two overlapping writes to bonds and trades, or any two that add, extend, delete or name a calendar, get the status and error code that they would in turn. That an edit which waits its turn sees a year that was entered meanwhile.
+- That any two overlapping writes to bonds and trades, or any two that add, extend, correct, delete or name a calendar, get the status and error code that they would in turn. That an edit which waits its turn sees a year that was entered meanwhile. That a correction takes turns with a booking, an amendment, a cancellation or another correction.
 - Edits that race, a booking, amendment or cancellation that's retried after a failure, and that generated requests get no 500.
