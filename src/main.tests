@@ -359,7 +359,6 @@ fn set_up_desk(name: Str) -> Customer {
   _ = clerk.post("/bonds", sample_gilt.replace("GILT", gilt).replace("GB", code))
   _ = clerk.post("/trades", gilt_trade("2027-05-26", gilt))
   _ = clerk.get("/bonds/{gilt}/coupons?year=2027")
-  _ = correct(clerk, samples.holidays_2027 + ["11-30"], code: code)
   booking_system = issue_key().1
 
   // The test copies this request, since it can't guess a password.
