@@ -82,18 +82,18 @@ A clerk can do all that an auditor can, and the admin all that a clerk can. The 
 
 ## What's proved
 Of an accrual (src/accrual.stet, src/bond.stet, src/coupons.stet, src/day_count.stet and src/holidays.stet):
-- Terms are *fair* if they settle during the bond's life and, if it has a calendar, on a business day, with the years of settlement and of the coming coupon entered. Fair terms get an accrual, whatever it comes to. All others are refused, for the first of those reasons in the order of NOTES.md, and a missing year that's named is the earlier.
-- With a calendar, settlement is ex-coupon exactly when it isn't on a coupon date and fewer than `ex_coupon_days` business days lie between it and the coming coupon.
+- Terms are *fair* if they settle during the bond's life and, if it has a calendar, on a business day, with the years of settlement and of the coming coupon entered. Fair terms get an accrual, whatever it comes to. All others are refused, with the first that applies of `not_outstanding`, `holidays_missing` and `not_a_business_day`. If both years are missing, the earlier is named.
+- With no calendar, settlement is ex-coupon exactly when a coupon is 1 to `ex_coupon_days` days after it. With one, it's ex-coupon exactly when it isn't on a coupon date, and fewer than `ex_coupon_days` business days lie between it and the coming coupon, counting neither day.
 - Entering more years never changes an accrual, or gets its terms refused.
-- It's negative exactly when settlement is ex-coupon and the interest to the coming coupon rounds to a cent or more. An ex-coupon accrual is otherwise 0.00.
-- It runs from the last coupon, or the issue if that's later, or when ex-coupon to the coming coupon.
+- An accrual is negative exactly when settlement is ex-coupon and the interest to the coming coupon rounds to a cent or more. An ex-coupon accrual is otherwise 0.00.
+- It runs to settlement from the last coupon, or from the issue if that's later. When ex-coupon, it runs from settlement to the coming coupon.
 - It's the exact interest by the bond's day count, rounded once to whole cents, half to even. The claims define each of the five counts apart from the code.
-- It's never more than a whole period's interest, give or take a cent. That's the coupon for actual/actual, three days more for 30/360, and 31 days a month at 360 a year for the other two. So it fits the ledger's column.
+- By actual/actual it's never more than one coupon, give or take a cent. The other counts can pass the coupon, by at most three days' interest for 30/360, or a thirtieth of the coupon for actual/360 and actual/365. So it fits the ledger's column.
 
 Of a year's coupons (src/coupons.stet):
 - The list has each of that year's coupons after the issue and up to maturity, in order, and no others.
-- A trade whose coming coupon is listed is ex-coupon exactly when it settles on or after the `ex_coupon_date`. That's so of its accrual, and of the function that gives `is_ex_coupon`.
-- The list isn't refused if the bond has no calendar, or if that year and the one before are entered. Just when it's refused otherwise is only tested.
+- A trade whose coming coupon is listed is ex-coupon exactly when it settles on or after the `ex_coupon_date`. Both its accrual and `is_ex_coupon` are worked out that way.
+- The list isn't refused if the bond has no calendar, or if that year and the one before are entered. Which other lists are refused is only tested.
 
 Of each edit to a trade (src/history.stet):
 - Afterward its entries add up to one accrual for its latest terms, or to zero if it's cancelled.
@@ -106,9 +106,11 @@ Of each edit to a trade (src/history.stet):
 - A live trade can always be cancelled, and nothing changes it after that. A refused edit changes nothing, and no edit panics.
 
 Of a correction (src/accrual.stet, src/history.stet, src/corrections.stet and src/main.stet):
-- A live trade passes its check exactly when, by the corrected holidays, its latest terms are fair and its entries still add up to their accrual. So one that passes settles on a business day, and its accrual hasn't the wrong sign. A cancelled trade keeps the rules above whatever the holidays are.
+- A live trade is *affected* if, by the corrected holidays, its latest terms aren't fair or accrue another amount. The check of one trade tells that exactly. A trade that isn't affected keeps the rules above, and so does a cancelled one.
 - Only a trade that settles in the corrected year, or the one before, can be affected.
-- A year is replaced only with the dates that were sent for it, after its calendar was locked and a search for an affected trade found none. That the search looks at the right trades, and that the lock keeps edits out, is only tested.
+- A year is replaced only with the dates that were sent for it, after its calendar was locked and a search for an affected trade found none.
+
+The search itself is only tested: that it finds the right trades, runs that check on each with the right holidays, and reports one that fails. So is the lock. So it's tested, and not proved, that a correction is refused when a trade is affected, and saved when none is.
 
 Of the routes (src/main.stet, src/trades.stet and src/access.stet):
 - No route edits a trade unless the caller signed in as a clerk, the admin or a key.
@@ -116,8 +118,8 @@ Of the routes (src/main.stet, src/trades.stet and src/access.stet):
 - The app's own code writes to the database only to add or delete a bond or a calendar, to enter or correct a year, or through the function that keeps the rules above.
 
 ### Where the proofs stop
-- The rules about edits hold of a trade with no rows, and each edit keeps them. They say nothing of a trade to which another program has added rows.
-- They see no SQL. So they don't cover locking, saving and loading, or that `ledger.update` saves just what the edit left. Nor do they cover the queries that find a bond, its calendar's holidays or a caller's name, or the refusal of a repeated reference, an unknown bond or an unknown calendar.
+- The rules about edits are proved to hold before a trade is booked, and to be kept by each edit. They say nothing of a trade to which another program has added rows, or of an affected trade that a correction missed.
+- The proofs see no SQL. So they don't cover locking or loading, or that what's saved is just what the edit left. Nor do they cover the queries that find a bond, its calendar's holidays or a caller's name, or the refusal of a repeated reference, an unknown bond or an unknown calendar.
 - They put an edit's times in order, but don't say that they come from the clock.
 - They start once a request has been read and its caller identified, and end before the reply. A route can still fail on fair terms, as when the database is down.
 - Apart from working out an accrual or a year's coupons, and editing a history, a call may panic. It's then rolled back.
