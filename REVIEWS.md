@@ -1,5 +1,56 @@
 # Reviews
 
+## 2027-01-07, of c74986b
+**One bug found.** This review looked where the one below didn't.
+
+### Bug: with many bonds, a harmless correction gets 503 at a million trades
+**Input.** Add the calendar GB, with the usual eight holidays for 2027, and the bond in TICKET.md. Then load 1,999 bonds with no calendar, and a million live trades, nine in ten of them in that first bond:
+
+    insert into bond (code, coupon_rate, frequency, day_count, issue_date, maturity_date, coupon_day, ex_coupon_days)
+      select 'M' || i, 4.25, 'semiannual', 'actual_actual', '2025-06-07', '2035-06-07', 7, 7 from generate_series(2, 2000) i;
+    insert into trade (reference, bond_id, quantity, price, settlement_date, recorded_by, recorded_at)
+      select 'M' || i, case when random() < 0.9 then 1 else 2 + floor(random() * 1999) end,
+        10000000, 99.5, '2027-03-01', 'admin', now() from generate_series(1, 1000000) i;
+    insert into entry (trade_id, number, event, kind, quantity, price, settlement_date, amount, recorded_by, recorded_at)
+      select id, 1, 'booking', 'accrual', quantity, price, settlement_date, 98076.92, recorded_by, recorded_at from trade;
+    vacuum analyze;
+
+Restart the server, and send `PUT /calendars/GB/years/2027` with the usual eight and 2027-10-11.
+
+**The right answer** is 200, in about 10 s at most. No trade is affected, and README.md says that checking "takes 5 to 10 seconds for a million trades", and longer only for months of `ex_coupon_days`. These bonds have 7.
+
+**What it did.** Two such corrections each got 503 after 30 s. A third got 200 after 28 s, and a booking waited 27 s for it. Each row below has a million trades, on Postgres 15 with four cores and fresh statistics.
+
+| Bonds | Those that name GB | Trades in those | Corrections |
+|-|-|-|-|
+| 1 | 1 | all | 200 in 8 s |
+| 2,000 | 5 | half | 200 in 5 s |
+| 2,000 | 1 | half | 200 in 20 s |
+| 2,000 | 1 | nine in ten | **503, 503**, and 200 in 28 s |
+| 1,000 | all | all, evenly | 200 in 9 to 10 s |
+| 10,000 | all | all, evenly | 200 in 13 to 14 s |
+| 20,000 | all | all, evenly | 200 in 17 to 18 s |
+| 50,000 | all | all, evenly | **503**, and 200 in 29 s |
+| 60,000 | all | all, evenly | **503, 503, 503**, and the year was unchanged |
+| 100,000 | all | all, evenly | 200 in 18 s |
+
+With 250,000 trades, the input above took 3.4 s. Straight after a load with no `analyze`, even a million trades in one bond got 503.
+
+### What else was tried
+All of it was on the built program, and found no bug.
+- Cutting the database's connection 1,887 times, 307 of them just as a commit was answered, during 300 trades' retried edits and 30 corrections. Each edit was recorded once, and each download agreed with a model. Ten replies were 500 and not 503, and their retries worked. No amendment that got 503 with `Retry-After` had been saved.
+- The builds from before calendars and before corrections, running beside this one, with retries sent across them. Four copies starting at once on an empty database. A dump and a restore.
+- Freezing a copy in the middle of edits and corrections, which held up the other for 3 to 6 s. Hanging up, disabling a clerk and revoking a key while their edits waited for a calendar's lock.
+- One `Idempotency-Key` across routes, people, sessions, a new password, a refusal and a deletion. Repeated, misspelt and extra fields, and 35 odd references through the filter and the CSV.
+- Paging across copies, a restart and a deleted row, and during 3,200 bookings. A calendar of 301 years with 100 holidays each, with 335 `ex_coupon_days`, 1,000 amendments and 5,000 trades.
+
+Not tried: a crash of Postgres itself, a pooler, and opening the CSV in a spreadsheet.
+
+### More gaps for the owner to decide
+1. **After a restore, an id can mean another trade.** Take a backup, book B, which gets id 2, and restore. The next booking, C, gets id 2 as well. The booking system's cancellation of B then cancelled C with 201, and that can't be undone. A key that was revoked after the backup also worked again. README.md says nothing of restoring.
+2. **A copy from before calendars posts wrong accruals with no warning,** if it's left running against README.md's advice. In the ticket's bond, with 06-04 added, it booked 10,000,000 for 2027-05-27 at 199656.59, where -12843.41 is right. This build showed that amount with `is_ex_coupon` true, until an amendment to the price replaced it. The old copy also booked a Saturday.
+3. **A booking that's refused for its settlement date uses up an id.** Trade 3, a booking for a Saturday, and the next booking gave the ids 3 and 5. An auditor who downloads by id could take the gap for a removed trade, and neither README.md nor NOTES.md mentions it.
+
 ## 2027-01-07, of 94985f1
 **No bug found.**
 
