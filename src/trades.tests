@@ -2,7 +2,9 @@ import csv
 import keys { FakeKeys }
 import server/scenarios { Reply, TestClient }
 import server/test_db
-import ./desk { book_sample, hire, open_desk, sample_bond, sample_trade, with_server }
+import ./desk {
+  book_sample, gilt_desk, gilt_trade, hire, open_desk, sample_bond, sample_trade, with_server,
+}
 
 with scenarios, Keys, KeyChecks = FakeKeys.with_keys([("DATABASE_URL", "".bytes)])
 
@@ -140,6 +142,39 @@ test "a cancellation brings the entries to zero, keeps the amendments, and is fi
       "amendment accrual -966.85",
       "cancellation reversal 966.85",
     ]
+  })
+}
+
+// It's for 10,000,000, and accrues 98,076.92.
+fn book_gilt(clerk: TestClient, reference: Str) {
+  booking = gilt_trade("2027-03-01").replace("GILT/2027-03-01", reference)
+  expect accepted(clerk.post("/trades", booking)) == "98076.92"
+}
+
+test "a cancellation that asks for anything more is refused, and the trade can be amended" {
+  with_server(() => {
+    clerk = gilt_desk()
+    book_gilt(clerk, "T-1")
+    for body in [`{"quantity": 4000000}`, `{"number": 7}`, `[]`, `junk`] {
+      expect clerk.post("/trades/1/cancellation", body).status() == 400
+    }
+
+    expect clerk.get("/trades/1").json_at("is_cancelled") == "false"
+    expect entries() == ["booking accrual 98076.92"]
+
+    amended = clerk.post("/trades/1/amendments", `{"quantity":6000000}`)
+    expect accepted(amended) == "58846.15" and amended.int_at("amendments") == 1
+  })
+}
+
+test "a cancellation has no body, or an empty object" {
+  with_server(() => {
+    clerk = gilt_desk()
+    for at, body in ["", `{}`, " \{ }\n"] {
+      book_gilt(clerk, "T-{at}")
+      expect accepted(clerk.post("/trades/{at + 1}/cancellation", body)) == "0.00"
+      expect entries()[2 * at..] == ["booking accrual 98076.92", "cancellation reversal -98076.92"]
+    }
   })
 }
 
