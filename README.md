@@ -56,7 +56,7 @@ A clerk can do all that an auditor can, and the admin all that a clerk can. The 
 |-|-|-|
 | `POST /trades` | clerk, key | Books a trade, as above |
 | `POST /trades/:id/amendments` | clerk, key | Changes any of `quantity`, `price` and `settlement_date`. If it has a `number`, that has to be the next one |
-| `POST /trades/:id/cancellation` | clerk, key | Cancels the trade |
+| `POST /trades/:id/cancellation` | clerk, key | Cancels the whole trade. Any body but `{}` gets 400. To cancel a part, amend the `quantity` |
 | `GET /trades`, `GET /trades/:id` | auditor, key | Latest terms, `net_accrued`, the coming `coupon_date` and `is_ex_coupon`. The list takes `?reference=` |
 | `GET /trades/:id/amendments` | auditor, key | Each amendment, and who made it |
 | `GET /trades/:id/entries.csv` | auditor | Each entry, with its terms and the running balance |

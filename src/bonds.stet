@@ -16,6 +16,7 @@ import ./calendars
 import ./coupons { Coupon }
 import ./history
 import ./holidays { Holidays }
+import ./inputs { NoBody }
 
 pub fn add_routes(edit router: http.Router<Text>) {
   router.change("POST /bonds", add_bond)
@@ -94,6 +95,6 @@ fn list_coupons(_: SignedIn<Text>, edit tx: Tx, code: Code, wanted: InYear) -> C
 
 // This frees the code of a bond that was entered wrongly. Once it has a trade, the foreign key
 // refuses with 409.
-fn delete_bond(_: Clerk, edit tx: Tx, code: Code) {
+fn delete_bond(_: Clerk, edit tx: Tx, code: Code, _body: NoBody) {
   tx.must_change("delete from {Bonds.rows()} where code = {code}")
 }

@@ -15,6 +15,7 @@ import ./access { Clerk }
 import ./bond { Code }
 import ./history { Stamp }
 import ./holidays { Holidays }
+import ./inputs { NoBody }
 
 pub fn add_routes(edit router: http.Router<Text>) {
   router.change("POST /calendars", add_calendar)
@@ -120,6 +121,6 @@ pub fn replace_year(edit tx: Tx, code: Str, year: Int, holidays: List<Date>, sta
 }
 
 // Its years go with it. While a bond names it, the foreign key refuses with 409.
-fn delete_calendar(_: Clerk, edit tx: Tx, code: Code) {
+fn delete_calendar(_: Clerk, edit tx: Tx, code: Code, _body: NoBody) {
   tx.must_change("delete from {Calendars.rows()} where code = {code}")
 }

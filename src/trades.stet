@@ -11,6 +11,7 @@ import ./accrual { Terms }
 import ./bond { Code }
 import ./bonds
 import ./history { Changes, History, Stamp, Trade }
+import ./inputs { NoBody }
 import ./ledger { NumberedAmendment, Summary }
 
 pub fn add_routes(edit router: http.Router<Text>) {
@@ -102,7 +103,7 @@ fn list_amendments(_: SignedIn<Text>, edit tx: Tx, id: Int) -> Amendments {
   Amendments { items: ledger.amendments(edit tx, id) }
 }
 
-fn cancel(booker: Booker, edit tx: Tx, id: Int) -> Created<Summary> {
+fn cancel(booker: Booker, edit tx: Tx, id: Int, _body: NoBody) -> Created<Summary> {
   claim before History.cancel(_, by) { by.recorded_by == booker.name }
   claim before ledger.update(_, edited, used, _) {
     edited == id and any ledger.bond_of(_, trade) returned own { trade == id and used == own }
