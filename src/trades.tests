@@ -1,6 +1,6 @@
 import csv
 import keys { FakeKeys }
-import server/scenarios { Reply, TestClient }
+import server/scenarios { Reply, TestClient, anonymous }
 import server/test_db
 import ./desk {
   book_sample, gilt_desk, gilt_trade, hire, open_desk, sample_bond, sample_trade, with_server,
@@ -159,6 +159,7 @@ test "a cancellation that asks for anything more is refused, and the trade can b
       expect clerk.post("/trades/1/cancellation", body).status() == 400
     }
 
+    expect clerk.post("/trades/1/cancellation?quantity=4000000", "").status() == 400
     expect clerk.get("/trades/1").json_at("is_cancelled") == "false"
     expect entries() == ["booking accrual 98076.92"]
 
@@ -175,6 +176,55 @@ test "a cancellation has no body, or an empty object" {
       expect accepted(clerk.post("/trades/{at + 1}/cancellation", body)) == "0.00"
       expect entries()[2 * at..] == ["booking accrual 98076.92", "cancellation reversal -98076.92"]
     }
+  })
+}
+
+test "a mistyped filter is refused by name, and finds no other trade" {
+  with_server(() => {
+    clerk = gilt_desk()
+    for reference in ["T-1", "T-2"] { book_gilt(clerk, reference) }
+    for (query, name) in [
+      ("refrence=T-2", "refrence"),
+      ("Reference=T-2", "Reference"),
+      ("bond=GILT", "bond"),
+      ("reference=T-2&x=1", "x"),
+    ] {
+      refused = clerk.get("/trades?{query}")
+      expect refused.status() == 400 and refused.text_at("error").contains(name)
+    }
+
+    first = clerk.get("/trades?limit=1")
+    expect references(first) == ["T-1"]
+    expect references(clerk.get("/trades?after={first.text_at("next")}")) == ["T-2"]
+    expect references(clerk.get("/trades?reference=T-2")) == ["T-2"]
+    expect references(clerk.get("/trades?%72eference=T-2&")) == ["T-2"]
+    expect anonymous().get("/trades?refrence=T-2").status() == 401
+  })
+}
+
+fn references(page: Reply) -> List<Text> {
+  List.filled_by(page.int_at("items.size"), at => page.text_at("items.{at}.reference"))
+}
+
+test "an amendment's number in the query is refused, as is a filter that a route lacks" {
+  with_server(() => {
+    clerk = gilt_desk()
+    book_gilt(clerk, "T-1")
+    for target in [
+      "/bonds?code=GILT",
+      "/calendars?code=GB",
+      "/trades/1/entries.csv?from=2028-01-01",
+      "/bonds/GILT/coupons?year=2027&x=1",
+    ] {
+      expect clerk.get(target).status() == 400
+    }
+
+    expect clerk.post("/trades/1/amendments?number=7", `{"quantity": 5}`).status() == 400
+    expect clerk.get("/trades/1/amendments").int_at("items.size") == 0
+
+    coupons = clerk.get("/bonds/GILT/coupons?year=2027")
+    expect [0, 1].map(at => coupons.text_at("items.{at}.ex_coupon_date"))
+      == ["2027-05-26", "2027-11-26"]
   })
 }
 
