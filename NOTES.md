@@ -21,7 +21,7 @@
 15. Only the desk's clerks and its admin can change a calendar. Auditors can read one, and keys can do neither.
 16. Once a correction is accepted, the lists of coupons, and every later booking and amendment, go by the corrected holidays.
 17. A correction changes no other year and no other calendar, and one that's refused changes nothing.
-18. A cancellation that asks for anything more is refused, and changes nothing.
+18. A cancellation that asks for anything more, or a request about trades, bonds or calendars with a query parameter that it doesn't take, is refused and changes nothing.
 
 ## Other rules
 - An ex-coupon period is the `ex_coupon_days` before a coupon, up to and not including its date. Settlement on a coupon date accrues 0.00. The coupon at maturity has such a period too.
@@ -54,7 +54,8 @@
 - The ledger records a person by name, and the booking system as `key:ID`. So a name can't have a colon, even in `ADMIN_NAME`, and accounts are never renamed or deleted.
 - The CSV is written for a spreadsheet. So a reference, code or name that one would run or change, such as `=A1`, `007` or `2027-001`, gets a `'` in front. One like `MAR12` gets none, and a spreadsheet may show it as a date.
 - No other program writes to these tables, though Postgres doesn't refuse an insert. A stray entry would show in `net_accrued` until the trade's next edit reversed it, and a gap in a trade's numbers would make each edit of it fail with 500.
-- `?reference=` can't be blank. A query parameter that's unknown is ignored.
+- `?reference=` can't be blank.
+- A request with several query parameters that its route doesn't take is told of the first. A caller who may not use the route gets 401 or 403 instead. Routes outside `/trades`, `/bonds` and `/calendars` ignore their query.
 - Deleting a bond or a calendar takes no body but `{}`, as a cancellation does. Logging out, disabling an account and revoking a key ignore theirs, so that a slip can't leave someone with access.
 - `/healthz` says that the server is up, and doesn't ask the database.
 - A session lasts 12 hours. A key lasts until it's revoked, whatever happens to the admin who made it.

@@ -77,7 +77,8 @@ A clerk can do all that an auditor can, and the admin all that a clerk can. The 
 - `quantity` is the face amount, `price` is for each 100 of it, and `coupon_rate` is a percentage for a year.
 - `frequency` is `annual`, `semiannual`, `quarterly` or `monthly`. Coupons are counted back from maturity, and fall on `coupon_day`, where 31 means each month's end.
 - `day_count` is `actual_actual` (ICMA), `actual_365` (fixed), `actual_360`, `thirty_360` (bond basis) or `thirty_e_360` (Eurobond basis).
-- Trades, bonds and calendars are listed 100 at a time at most. Pass a page's `next` as `?after=`.
+- Trades, bonds and calendars are listed 100 at a time at most, or fewer with `?limit=`. Pass a page's `next` as `?after=`.
+- Under `/trades`, `/bonds` and `/calendars`, a query parameter that the route doesn't take gets 400, which names it.
 - To retry a booking, an amendment or a cancellation safely, send it with the same `Idempotency-Key` header, within a day, as the same person or with the same API key. Under another API key it counts as a new request, so give each amendment its `number` too.
 
 ## What's proved
@@ -134,6 +135,7 @@ Each edit locks its trade, and is rolled back unless the saved history adds up a
 - That later lists, bookings and amendments go by a correction, that it changes no other year or calendar, and that one that's refused or has the same dates changes nothing. In test/calendars.py, the model says which of 300 corrections are refused, and for which trade.
 - That bonds and trades from before there were calendars still open, and that a year from before there were corrections can be corrected.
 - That each of the database's rules refuses by itself, and that an edit which leaves a gap is rolled back.
+- That each route for trades, bonds and calendars refuses a query parameter that it doesn't take, that each of those writes refuses a body with anything more in it, and that no row then changes.
 - Signing in, keys, each route's roles, and who can disable whom. That no reply to a stranger, a disabled account or a revoked key depends on a trade.
 - That any two overlapping writes to bonds and trades, or any two that add, extend, correct, delete or name a calendar, get the status and error code that they would in turn. That an edit which waits its turn sees a year that was entered meanwhile. That a correction takes turns with a booking, an amendment, a cancellation or another correction.
 - Edits that race, a booking, amendment or cancellation that's retried after a failure, and that generated requests get no 500.

@@ -6,6 +6,7 @@ import server/http { SignedIn }
 import server/sheets
 import server/verbs { Verbs }
 import ./accrual { Money, Price, Quantity }
+import ./inputs { NoQuery }
 import ./ledger
 
 pub fn add_routes(edit router: http.Router<Text>) {
@@ -29,7 +30,7 @@ data Line is Csv {
   recorded_at: Moment,
 }
 
-fn download_entries(_: SignedIn<Text>, edit tx: Tx, id: Int) -> http.Response {
+fn download_entries(_: SignedIn<Text>, edit tx: Tx, _query: NoQuery, id: Int) -> http.Response {
   trade = ledger.summary(edit tx, id)
   var sheet = csv.Writer.for_people(','), balance = Money(0)
   sheet.write_header<Line>()

@@ -16,7 +16,7 @@ import ./calendars
 import ./coupons { Coupon }
 import ./history
 import ./holidays { Holidays }
-import ./inputs { NoBody }
+import ./inputs { NoBody, NoQuery, Only }
 
 pub fn add_routes(edit router: http.Router<Text>) {
   router.change("POST /bonds", add_bond)
@@ -45,7 +45,7 @@ pub fn hold(edit tx: Tx, code: Str) -> Listed? {
 
 data NewBond is Json { code: Code, terms: Flat<Bond> }
 
-fn add_bond(_: Clerk, edit tx: Tx, new: NewBond) -> Created<Listed> {
+fn add_bond(_: Clerk, edit tx: Tx, _query: NoQuery, new: NewBond) -> Created<Listed> {
   terms = new.terms.value
   if terms.calendar is some(calendar) and not calendars.hold(edit tx, calendar) {
     fail error.new(422, "no calendar has that code", code: "unknown_calendar")
@@ -65,7 +65,11 @@ fn add_bond(_: Clerk, edit tx: Tx, new: NewBond) -> Created<Listed> {
   )
 }
 
-fn list_bonds(_: SignedIn<Text>, paging: owned.Wanted<100>) -> Page<Listed> {
+fn list_bonds(
+  _: SignedIn<Text>,
+  _query: Only<owned.Wanted<100>>,
+  paging: owned.Wanted<100>,
+) -> Page<Listed> {
   db.page<Listed>(Bonds.rows(), "code", paging.page())
 }
 
@@ -73,12 +77,20 @@ fn find(edit tx: Tx, code: Str) -> Listed {
   error.found(tx.one<Listed>("select * from {Bonds.rows()} where code = {code}"))
 }
 
-fn show_bond(_: SignedIn<Text>, edit tx: Tx, code: Code) -> Listed { find(edit tx, code) }
+fn show_bond(_: SignedIn<Text>, edit tx: Tx, _query: NoQuery, code: Code) -> Listed {
+  find(edit tx, code)
+}
 
 data InYear is http.Query { year: Year }
 data Coupons is Json { items: List<Coupon> }
 
-fn list_coupons(_: SignedIn<Text>, edit tx: Tx, code: Code, wanted: InYear) -> Coupons {
+fn list_coupons(
+  _: SignedIn<Text>,
+  edit tx: Tx,
+  _query: Only<InYear>,
+  code: Code,
+  wanted: InYear,
+) -> Coupons {
   bond = find(edit tx, code).terms.value
   holidays = if bond.calendar is some(calendar) {
     calendars.holidays_of(edit tx, calendar)
@@ -95,6 +107,6 @@ fn list_coupons(_: SignedIn<Text>, edit tx: Tx, code: Code, wanted: InYear) -> C
 
 // This frees the code of a bond that was entered wrongly. Once it has a trade, the foreign key
 // refuses with 409.
-fn delete_bond(_: Clerk, edit tx: Tx, code: Code, _body: NoBody) {
+fn delete_bond(_: Clerk, edit tx: Tx, _query: NoQuery, code: Code, _body: NoBody) {
   tx.must_change("delete from {Bonds.rows()} where code = {code}")
 }

@@ -15,7 +15,7 @@ import ./access { Clerk }
 import ./bond { Code }
 import ./history { Stamp }
 import ./holidays { Holidays }
-import ./inputs { NoBody }
+import ./inputs { NoBody, NoQuery, Only }
 
 pub fn add_routes(edit router: http.Router<Text>) {
   router.change("POST /calendars", add_calendar)
@@ -77,7 +77,7 @@ pub fn find(edit tx: Tx, code: Str) -> Calendar {
   Calendar { code: error.found(found), years: years_of(edit tx, code) }
 }
 
-fn add_calendar(_: Clerk, edit tx: Tx, new: Named) -> Created<Calendar> {
+fn add_calendar(_: Clerk, edit tx: Tx, _query: NoQuery, new: Named) -> Created<Calendar> {
   code = tx.execute_one<Id<Calendars>>("""
     insert into {Calendars.rows()} (code) values ({new.code})
     on conflict (code) do nothing returning code
@@ -86,11 +86,17 @@ fn add_calendar(_: Clerk, edit tx: Tx, new: Named) -> Created<Calendar> {
   Created(Calendar { code, years: [] })
 }
 
-fn list_calendars(_: SignedIn<Text>, paging: owned.Wanted<100>) -> Page<Named> {
+fn list_calendars(
+  _: SignedIn<Text>,
+  _query: Only<owned.Wanted<100>>,
+  paging: owned.Wanted<100>,
+) -> Page<Named> {
   db.page<Named>(Calendars.rows(), "code", paging.page())
 }
 
-fn show_calendar(_: SignedIn<Text>, edit tx: Tx, code: Code) -> Calendar { find(edit tx, code) }
+fn show_calendar(_: SignedIn<Text>, edit tx: Tx, _query: NoQuery, code: Code) -> Calendar {
+  find(edit tx, code)
+}
 
 pub type Year = Int where 1900 <= it <= 2200
 
@@ -99,7 +105,13 @@ data NewYear is Json { year: Year, holidays: List<Date> }
     @holidays.all(day => day.year == @year), "each holiday must be in that year",
     Set.of(@holidays).size == @holidays.size, "a holiday can't be repeated"
 
-fn add_year(clerk: Clerk, edit tx: Tx, code: Code, new: NewYear) -> Created<Calendar> {
+fn add_year(
+  clerk: Clerk,
+  edit tx: Tx,
+  _query: NoQuery,
+  code: Code,
+  new: NewYear,
+) -> Created<Calendar> {
   if not hold(edit tx, code) { fail error.not_found() }
   name = access.name_of(edit tx, clerk.caller)
   _ = tx.execute_one<Int>("""
@@ -121,6 +133,6 @@ pub fn replace_year(edit tx: Tx, code: Str, year: Int, holidays: List<Date>, sta
 }
 
 // Its years go with it. While a bond names it, the foreign key refuses with 409.
-fn delete_calendar(_: Clerk, edit tx: Tx, code: Code, _body: NoBody) {
+fn delete_calendar(_: Clerk, edit tx: Tx, _query: NoQuery, code: Code, _body: NoBody) {
   tx.must_change("delete from {Calendars.rows()} where code = {code}")
 }

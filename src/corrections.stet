@@ -10,6 +10,7 @@ import ./access { Clerk }
 import ./bond { Code }
 import ./calendars { Calendar, Year }
 import ./history { Stamp }
+import ./inputs { NoQuery }
 import ./ledger
 
 pub fn add_routes(edit router: http.Router<Text>) {
@@ -21,7 +22,14 @@ data Correction is Json { holidays: List<Date> }
   where @holidays.size <= 100, "a year can have at most 100 holidays",
     Set.of(@holidays).size == @holidays.size, "a holiday can't be repeated"
 
-fn correct_year(clerk: Clerk, edit tx: Tx, code: Code, year: Year, new: Correction) -> Calendar {
+fn correct_year(
+  clerk: Clerk,
+  edit tx: Tx,
+  _query: NoQuery,
+  code: Code,
+  year: Year,
+  new: Correction,
+) -> Calendar {
   // What's saved is what was sent, for the year in the path.
   claim before calendars.replace_year(_, named, replaced, saved, _) {
     named == code and replaced == year and is_permutation(saved, new.holidays)

@@ -11,7 +11,7 @@ import ./accrual { Terms }
 import ./bond { Code }
 import ./bonds
 import ./history { Changes, History, Stamp, Trade }
-import ./inputs { NoBody }
+import ./inputs { NoBody, NoQuery, Only }
 import ./ledger { NumberedAmendment, Summary }
 
 pub fn add_routes(edit router: http.Router<Text>) {
@@ -34,7 +34,7 @@ type Reference = Text
 
 data NewTrade is Json { reference: Reference, bond: Code, terms: Flat<Terms> }
 
-fn book(booker: Booker, edit tx: Tx, new: NewTrade) -> Created<Summary> {
+fn book(booker: Booker, edit tx: Tx, _query: NoQuery, new: NewTrade) -> Created<Summary> {
   // What's booked is what was sent, on the bond that it names, under the caller's name.
   claim before History.book(_, booked) {
     booked.reference == new.reference
@@ -75,15 +75,24 @@ Filter is http.Query { null_is_none = false }  // A blank reference mustn't matc
 fn list_trades(
   _: SignedIn<Text>,
   edit tx: Tx,
+  _query: Only<Filter, owned.Wanted<100>>,
   filter: Filter,
   paging: owned.Wanted<100>,
 ) -> Page<Summary> {
   ledger.list(edit tx, filter.reference, paging.page())
 }
 
-fn show_trade(_: SignedIn<Text>, edit tx: Tx, id: Int) -> Summary { ledger.summary(edit tx, id) }
+fn show_trade(_: SignedIn<Text>, edit tx: Tx, _query: NoQuery, id: Int) -> Summary {
+  ledger.summary(edit tx, id)
+}
 
-fn amend(booker: Booker, edit tx: Tx, id: Int, changes: Changes) -> Created<Summary> {
+fn amend(
+  booker: Booker,
+  edit tx: Tx,
+  _query: NoQuery,
+  id: Int,
+  changes: Changes,
+) -> Created<Summary> {
   claim before History.amend(_, asked, by) { asked == changes and by.recorded_by == booker.name }
   claim before ledger.update(_, edited, used, _) {
     edited == id and any ledger.bond_of(_, trade) returned own { trade == id and used == own }
@@ -98,12 +107,18 @@ fn amend(booker: Booker, edit tx: Tx, id: Int, changes: Changes) -> Created<Summ
 
 data Amendments is Json { items: List<NumberedAmendment> }
 
-fn list_amendments(_: SignedIn<Text>, edit tx: Tx, id: Int) -> Amendments {
+fn list_amendments(_: SignedIn<Text>, edit tx: Tx, _query: NoQuery, id: Int) -> Amendments {
   _ = ledger.summary(edit tx, id)  // An unknown trade gets 404, and not an empty list.
   Amendments { items: ledger.amendments(edit tx, id) }
 }
 
-fn cancel(booker: Booker, edit tx: Tx, id: Int, _body: NoBody) -> Created<Summary> {
+fn cancel(
+  booker: Booker,
+  edit tx: Tx,
+  _query: NoQuery,
+  id: Int,
+  _body: NoBody,
+) -> Created<Summary> {
   claim before History.cancel(_, by) { by.recorded_by == booker.name }
   claim before ledger.update(_, edited, used, _) {
     edited == id and any ledger.bond_of(_, trade) returned own { trade == id and used == own }
