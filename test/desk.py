@@ -1,7 +1,7 @@
 #!/usr/bin/env python3
 """Runs two copies of the built server on one database. It compares their accruals, and each line
 that an auditor downloads, with a plain model, and races them to take the largest trade to the most
-amendments. calendars.py shares the model."""
+amendments. The other scripts share its model and its helpers."""
 import calendar
 import csv
 import io
@@ -13,6 +13,7 @@ import time
 import urllib.error
 import urllib.request
 from concurrent.futures import ThreadPoolExecutor
+from contextlib import contextmanager
 from datetime import date, datetime, timedelta
 from decimal import Decimal
 from fractions import Fraction
@@ -305,21 +306,64 @@ def list_every_trade(_admin, key):
     assert (len(page["items"]), len(rest["items"])) == (100, 1)
 
 
-def run(*checks):
+USUAL_EIGHT = [f"2027-{day}" for day in ["01-01", "03-26", "03-29", "05-03", "05-31", "08-30", "12-27", "12-28"]]
+
+
+def add_gilt(admin):
+    create("/calendars", admin, {"code": "GB"})
+    create("/calendars/GB/years", admin, {"year": 2027, "holidays": USUAL_EIGHT})
+    create("/bonds", admin, {
+        "code": "GILT",
+        "coupon_rate": 4.25,
+        "frequency": "semiannual",
+        "day_count": "actual_actual",
+        "issue_date": "2025-06-07",
+        "maturity_date": "2035-06-07",
+        "coupon_day": 7,
+        "ex_coupon_days": 7,
+        "calendar": "GB",
+    })
+
+
+def book(token, reference, bond="GILT", day="2027-03-01", copy=0):
+    terms = {"quantity": 10**7, "price": 99.5, "settlement_date": day}
+    return create("/trades", token, {"reference": reference, "bond": bond, **terms}, copy)
+
+
+def psql(statements):
+    command = ["psql", os.environ["DATABASE_URL"], "--quiet", "--set=ON_ERROR_STOP=1"]
+    subprocess.run(command, input=f"set client_min_messages = error; {statements}", text=True, check=True)
+
+
+@contextmanager
+def serving():
     settings = {**os.environ, "ADMIN_NAME": "admin", "ADMIN_PASSWORD": PASSWORD}
     servers = []
     try:
         for copy, port in enumerate(PORTS):
             servers.append(subprocess.Popen([os.environ["PROGRAM"]], env={**settings, "PORT": str(port)}))
             wait_until_up(copy)
-        admin = call("/login", body={"name": "admin", "password": PASSWORD})[1]["token"]
-        key = create("/keys", admin, {"label": "booking system", "password": PASSWORD})["key"]
-        for check in checks:
-            check(admin, key)
+        yield
     finally:
         for server in servers:
             server.terminate()
             server.wait()
+
+
+def log_in(name="admin", password=PASSWORD):
+    return call("/login", body={"name": name, "password": password})[1]["token"]
+
+
+def issue_key(admin):
+    return create("/keys", admin, {"label": "booking system", "password": PASSWORD})
+
+
+def run(*checks):
+    with serving():
+        admin = log_in()
+        key = issue_key(admin)["key"]
+        for check in checks:
+            check(admin, key)
 
 
 if __name__ == "__main__":
