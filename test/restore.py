@@ -1,5 +1,8 @@
 #!/usr/bin/env python3
 """Backs the database up and restores it, with Postgres's own tools."""
+import os
+import random
+import shutil
 import subprocess
 from decimal import Decimal
 
@@ -46,4 +49,35 @@ def restore_once():
         assert call(f"/trades/{a['id']}/entries.csv", auditor) == entries
 
 
+def restore_in_any_order():
+    """Goes back to drawn backups, which may have been restored already, or be older or newer than
+    the last. Each id that was ever given out has to mean its own trade, or none."""
+    rng = random.Random(5)
+    given, kept, backups, restored = {}, set(), [], []
+    for turn in range(8):
+        with serving():
+            admin = log_in()
+            for step in range(2):
+                for _ in range(rng.choice([1, 2, 40])):
+                    trade = book(admin, f"T-{len(given)}", copy=rng.randrange(2))
+                    assert trade["id"] not in given, (restored, trade)
+                    assert trade["id"] < 10**15  # So any reader of JSON keeps it exactly.
+                    given[trade["id"]] = trade["reference"]
+                    kept.add(trade["id"])
+                if step == 0 and turn % 2 == 0:
+                    back_up()
+                    os.rename("accruals.dump", f"{len(backups)}.dump")
+                    backups.append(set(kept))
+            for each, reference in given.items():
+                status, reply = call(f"/trades/{each}", admin)
+                assert (status, reply.get("reference")) == ((200, reference) if each in kept else (404, None)), each
+
+        restored.append(rng.randrange(len(backups)))
+        shutil.copy(f"{restored[-1]}.dump", "accruals.dump")
+        restore()
+        kept = set(backups[restored[-1]])
+    assert len(set(restored)) > 1 and restored != sorted(restored), restored
+
+
 restore_once()
+restore_in_any_order()
