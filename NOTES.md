@@ -22,6 +22,7 @@
 16. Once a correction is accepted, the lists of coupons, and every later booking and amendment, go by the corrected holidays.
 17. A correction changes no other year and no other calendar, and one that's refused changes nothing.
 18. A cancellation that asks for anything more, or a request about trades, bonds or calendars with a query parameter that it doesn't take, is refused and changes nothing.
+19. An id never comes to mean another trade, even after a restore by README.md's steps and within its limit.
 
 ## Other rules
 - An ex-coupon period is the `ex_coupon_days` before a coupon, up to and not including its date. Settlement on a coupon date accrues 0.00. The coupon at maturity has such a period too.
@@ -57,6 +58,7 @@
 - `?reference=` can't be blank.
 - A request with several query parameters that its route doesn't take is told of the first. A caller who may not use the route gets 401 or 403 instead. Routes outside `/trades`, `/bonds` and `/calendars` ignore their query.
 - Deleting a bond or a calendar takes no body but `{}`, as a cancellation does. Logging out, disabling an account and revoking a key ignore theirs, so that a slip can't leave someone with access.
+- A restore moves only the trades' ids on. A bond's `id` can be given out again, since routes name a bond by its code.
 - `/healthz` says that the server is up, and doesn't ask the database.
 - A session lasts 12 hours. A key lasts until it's revoked, whatever happens to the admin who made it.
 - The admin chooses a person's first password, which they should then change. There's no reset: disable the account, and add another.

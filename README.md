@@ -49,6 +49,23 @@ A correction posts nothing. So if a live trade would then settle on a holiday, o
 
 When you upgrade from a build that has no corrections, stop every old copy before a year is corrected, since its edits don't wait for one. When you upgrade from a build that has no calendars, stop every old copy before a bond names one. An old copy can't start again, but one that's still running would count that bond's days as calendar days.
 
+## Backing up and restoring
+You can take a backup while the service runs.
+
+    pg_dump --format=custom --file=accruals.dump "$DATABASE_URL"
+
+To restore one, first stop every copy of the service. Create an empty database that the service's role owns, as with `createdb --owner=ROLE restored`, and set `DATABASE_URL` to it. Then run both of these, and start the service on it only once both have succeeded.
+
+    pg_restore --single-transaction --no-owner --dbname="$DATABASE_URL" accruals.dump
+    psql "$DATABASE_URL" --command="update st_origin set is_copy = true"
+
+The second marks the database as restored, so run it after any other kind of restore too, such as from a snapshot. The first start on a marked database ends every session, and moves the trades' ids on. Make that start with this build or a later one, even for an older backup, since an earlier build would use up the mark and leave the ids as they were.
+
+- **New trades' ids go on from the time of that start,** as the seconds since 1970 times 100,000. So they have 15 digits, and whatever stores them needs 64 bits. The restored trades keep theirs, and the id of a trade that was lost gets 404.
+- **The limit:** no id is given out again so long as the database server's clock is right at each restore, and fewer than 100,000 ids a second, on average, were used since the restore before, or since the first start. That holds however old the backup is, and however often it's restored.
+- **Everyone has to log in again, but keys, accounts and passwords come back as they were at the backup.** So revoke again any key that was revoked since, disable again any account that was disabled, and change again any password that was changed. Keys and accounts that were made since are gone.
+- **A gap in the ids never means that a trade was deleted.** A refused booking can use one up, and a restore skips many. What was booked, amended or cancelled after the backup has to be sent again.
+
 ## Routes
 A clerk can do all that an auditor can, and the admin all that a clerk can. The booking system sends its key as a bearer token, and can use only the routes marked "key".
 
@@ -134,6 +151,7 @@ Each edit locks its trade, and is rolled back unless the saved history adds up a
 - Entering, showing and deleting calendars, and that the right holidays reach an accrual, a reply and a list of coupons. The model checks 80 more bonds that have calendars, before and after their missing years are entered.
 - That later lists, bookings and amendments go by a correction, that it changes no other year or calendar, and that one that's refused or has the same dates changes nothing. In test/calendars.py, the model says which of 300 corrections are refused, and for which trade.
 - That bonds and trades from before there were calendars still open, and that a year from before there were corrections can be corrected.
+- Backing up and restoring. test/restore.py runs the commands above, on backups in a drawn order, and checks the ids, sessions, keys and passwords.
 - That each of the database's rules refuses by itself, and that an edit which leaves a gap is rolled back.
 - That each route for trades, bonds and calendars refuses a query parameter that it doesn't take, that each of those writes refuses a body with anything more in it, and that no row then changes.
 - Signing in, keys, each route's roles, and who can disable whom. That no reply to a stranger, a disabled account or a revoked key depends on a trade.

@@ -130,5 +130,13 @@ pub Migrations is db.Schema {
       "new.calendar = old.calendar and new.year = old.year",
     ),
     db_rules.drop("year_is_final"),
+
+    // This runs at the first start after each restore. It goes by the clock, since a fixed jump
+    // would give the same ids again if a backup were restored twice. They have 15 digits until
+    // 2286.
+    db.clear_in_copies("""
+      select setval('trade_id_seq', greatest(
+        nextval('trade_id_seq'), (extract(epoch from now()) * 100000)::bigint))
+      """),
   ]
 }

@@ -335,6 +335,10 @@ def psql(statements):
     subprocess.run(command, input=f"set client_min_messages = error; {statements}", text=True, check=True)
 
 
+def empty_database():
+    psql("drop schema public cascade; create schema public")  # A script can't create a new one.
+
+
 @contextmanager
 def serving():
     settings = {**os.environ, "ADMIN_NAME": "admin", "ADMIN_PASSWORD": PASSWORD}

@@ -1,21 +1,30 @@
 #!/usr/bin/env python3
-"""Backs the database up and restores it, with Postgres's own tools."""
+"""Backs the database up and restores it, by README.md's own commands."""
 import os
 import random
 import shutil
 import subprocess
 from decimal import Decimal
+from pathlib import Path
 
-from desk import PASSWORD, add_gilt, book, call, create, issue_key, log_in, psql, serving
+from desk import PASSWORD, add_gilt, book, call, create, empty_database, issue_key, log_in, serving
+
+README = (Path(__file__).parent.parent / "README.md").read_text()
+
+
+def run_from_readme(program):
+    """Runs the block of commands that starts with that program."""
+    [block] = [block for block in README.split("\n\n") if block.startswith(f"    {program} ")]
+    subprocess.run(["sh", "-ec", block], check=True)
 
 
 def back_up():
-    subprocess.run('pg_dump --format=custom --file=accruals.dump "$DATABASE_URL"', shell=True, check=True)
+    run_from_readme("pg_dump")
 
 
 def restore():
-    psql("drop schema public cascade; create schema public")  # A script can't create a database.
-    subprocess.run('pg_restore --dbname="$DATABASE_URL" accruals.dump', shell=True, check=True)
+    empty_database()
+    run_from_readme("pg_restore")
 
 
 def restore_once():
@@ -47,6 +56,11 @@ def restore_once():
         auditor = log_in("bo")
         assert call(f"/trades/{a['id']}", auditor) == (200, a)
         assert call(f"/trades/{a['id']}/entries.csv", auditor) == entries
+
+    # A start with no restore before it skips no id, and ends no session.
+    with serving():
+        assert book(key["key"], "D")["id"] == c["id"] + 1
+        assert call("/trades", auditor)[0] == 200
 
 
 def restore_in_any_order():
