@@ -1,0 +1,73 @@
+#!/usr/bin/env python3
+"""Corrects a year on books of a million trades. It takes some minutes, so the gate doesn't run it.
+README.md says how to."""
+import sys
+import time
+from contextlib import contextmanager
+from decimal import Decimal
+from pathlib import Path
+
+sys.path.append(str(Path(__file__).parent.parent / "test"))
+from desk import USUAL_EIGHT, add_gilt, book, call, empty_database, log_in, psql, serving
+
+
+@contextmanager
+def large_book(bonds, calendar, bond_of_trade):
+    """GILT is bond 1, and the others name `calendar`. It and `bond_of_trade` are SQL, in which i
+    counts the bonds or the trades."""
+    empty_database()
+    with serving():
+        admin = log_in()
+        add_gilt(admin)
+        psql(f"""
+            insert into bond
+              (code, coupon_rate, frequency, day_count, issue_date, maturity_date, coupon_day, ex_coupon_days, calendar)
+              select 'M' || i, 4.25, 'semiannual', 'actual_actual', '2025-06-07', '2035-06-07', 7, 7, {calendar}
+              from generate_series(2, {bonds}) i;
+            insert into trade (reference, bond_id, quantity, price, settlement_date, recorded_by, recorded_at)
+              select 'M' || i, {bond_of_trade}, 10000000, 99.5, '2027-03-01', 'admin', now()
+              from generate_series(1, 1000000) i;
+            insert into entry
+              (trade_id, number, event, kind, quantity, price, settlement_date, amount, recorded_by, recorded_at)
+              select id, 1, 'booking', 'accrual', quantity, price, settlement_date, 98076.92, recorded_by, recorded_at
+              from trade;
+            vacuum analyze bond, trade, entry
+            """)
+        yield admin
+
+
+def within(seconds, what, action):
+    start = time.monotonic()
+    result = action()
+    taken = time.monotonic() - start
+    print(f"{taken:.2f} s: {what}", file=sys.stderr)
+    assert taken < seconds, (what, result)
+    return result
+
+
+def correct(admin, *days):
+    body = {"holidays": USUAL_EIGHT + [f"2027-{day}" for day in days]}
+    return within(10, f"correcting to add {days}", lambda: call("/calendars/GB/years/2027", admin, body, method="PUT"))
+
+
+def check_corrections(admin):
+    assert correct(admin, "10-11")[0] == 200
+    last = book(admin, "LAST", day="2027-05-25")
+    assert last["net_accrued"] == Decimal("197321.43")
+    status, reply = correct(admin, "10-11", "06-04")
+    assert (status, reply["code"]) == (409, "trade_affected") and reply["error"].startswith(f"trade {last['id']} "), reply
+
+
+def one_busy_bond():
+    with large_book(2000, "null", "case when i % 10 > 0 then 1 else 2 + i / 10 % 1999 end") as admin:
+        check_corrections(admin)
+
+
+def many_even_bonds():
+    with large_book(60000, "'GB'", "1 + i % 60000") as admin:
+        check_corrections(admin)
+
+
+if __name__ == "__main__":
+    one_busy_bond()
+    many_even_bonds()
