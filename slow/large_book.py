@@ -1,6 +1,7 @@
 #!/usr/bin/env python3
 """Corrects a year on books of a million trades. It takes some minutes, so the gate doesn't run it.
 README.md says how to."""
+import random
 import sys
 import time
 from contextlib import contextmanager
@@ -12,26 +13,31 @@ from desk import USUAL_EIGHT, add_gilt, book, call, empty_database, log_in, psql
 
 
 @contextmanager
-def large_book(bonds, calendar, bond_of_trade):
-    """GILT is bond 1, and the others name `calendar`. It and `bond_of_trade` are SQL, in which i
-    counts the bonds or the trades."""
+def large_book(bonds, calendar, bond_of_trade, quantity="10000000", day="'2027-03-01'", is_analyzed=True):
+    """GILT is bond 1, and the others name `calendar`. That and the trades' terms are SQL, in which i
+    counts the bonds or the trades. Each day has to be before the June coupon's ex-coupon period."""
+    print(f"{bonds} bonds that name {calendar}, and trades in {bond_of_trade}", file=sys.stderr)
     empty_database()
     with serving():
         admin = log_in()
         add_gilt(admin)
         psql(f"""
+            alter table bond set (autovacuum_enabled = false);
+            alter table trade set (autovacuum_enabled = false);
+            alter table entry set (autovacuum_enabled = false);
             insert into bond
               (code, coupon_rate, frequency, day_count, issue_date, maturity_date, coupon_day, ex_coupon_days, calendar)
               select 'M' || i, 4.25, 'semiannual', 'actual_actual', '2025-06-07', '2035-06-07', 7, 7, {calendar}
               from generate_series(2, {bonds}) i;
             insert into trade (reference, bond_id, quantity, price, settlement_date, recorded_by, recorded_at)
-              select 'M' || i, {bond_of_trade}, 10000000, 99.5, '2027-03-01', 'admin', now()
+              select 'M' || i, {bond_of_trade}, {quantity}, 99.5, {day}, 'admin', now()
               from generate_series(1, 1000000) i;
             insert into entry
               (trade_id, number, event, kind, quantity, price, settlement_date, amount, recorded_by, recorded_at)
-              select id, 1, 'booking', 'accrual', quantity, price, settlement_date, 98076.92, recorded_by, recorded_at
+              select id, 1, 'booking', 'accrual', quantity, price, settlement_date,
+                quantity * 0.0425 * (settlement_date - '2026-12-07') / 364, recorded_by, recorded_at
               from trade;
-            vacuum analyze bond, trade, entry
+            {"vacuum analyze bond, trade, entry" if is_analyzed else ""}
             """)
         yield admin
 
@@ -68,6 +74,19 @@ def many_even_bonds():
         check_corrections(admin)
 
 
+def drawn_books():
+    """No two trades have the same terms, and Postgres may have no statistics to plan by."""
+    rng = random.Random(6)
+    spreads = ["1 + i % {n}", "1 + (i - 1)::bigint * {n} / 1000000", "1 + floor({n} * ((i * 0.618034) % 1) ^ 8)"]
+    calendars = ["'GB'", "case when i % 2 = 0 then 'GB' end", "null"]
+    tuesday = "date '2027-01-05' + i % 20 * 7"
+    for turn, bonds in enumerate([1, 60000, 60000, 50000, rng.randrange(2, 2000), rng.randrange(2000, 60000)]):
+        spread, calendar = spreads[turn % 3].format(n=bonds), calendars[turn // 2]
+        with large_book(bonds, calendar, spread, "40000 * i::bigint", tuesday, turn % 2 == 1) as admin:
+            check_corrections(admin)
+
+
 if __name__ == "__main__":
     one_busy_bond()
     many_even_bonds()
+    drawn_books()
