@@ -1,7 +1,7 @@
 # Notes
 
 ## Open questions
-1. What should a correction do to a live trade that it would leave settling on a holiday, or with another accrual? The ticket lets a clerk correct a year, but doesn't lift rules 1, 13 and 14. So for now just those corrections are refused, with 409 `trade_affected`, even if the trade settled long ago. The clerk has to move or cancel each such trade first, and can then move it back if its day is still open. Reposting accruals would spare that, but it needs a new kind of entry, and a choice of day for a trade whose own has become a holiday.
+None.
 
 ## Rules that must always hold
 1. After any edit, a trade's entries add up to exactly one accrual, for its latest terms.
@@ -32,6 +32,7 @@
 - With a calendar, a booking or an amendment is refused for the first of `not_outstanding`, `holidays_missing` and `not_a_business_day` that applies. It needs the years of settlement and of the coming coupon, even if `ex_coupon_days` is 0, and no others. So a trade can be booked while its coupon can't yet be listed.
 - A list of coupons needs only the years that counting back passes through, from the day before each coupon to its `ex_coupon_date`. If two are missing, it names the earlier, as a booking does.
 - A calendar's years are from 1900 to 2200. So a bond that names one can't be traded if settlement or the coming coupon is outside them.
+- By the owner's decision, a correction that would upset a live trade is refused, even if the trade settled long ago, and never reposts an accrual.
 - Only a live trade's latest terms can get a correction refused, and the refusal names the lowest id of those trades. Entries for earlier terms, and a cancelled trade's, stay as they were posted, by the holidays of that time.
 - A trade's `coupon_date` and `is_ex_coupon` are for its latest terms and the calendar as it is now. So a correction can change `is_ex_coupon` for a trade that's cancelled, or that accrues 0.00 either way.
 - A correction with a bad list gets 400, even if its calendar or its year is unknown too. One for a year outside 1900 to 2200 gets 404.

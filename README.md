@@ -45,7 +45,7 @@ To correct a year, send its whole new list.
     curl -X PUT $URL/calendars/GB/years/2027 -H "$AUTH" --json '{"holidays": ["2027-01-01", "2027-03-26",
       "2027-03-29", "2027-05-03", "2027-05-31", "2027-06-04", "2027-08-30", "2027-12-27", "2027-12-28"]}'
 
-A correction posts nothing. So if a live trade would then settle on a holiday, or accrue another amount, it gets 409 `trade_affected`, which names the first such trade. Move or cancel that trade, and send the correction again. Checking takes 5 to 10 seconds for a million trades, or longer if they have months of `ex_coupon_days`, and has to end within a request's 30. Edits to that calendar's trades wait meanwhile.
+A correction posts nothing. So if a live trade would then settle on a holiday, or accrue another amount, it gets 409 `trade_affected`, which names the first such trade. Move or cancel that trade, and send the correction again. Checking a million trades takes 2 to 10 seconds, however they're spread over up to 60,000 bonds. It takes longer if they have months of `ex_coupon_days`, and has to end within a request's 30. Edits to that calendar's trades wait meanwhile.
 
 When you upgrade from a build that has no corrections, stop every old copy before a year is corrected, since its edits don't wait for one. When you upgrade from a build that has no calendars, stop every old copy before a bond names one. An old copy can't start again, but one that's still running would count that bond's days as calendar days.
 
@@ -150,6 +150,7 @@ Each edit locks its trade, and is rolled back unless the saved history adds up a
 - Saving and loading, and what the replies and the CSV show, which is never -0.00. That model checks each line of 100 trades' histories, apart from its author and time, which scenes check.
 - Entering, showing and deleting calendars, and that the right holidays reach an accrual, a reply and a list of coupons. The model checks 80 more bonds that have calendars, before and after their missing years are entered.
 - That later lists, bookings and amendments go by a correction, that it changes no other year or calendar, and that one that's refused or has the same dates changes nothing. In test/calendars.py, the model says which of 300 corrections are refused, and for which trade.
+- How long a correction takes, on books of a million trades. That's too slow for the gate, so run it by hand, on a database that it may empty: `stet build && DATA=tmp/slow PORT=8090 PROGRAM=tmp/main env -u DATABASE_URL kit/bin/with-database slow/large_book.py`.
 - That bonds and trades from before there were calendars still open, and that a year from before there were corrections can be corrected.
 - Backing up and restoring. test/restore.py runs the commands above, on backups in a drawn order, and checks the ids, sessions, keys and passwords.
 - That each of the database's rules refuses by itself, and that an edit which leaves a gap is rolled back.

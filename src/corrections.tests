@@ -1,11 +1,14 @@
 // Each trade is for 10,000,000 at 99.5.
 import keys { FakeKeys }
+import sql
 import server/scenarios { Reply, TestClient, move_clock }
 import server/test_db
 import ./desk {
   correct, gb_2027, gb_2028, gilt_desk, gilt_trade, hire, issue_key, sample_gilt, with_server,
   year_of,
 }
+import ./database
+import ./main
 import ./samples { first_days, holidays_2027 }
 
 with scenarios, Keys, KeyChecks = FakeKeys.with_keys([("DATABASE_URL", "".bytes)])
@@ -221,4 +224,41 @@ test "a correction goes by every bond that names its calendar, and by no other" 
     _ = clerk.post("/trades/3/cancellation", "")
     expect correct(clerk, usual_and(["05-25", "06-04"])).status() == 200
   })
+}
+
+// Trade N is in bond N, and only bonds 999 and up name GB. The last trade is from after a restore.
+const many_bonds: Sql = """
+  insert into calendar values ('GB');
+  insert into calendar_year values ('GB', 2027, '\{2027-05-31}', 'ann', now());
+  insert into bond
+    select i, 'M' || i, 4.25, 'semiannual', 'actual_actual', '2025-06-07', '2035-06-07', 7, 7,
+      case when i >= 999 then 'GB' end
+    from generate_series(1, 2001) i;
+  insert into trade
+    select case when i < 2001 then i else 180000000000000 end, 'M' || i, i, 10000000, 99.5,
+      case when i <= 1001 or i >= 2000 then date '2027-05-25' else '2027-03-01' end, 'ann', now()
+    from generate_series(2001, 1, -1) i;
+  insert into entry
+    select id, 1, 'booking', 'accrual', quantity, price, settlement_date,
+      case when settlement_date = '2027-05-25' then 197321.43 else 98076.92 end, 'ann', now()
+    from trade
+  """
+
+test "a correction names each trade in its way in turn, on both sides of a batch's end" {
+  settings: List<Text> = ["ADMIN_NAME=admin", "ADMIN_PASSWORD={desk.password_of("admin")}"]
+  test_db.run(
+    main.main,
+    database.Migrations.steps,
+    settings: settings,
+    inserts: [many_bonds],
+    () => {
+      admin = desk.signed_in("admin")
+      for trade in [999, 1000, 1001, 2000, 180_000_000_000_000] {
+        expect_held_up(admin, trade, usual_and(["06-04"]))
+        expect outcome(admin.post("/trades/{trade}/cancellation", "")) == "0.00"
+      }
+
+      expect correct(admin, usual_and(["06-04"])).status() == 200
+    },
+  )
 }

@@ -172,42 +172,43 @@ pub fn list(edit tx: Tx, reference: Str?, wanted: db.PageRequest) -> Page<Summar
   Page { items: page.items.map(standing => standing.summary()), next: page.next }
 }
 
-data Live is Row { trade_id: Int, bond: Bond, terms: Terms, amount: Money }
+data InBond is Row { id: Int, bond_id: Int }
+data Live is Row { trade: InBond, terms: Terms, amount: Money }
 
 // The first live trade that wouldn't stand if the calendar had these holidays, which differ from
 // its own only in `year`. That year can matter to trades that settle in it, or in the one before.
+// Each query reads one table by its key. Given a join, Postgres may read all of the bonds, or all
+// of a bond's trades, for every batch.
 pub fn first_upset_by(edit tx: Tx, calendar: Str, year: Int, holidays: Holidays) -> Int? {
-  // Each batch is a range of ids. With a `limit` on the join, Postgres may scan all trades each
-  // time.
+  named = bonds.naming(edit tx, calendar)
   var done = 0
   loop {
-    last = tx.one<Int>("""
-      select id from (select id from {Trades.rows()} where id > {done} order by id limit 1000) batch
-      order by id desc limit 1
-      """)
-      else return none
-
-    // A trade is live if its last entry is an accrual, which then has its terms and its balance.
-    batch = tx.all<Live>("""
-      select trade.id as trade_id, bond.*, latest.*
-      from {Trades.rows()} join {bonds.all()} on bond.id = trade.bond_id
-      cross join lateral (
-        select entry.kind, entry.quantity, entry.price, entry.settlement_date, entry.amount
-        from {Entries.rows()} where entry.trade_id = trade.id
-        order by entry.number desc limit 1) latest
-      where trade.id > {done} and trade.id <= {last} and bond.calendar = {calendar}
-        and latest.kind = 'accrual'
-        and extract(year from latest.settlement_date)::int between {year - 1} and {year}
-      order by trade.id
-      """)
-    for live in batch {
-      if not accrual.still_stands(live.bond, holidays, live.terms, live.amount) {
-        return live.trade_id
-      }
+    batch = tx.all<InBond>(
+      "select id, bond_id from {Trades.rows()} where id > {done} order by id limit 1000"
+    )
+    done = (try batch.last()).id
+    for live in live_among(edit tx, batch.filter(trade => named.has(trade.bond_id)), year) {
+      bond = named.get(live.trade.bond_id) else panic("the batch was filtered by its bonds")
+      if not accrual.still_stands(bond, holidays, live.terms, live.amount) { return live.trade.id }
     }
-
-    done = last
   }
+}
+
+// Those of the trades that are live, and settle in that year or the one before, in order. A trade
+// is live if its last entry is an accrual, which then has its terms and its balance.
+fn live_among(edit tx: Tx, trades: [InBond], year: Int) -> List<Live> {
+  if trades.is_empty() { return [] }
+  (ids, bond_ids) = (trades.map(trade => trade.id), trades.map(trade => trade.bond_id))
+  tx.all<Live>("""
+    select given.*, latest.* from unnest({ids}::bigint[], {bond_ids}::bigint[]) given (id, bond_id)
+    cross join lateral (
+      select entry.kind, entry.quantity, entry.price, entry.settlement_date, entry.amount
+      from {Entries.rows()} where entry.trade_id = given.id
+      order by entry.number desc limit 1) latest
+    where latest.kind = 'accrual'
+      and extract(year from latest.settlement_date)::int between {year - 1} and {year}
+    order by given.id
+    """)
 }
 
 pub data NumberedAmendment is Json, Row { number: Int, terms: Flat<Terms>, stamp: Flat<Stamp> }
