@@ -4,8 +4,10 @@ README.md says how to."""
 import random
 import sys
 import time
+from concurrent.futures import ThreadPoolExecutor, wait
 from contextlib import contextmanager
 from decimal import Decimal
+from itertools import count
 from pathlib import Path
 
 sys.path.append(str(Path(__file__).parent.parent / "test"))
@@ -64,8 +66,29 @@ def check_corrections(admin):
     assert (status, reply["code"]) == (409, "trade_affected") and reply["error"].startswith(f"trade {last['id']} "), reply
 
 
+def read_and_book(admin, reference):
+    """Trade 10 is in M3, which has no calendar."""
+    assert within(2, "reading", lambda: call("/trades/10", admin))[1]["bond"] == "M3"
+    within(2, "booking", lambda: book(admin, reference, "M3"))
+
+
+def check_crowd(admin, size):
+    """Keeps using a bond with no calendar while bookings in GILT wait for a correction."""
+    with ThreadPoolExecutor(size + 1) as pool:
+        correction = pool.submit(correct, admin, "10-11")
+        bookings = [pool.submit(book, admin, f"CROWD-{size}-{n}") for n in range(size)]
+        for turn in count():
+            if not wait([correction, *bookings], timeout=0.2).not_done:
+                break
+            read_and_book(admin, f"OTHER-{size}-{turn}")
+    assert correction.result()[0] == 200
+    assert [each.result()["net_accrued"] for each in bookings] == [Decimal("98076.92")] * size
+    assert correct(admin)[0] == 200
+
+
 def one_busy_bond():
     with large_book(2000, "null", "case when i % 10 > 0 then 1 else 2 + i / 10 % 1999 end") as admin:
+        check_crowd(admin, 30)
         check_corrections(admin)
 
 

@@ -269,6 +269,45 @@ test "corrections to two years that overlap can't upset a trade between them" {
   })
 }
 
+// Sends a correction that adds 4 June and takes 10 s, and then 30 other requests. While any of them
+// waits, the rest of the desk has to be answered promptly. Returns the 30 outcomes.
+fn crowd_behind_correction(clerk: TestClient, send: concurrent fn(Int) -> Text) -> List<Text> {
+  expect clerk.post("/bonds", sample_bond).status() == 201
+  elsewhere = book_sample(clerk)
+  (_, outcomes) = tasks.all(
+    () => hold("select 1 from calendar_year where calendar = 'GB' for share", 10s),
+    () => tasks.map_index(32, i => {
+      _ = tasks.sleep(if i == 31 { 1s } else { 100ms + 10ms * i })
+      if i == 0 {
+        return outcome(correct(clerk, samples.holidays_2027 + ["06-04"]))
+      }
+
+      if i <= 30 { return send(i - 1) }
+
+      prompt = clerk.with_timeout(2s)
+      expect prompt.get(elsewhere).end is :status(200)
+      expect prompt.post("/trades", sample_trade.replace("T-1", "T-2")).end is :status(201)
+      ""
+    }),
+  )
+
+  expect outcomes[0] == "200"
+  outcomes[1..31]
+}
+
+test "bookings that wait for a correction hold up nobody else, and then go by it" {
+  set_time_limit(2m)
+  with_server(() => {
+    clerk = gilt_desk()
+    accruals = crowd_behind_correction(clerk, i => {
+      clerk.post("/trades", gilt_trade("2027-05-25").replace("GILT/", "{i}/"))
+        .json_at("net_accrued")
+    })
+
+    expect accruals == List.filled(30, Text("-15178.57"))
+  })
+}
+
 // Stands for another copy of the server. It amends the first trade twice, without letting go of it.
 fn reprice_and_move(day: Str) -> Text {
   stamp = Stamp { recorded_by: "cy", recorded_at: Clock.now() }
