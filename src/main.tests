@@ -9,7 +9,7 @@ import server/scenarios { Reply, TestClient }
 import server/test_db
 import ./desk {
   book_sample, correct, gb_2027, gb_2028, gilt_desk, gilt_trade, sample_gilt, hire, issue_key,
-  open_desk, password_of, sample_bond, sample_trade, signed_in, with_server,
+  open_desk, password_of, sample_bond, sample_trade, signed_in, with_server, year_of,
 }
 import ./history { Changes, Stamp }
 import ./ledger
@@ -100,8 +100,11 @@ fn overlap(lock: sql.Statement, send: concurrent fn(Int) -> Text) -> List<Text> 
 fn hold(lock: sql.Statement, time: Duration) {
   with db.Pool = db.new_pool(), db.Db = test_db.of_scene() {
     db.transaction_no_retry(tx => {
-      _ = tx.execute_and_count(lock)
-      _ = tasks.sleep(time)
+      // A transaction that's idle for 3 s is ended.
+      for _ in 0..10 {
+        _ = tx.execute_and_count(lock)
+        _ = tasks.sleep(time / 10)
+      }
     })
   }
 }
@@ -269,13 +272,13 @@ test "corrections to two years that overlap can't upset a trade between them" {
   })
 }
 
-// Sends a correction that adds 4 June and takes 10 s, and then 30 other requests. While any of them
+// Sends a correction that adds 4 June and takes 5 s, and then 30 other requests. While any of them
 // waits, the rest of the desk has to be answered promptly. Returns the 30 outcomes.
 fn crowd_behind_correction(clerk: TestClient, send: concurrent fn(Int) -> Text) -> List<Text> {
   expect clerk.post("/bonds", sample_bond).status() == 201
   elsewhere = book_sample(clerk)
   (_, outcomes) = tasks.all(
-    () => hold("select 1 from calendar_year where calendar = 'GB' for share", 10s),
+    () => hold("select 1 from calendar_year where calendar = 'GB' for share", 5s),
     () => tasks.map_index(32, i => {
       _ = tasks.sleep(if i == 31 { 1s } else { 100ms + 10ms * i })
       if i == 0 {
@@ -305,6 +308,52 @@ test "bookings that wait for a correction hold up nobody else, and then go by it
     })
 
     expect accruals == List.filled(30, Text("-15178.57"))
+  })
+}
+
+type Crowd =
+  | retried_booking
+  | amendments
+  | cancellations
+  | corrections
+  | years
+  | bonds
+  | bond_deletions
+  | calendar_deletions
+
+// Trade 1 is in GILT, and settles on 1 March.
+fn Crowd.send(self, clerk: TestClient, i: Int) -> Text {
+  outcome(match self {
+    :retried_booking =>
+      clerk.with_header("idempotency-key", "once").post("/trades", gilt_trade("2027-05-25"))
+    :amendments => clerk.post("/trades/1/amendments", "\{\"number\":{i + 1},\"price\":99}")
+    :cancellations => clerk.post("/trades/1/cancellation", "")
+    :corrections => correct(clerk, [if i % 2 == 0 { "10-11" } else { "03-01" }])
+    :years => clerk.post("/calendars/GB/years", year_of(2027 + i, []))
+    :bonds => clerk.post("/bonds", sample_gilt.replace("GILT", "G{i}"))
+    :bond_deletions => clerk.delete("/bonds/GILT")
+    :calendar_deletions => clerk.delete("/calendars/GB")
+  })
+}
+
+test "no crowd of writes that meets a correction holds up the desk, and each is answered in turn" {
+  set_time_limit(5m)
+  crowd = each(Crowd.all)
+  with_server(() => {
+    clerk = gilt_desk()
+    expect clerk.post("/trades", gilt_trade("2027-03-01")).status() == 201
+    for i, got in crowd_behind_correction(clerk, i => crowd.send(clerk, i)) {
+      expect got == match crowd {
+        :retried_booking | :amendments | :bonds => "201"
+        :cancellations => if i == 0 { "201" } else { "409 cancelled" }
+        :corrections => if i % 2 == 0 { "200" } else { "409 trade_affected" }
+        :years => if i == 0 { "409 year_entered" } else { "201" }
+        :bond_deletions | :calendar_deletions => "409"
+      }
+    }
+
+    expect stored("select count(*) from trade")
+      == [if crowd == :retried_booking { "4" } else { "3" }]
   })
 }
 
