@@ -36,7 +36,7 @@ None.
 - Only a live trade's latest terms can get a correction refused, and the refusal names the lowest id of those trades. Entries for earlier terms, and a cancelled trade's, stay as they were posted, by the holidays of that time.
 - A trade's `coupon_date` and `is_ex_coupon` are for its latest terms and the calendar as it is now. So a correction can change `is_ex_coupon` for a trade that's cancelled, or that accrues 0.00 either way.
 - A correction with a bad list gets 400, even if its calendar or its year is unknown too. One for a year outside 1900 to 2200 gets 404.
-- While a correction is checked, edits to trades in that calendar's bonds wait for it.
+- Edits that wait for a correction are made in the order that they reached each copy of the service. One that's sent to another copy, or just as the correction ends, may go ahead of them, and `number` is the guard against that.
 - A new bond whose calendar is unknown gets `unknown_calendar`, even if its code is taken too.
 - The accrual is what the buyer pays the seller, whichever of them the desk is. So a trade has no side.
 - An accrual may pass the coming coupon where its day count says so. Both 30/360 counts follow ISDA, which leaves February's end alone, so a monthly bond that paid on 28 February has accrued 32 days by 30 March. Actual/360 and actual/365 can pass it in a long period.

@@ -45,7 +45,11 @@ To correct a year, send its whole new list.
     curl -X PUT $URL/calendars/GB/years/2027 -H "$AUTH" --json '{"holidays": ["2027-01-01", "2027-03-26",
       "2027-03-29", "2027-05-03", "2027-05-31", "2027-06-04", "2027-08-30", "2027-12-27", "2027-12-28"]}'
 
-A correction posts nothing. So if a live trade would then settle on a holiday, or accrue another amount, it gets 409 `trade_affected`, which names the first such trade. Move or cancel that trade, and send the correction again. Checking a million trades takes 2 to 10 seconds, however they're spread over up to 60,000 bonds. It takes longer if they have months of `ex_coupon_days`, and has to end within a request's 30. Edits to that calendar's trades wait meanwhile.
+A correction posts nothing. So if a live trade would then settle on a holiday, or accrue another amount, it gets 409 `trade_affected`, which names the first such trade. Move or cancel that trade, and send the correction again. Checking a million trades takes 2 to 10 seconds, however they're spread over up to 60,000 bonds. It takes longer if they have months of `ex_coupon_days`, and has to end within a request's 30.
+
+Edits to that calendar's trades wait meanwhile, and so does deleting it or correcting it again. Each is then answered as it would be after the correction, or gets 503 and changes nothing if its own 30 seconds run out. The rest of the desk isn't held up, within two limits for each copy of the service:
+- 250 requests can wait at once, if it has 128 MB and may open 1,024 files. That grows with both, and 3,000 have waited with 20,000 files. Past the limit, edits to other trades wait too, but reads don't.
+- Six calendars can be corrected at once. Each takes up to two of the database's connections, however many wait for it, so add two to `SQL_POOL`, which is 16, for each calendar more.
 
 When you upgrade from a build that has no corrections, stop every old copy before a year is corrected, since its edits don't wait for one. When you upgrade from a build that has no calendars, stop every old copy before a bond names one. An old copy can't start again, but one that's still running would count that bond's days as calendar days.
 
@@ -64,7 +68,7 @@ The second marks the database as restored, so run it after any other kind of res
 - **New trades' ids go on from the time of that start,** as the seconds since 1970 times 100,000. So they have 15 digits, and whatever stores them needs 64 bits. The restored trades keep theirs, and the id of a trade that was lost gets 404.
 - **The limit:** no id is given out again so long as the database server's clock is right at each restore, and fewer than 100,000 ids a second, on average, were used since the restore before, or since the first start. That holds however old the backup is, and however often it's restored.
 - **Everyone has to log in again, but keys, accounts and passwords come back as they were at the backup.** So revoke again any key that was revoked since, disable again any account that was disabled, and change again any password that was changed. Keys and accounts that were made since are gone.
-- **A gap in the ids never means that a trade was deleted.** A refused booking can use one up, and a restore skips many. What was booked, amended or cancelled after the backup has to be sent again.
+- **A gap in the ids never means that a trade was deleted.** A booking that's refused can use one up, as does one that waits for a correction, and a restore skips many. What was booked, amended or cancelled after the backup has to be sent again.
 
 ## Routes
 A clerk can do all that an auditor can, and the admin all that a clerk can. The booking system sends its key as a bearer token, and can use only the routes marked "key".
@@ -157,4 +161,5 @@ Each edit locks its trade, and is rolled back unless the saved history adds up a
 - That each route for trades, bonds and calendars refuses a query parameter that it doesn't take, that each of those writes refuses a body with anything more in it, and that no row then changes.
 - Signing in, keys, each route's roles, and who can disable whom. That no reply to a stranger, a disabled account or a revoked key depends on a trade.
 - That any two overlapping writes to bonds and trades, or any two that add, extend, correct, delete or name a calendar, get the status and error code that they would in turn. That an edit which waits its turn sees a year that was entered meanwhile. That a correction takes turns with a booking, an amendment, a cancellation or another correction.
+- That 30 writes of any kind which meet a correction hold up no other trade, and are answered in the order that they came. slow/large_book.py has 900 bookings wait on a million trades.
 - Edits that race, a booking, amendment or cancellation that's retried after a failure, and that generated requests get no 500.

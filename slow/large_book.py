@@ -89,6 +89,7 @@ def check_crowd(admin, size):
 def one_busy_bond():
     with large_book(2000, "null", "case when i % 10 > 0 then 1 else 2 + i / 10 % 1999 end") as admin:
         check_crowd(admin, 30)
+        check_crowd(admin, 900)
         check_corrections(admin)
 
 

@@ -13,16 +13,18 @@ import server/tables
 import server/verbs { Verbs }
 import ./access { Clerk }
 import ./bond { Code }
+import ./calendar_lock
 import ./history { Stamp }
 import ./holidays { Holidays }
 import ./inputs { NoBody, NoQuery, Only }
+import ./turns
 
 pub fn add_routes(edit router: http.Router<Text>) {
   router.change("POST /calendars", add_calendar)
   router.read("GET /calendars", list_calendars)
   router.query("GET /calendars/:code", show_calendar)
   router.change("POST /calendars/:code/years", add_year)
-  router.change("DELETE /calendars/:code", delete_calendar)
+  turns.change(edit router, "DELETE /calendars/:code", delete_calendar)
 }
 
 pub type Calendars {}
@@ -46,22 +48,6 @@ pub fn all_years() -> sql.Rows<Years> { Years.rows().read_only() }
 // Returns false if there's no such calendar. If there is, it can't be deleted until the commit.
 pub fn hold(edit tx: Tx, code: Str) -> Bool {
   tx.one<Text>("select code from {Calendars.rows()} where code = {code} for key share") is not none
-}
-
-// Edits to trades share this lock, and a correction has it alone. It's on the name, since an
-// endless stream of edits could share a row's lock, and keep a correction waiting for good.
-fn lock_key(code: Str) -> sql.Fragment<Calendars> {
-  "hashtextextended(current_schema() || ' calendar ' || {code}, 0)"
-}
-
-// Waits for any correction, and keeps the next one out until the commit.
-pub fn lock_for_edit(edit tx: Tx, code: Str) {
-  _ = tx.one<Text>("select pg_advisory_xact_lock_shared({lock_key(code)})::text")
-}
-
-// Waits for the edits and corrections that have begun, and keeps others out until the commit.
-pub fn lock_for_correction(edit tx: Tx, code: Str) {
-  _ = tx.one<Text>("select pg_advisory_xact_lock({lock_key(code)})::text")
 }
 
 fn years_of(edit tx: Tx, code: Str) -> List<EnteredYear> {
@@ -134,5 +120,6 @@ pub fn replace_year(edit tx: Tx, code: Str, year: Int, holidays: List<Date>, sta
 
 // Its years go with it. While a bond names it, the foreign key refuses with 409.
 fn delete_calendar(_: Clerk, edit tx: Tx, _query: NoQuery, code: Code, _body: NoBody) {
+  calendar_lock.take_for_edit(edit tx, code)  // Or it would wait for a correction's `hold`.
   tx.must_change("delete from {Calendars.rows()} where code = {code}")
 }

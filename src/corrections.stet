@@ -5,16 +5,17 @@ import json { Json }
 import time { Date }
 import server/db { Tx }
 import server/http
-import server/verbs { Verbs }
 import ./access { Clerk }
 import ./bond { Code }
+import ./calendar_lock
 import ./calendars { Calendar, Year }
 import ./history { Stamp }
 import ./inputs { NoQuery }
 import ./ledger
+import ./turns
 
 pub fn add_routes(edit router: http.Router<Text>) {
-  router.change("PUT /calendars/:code/years/:year", correct_year)
+  turns.change(edit router, "PUT /calendars/:code/years/:year", correct_year)
 }
 
 // It's checked as a new year's list is, once the path has given the year.
@@ -39,7 +40,7 @@ fn correct_year(
     fail error.bad_request("each holiday must be in that year")
   }
 
-  calendars.lock_for_correction(edit tx, code)
+  calendar_lock.take_for_correction(edit tx, code)
   if not calendars.hold(edit tx, code) { fail error.not_found() }
   var holidays = calendars.holidays_of(edit tx, code)
   dates = new.holidays.sorted()

@@ -11,6 +11,7 @@ import server/tables
 import ./accrual { Money, Terms }
 import ./bond { Bond }
 import ./bonds
+import ./calendar_lock
 import ./calendars
 import ./coupons
 import ./history { Entry, History, Stamp }
@@ -60,7 +61,7 @@ pub fn update(edit tx: Tx, id: Int, bond: Bond, change: pure fn(edit History) fa
 fn holidays_in_turn(edit tx: Tx, id: Int, bond: Bond) -> Holidays {
   calendar = bond.calendar else return Holidays {}
   _ = tx.one<Int>("select id from {Trades.rows()} where id = {id} for no key update")
-  calendars.lock_for_edit(edit tx, calendar)
+  calendar_lock.take_for_edit(edit tx, calendar)
   calendars.holidays_of(edit tx, calendar)
 }
 

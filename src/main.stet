@@ -14,11 +14,13 @@ import ./accounts
 import ./audit
 import ./bonds
 import ./booking_keys
+import ./calendar_lock
 import ./calendars
 import ./corrections
 import ./database
 import ./ledger
 import ./trades
+import ./turns
 
 // Apart from the library's accounts and keys, only these functions write to the database. So no
 // route can change a trade without `History.keep_rules`.
@@ -44,7 +46,7 @@ claim before calendars.replace_year(_, code, year, dates, _) inside db.change {
 }
 
 claim before ledger.first_upset_by(_, code, _, _) inside db.change {
-  any calendars.lock_for_correction(_, locked) returned _ { locked == code }
+  any calendar_lock.take_for_correction(_, locked) returned _ { locked == code }
 }
 
 fn add_routes(edit router: http.Router<Text>) {
@@ -73,9 +75,12 @@ fn main() {
   opened.migrate<database.Migrations>()
   with Db = opened { accounts.add_admin_from_settings() }
 
-  cores.each(config.core_count(port), _ => {
-    with Db = opened, session.Sessions = session_sql.in_db() {
-      http.serve(host, port, http_config, access.sign_in, http.json_errors, add_routes)
-    }
-  })
+  // The cores share each calendar's queue, as they do the connections.
+  with turns.Waiting = turns.Queues {} {
+    cores.each(config.core_count(port), _ => {
+      with Db = opened, session.Sessions = session_sql.in_db() {
+        http.serve(host, port, http_config, access.sign_in, http.json_errors, add_routes)
+      }
+    })
+  }
 }

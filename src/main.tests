@@ -101,9 +101,9 @@ fn hold(lock: sql.Statement, time: Duration) {
   with db.Pool = db.new_pool(), db.Db = test_db.of_scene() {
     db.transaction_no_retry(tx => {
       // A transaction that's idle for 3 s is ended.
-      for _ in 0..10 {
+      for _ in 0..20 {
         _ = tx.execute_and_count(lock)
-        _ = tasks.sleep(time / 10)
+        _ = tasks.sleep(time / 20)
       }
     })
   }
@@ -272,15 +272,16 @@ test "corrections to two years that overlap can't upset a trade between them" {
   })
 }
 
-// Sends a correction that adds 4 June and takes 5 s, and then 30 other requests. While any of them
-// waits, the rest of the desk has to be answered promptly. Returns the 30 outcomes.
+// Sends a correction that adds 4 June and takes 6 s, and then 30 other requests, 100 ms apart.
+// While any of them waits, the rest of the desk has to be answered promptly. Returns the 30
+// outcomes.
 fn crowd_behind_correction(clerk: TestClient, send: concurrent fn(Int) -> Text) -> List<Text> {
   expect clerk.post("/bonds", sample_bond).status() == 201
   elsewhere = book_sample(clerk)
   (_, outcomes) = tasks.all(
-    () => hold("select 1 from calendar_year where calendar = 'GB' for share", 5s),
+    () => hold("select 1 from calendar_year where calendar = 'GB' for share", 6s),
     () => tasks.map_index(32, i => {
-      _ = tasks.sleep(if i == 31 { 1s } else { 100ms + 10ms * i })
+      _ = tasks.sleep(100ms * (i + 1))
       if i == 0 {
         return outcome(correct(clerk, samples.holidays_2027 + ["06-04"]))
       }
@@ -342,7 +343,10 @@ test "no crowd of writes that meets a correction holds up the desk, and each is 
   with_server(() => {
     clerk = gilt_desk()
     expect clerk.post("/trades", gilt_trade("2027-03-01")).status() == 201
-    for i, got in crowd_behind_correction(clerk, i => crowd.send(clerk, i)) {
+    other = if crowd == :retried_booking { clerk } else { hire("cy", "clerk") }
+    outcomes =
+      crowd_behind_correction(clerk, i => crowd.send(if i % 7 < 5 { clerk } else { other }, i))
+    for i, got in outcomes {
       expect got == match crowd {
         :retried_booking | :amendments | :bonds => "201"
         :cancellations => if i == 0 { "201" } else { "409 cancelled" }
@@ -355,6 +359,29 @@ test "no crowd of writes that meets a correction holds up the desk, and each is 
     expect stored("select count(*) from trade")
       == [if crowd == :retried_booking { "4" } else { "3" }]
   })
+}
+
+test "a booking that runs out of time in a calendar's queue saves nothing, and can be retried" {
+  set_time_limit(2m)
+  with_server(() => {
+    clerk = gilt_desk()
+    (_, statuses) = tasks.all(
+      () => hold("select pg_advisory_xact_lock(hashtextextended('public calendar GB', 0))", 35s),
+      () => tasks.map_index(3, i => {
+        _ = tasks.sleep(100ms * (3 - i))
+        book_with_key(clerk, i).status()
+      }),
+    )
+
+    expect statuses == [503, 503, 503] and stored("select reference from trade").is_empty()
+    expect [0, 1, 2, 2].all(i => book_with_key(clerk, i).status() == 201)
+    expect stored("select amount from entry").size == 3
+  })
+}
+
+fn book_with_key(clerk: TestClient, number: Int) -> Reply {
+  sender = clerk.with_header("idempotency-key", "booking {number}")
+  sender.post("/trades", gilt_trade("2027-03-0{number + 1}"))
 }
 
 // Stands for another copy of the server. It amends the first trade twice, without letting go of it.

@@ -13,14 +13,15 @@ import ./bonds
 import ./history { Changes, History, Stamp, Trade }
 import ./inputs { NoBody, NoQuery, Only }
 import ./ledger { NumberedAmendment, Summary }
+import ./turns
 
 pub fn add_routes(edit router: http.Router<Text>) {
-  router.change("POST /trades", book)
+  turns.change(edit router, "POST /trades", book)
   router.query("GET /trades", list_trades)
   router.query("GET /trades/:id", show_trade)
-  router.change("POST /trades/:id/amendments", amend)
+  turns.change(edit router, "POST /trades/:id/amendments", amend)
   router.query("GET /trades/:id/amendments", list_amendments)
-  router.change("POST /trades/:id/cancellation", cancel)
+  turns.change(edit router, "POST /trades/:id/cancellation", cancel)
 }
 
 fn stamp_by(booker: Booker) -> Stamp {
