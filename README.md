@@ -48,7 +48,7 @@ To correct a year, send its whole new list.
 A correction posts nothing. So if a live trade would then settle on a holiday, or accrue another amount, it gets 409 `trade_affected`, which names the first such trade. Move or cancel that trade, and send the correction again. Checking a million trades takes 2 to 10 seconds, however they're spread over up to 60,000 bonds. It takes longer if they have months of `ex_coupon_days`, and has to end within a request's 30.
 
 Edits to that calendar's trades wait meanwhile, and so does deleting it or correcting it again. Each is then answered as it would be after the correction, or gets 503 and changes nothing if its own 30 seconds run out. The rest of the desk isn't held up, within two limits for each copy of the service:
-- 250 requests can wait at once, if it has 128 MB and may open 1,024 files. That grows with both, and 3,000 have waited with 20,000 files. Past the limit, edits to other trades wait too, but reads don't.
+- 250 requests can wait at once, if it may use 256 MB and open 1,024 files. That grows with both, and 3,000 have waited with 20,000 files. Past the limit, edits to other trades wait too, but reads don't.
 - Six calendars can be corrected at once. Each takes up to two of the database's connections, however many wait for it, so add two to `SQL_POOL`, which is 16, for each calendar more.
 
 When you upgrade from a build that has no corrections, stop every old copy before a year is corrected, since its edits don't wait for one. When you upgrade from a build that has no calendars, stop every old copy before a bond names one. An old copy can't start again, but one that's still running would count that bond's days as calendar days.

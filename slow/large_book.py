@@ -1,6 +1,6 @@
 #!/usr/bin/env python3
 """Corrects a year on books of a million trades. It takes some minutes, so the gate doesn't run it.
-README.md says how to."""
+It empties the database in DATABASE_URL, so run it only as README.md says."""
 import random
 import sys
 import time

@@ -6,9 +6,10 @@ import json { Json }
 import url
 import server/http { Input }
 
+pub data NoFields is Json, http.Query {}
+
 // For a write that takes no body. It allows an empty JSON object too.
 pub type NoBody {}
-pub data NoFields is Json, http.Query {}
 
 pub NoBody is Input {
   source = :body
