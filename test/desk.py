@@ -340,12 +340,12 @@ def empty_database():
 
 
 @contextmanager
-def serving():
+def serving(log=None):
     settings = {**os.environ, "ADMIN_NAME": "admin", "ADMIN_PASSWORD": PASSWORD}
     servers = []
     try:
         for copy, port in enumerate(PORTS):
-            servers.append(subprocess.Popen([os.environ["PROGRAM"]], env={**settings, "PORT": str(port)}))
+            servers.append(subprocess.Popen([os.environ["PROGRAM"]], env={**settings, "PORT": str(port)}, stderr=log))
             wait_until_up(copy)
         yield
     finally:

@@ -63,6 +63,15 @@ def restore_once():
         assert call("/trades", auditor)[0] == 200
 
 
+def warn_only_of_the_restore():
+    back_up()
+    restore()
+    with open("restored.log", "w") as log, serving(log):
+        log_in()
+    warnings = [line for line in Path("restored.log").read_text().splitlines() if "WARNING" in line]
+    assert len(warnings) == 1 and "marked as a copy" in warnings[0], warnings
+
+
 def restore_in_any_order():
     """Goes back to drawn backups, which may have been restored already, or be older or newer than
     the last. Each id that was ever given out has to mean its own trade, or none."""
@@ -94,4 +103,5 @@ def restore_in_any_order():
 
 
 restore_once()
+warn_only_of_the_restore()
 restore_in_any_order()
