@@ -1,8 +1,11 @@
 // What a start does with ADMIN_NAME and ADMIN_PASSWORD, and when it warns about them.
-import json
 import keys { FakeKeys }
-import server/scenarios { Checkpoint, TestClient, anonymous, as_user, checkpoint, start }
-import ./desk { hire, password_of, signed_in, try_password, with_server }
+import server/scenarios {
+  Checkpoint, Reply, TestClient, TestHost, anonymous, as_user, becomes_true, checkpoint, host,
+  main_host, start, start_command, wait,
+}
+import server/test_db
+import ./desk { hire, new_account, password_of, signed_in, try_password, with_server }
 
 with scenarios, Keys, KeyChecks = FakeKeys.with_keys([("DATABASE_URL", "".bytes)])
 
@@ -25,6 +28,16 @@ fn start_as(name: Str, password: Str = first_password) -> List<Warning> {
   warnings_in(since.log_lines())
 }
 
+// Begins to start another copy of the server, on a machine of its own.
+fn start_copy(machine: Str, name: Str) -> TestHost {
+  url = test_db.url.replace("127.0.0.1", "server")
+  _ = host(machine)
+    .start_command("DATABASE_URL={url} ADMIN_NAME={name} ADMIN_PASSWORD='{first_password}'")
+  host(machine)
+}
+
+fn is_serving(machine: TestHost) -> Bool { Checkpoint {}.was_logged("listening on", machine) }
+
 fn admin_named(name: Str) -> TestClient {
   as_user(name).with_login(try_password(name, first_password))
 }
@@ -41,15 +54,13 @@ fn disable(admin: TestClient, at: Int) -> Int {
 
 test "neither a restart nor a second copy warns about an admin who works" {
   with_server(() => {
-    expect Checkpoint {}.was_logged("audit: begins")
-      and warnings_in(Checkpoint {}.log_lines()) == []
+    expect is_serving(main_host()) and warnings_in(Checkpoint {}.log_lines()) == []
     expect start_as("admin") == []
     expect start_as("ADMIN") == []
 
     since = checkpoint()
-    scenarios.main_host().start_service("ADMIN_NAME=admin PORT=8091")
-    expect anonymous().get("/healthz").status() == 200
-    expect anonymous().with_port(8091).get("/healthz").status() == 200
+    other = start_copy("other", "admin")
+    expect becomes_true(1m, () => is_serving(other))
     expect warnings_in(since.log_lines()) == []
     expect account_names() == ["admin"]
   })
@@ -97,5 +108,102 @@ test "a start warns if its new admin can't be added" {
   with_server(() => {
     expect start_as("second", "x") == [:not_added]
     expect account_names() == ["admin"]
+  })
+}
+
+// There are few names, so that steps often meet an account that's there already.
+table Name | text: Str        | in_capitals: Str {
+  admin    | "admin"          | "ADMIN"
+  plain    | "ann"            | "Ann"
+  accented | "émile"          | "ÉMILE"
+  address  | "bo@example.com" | "BO@Example.com"
+}
+
+table GivenPassword | text: Str               | is_allowed: Bool {
+  first             | "the password of admin" | true
+  another           | "another password"      | true
+  short             | "x"                     | false
+  unset             | ""                      | false
+}
+
+type Step =
+  | start(Name, is_in_capitals: Bool, GivenPassword)
+  | hire(Name, is_clerk: Bool)
+  | disable(Name)
+
+// What an account should be. The model lists them in the order that they were added.
+data Person { name: Name, password: Text, role: Text, is_disabled: Bool = false }
+
+fn Person.is_working_admin(self) -> Bool { @role == "admin" and not @is_disabled }
+fn Person.log_in(self) -> Reply { try_password(@name.text, @password) }
+
+fn stored_accounts() -> List<List<Text?>> { test_db.rows("select * from st_member") }
+
+fn take_step(edit people: List<Person>, step: Step) {
+  latest = people.last_where(person => person.role == "admin") else panic("there's always one")
+  admin = as_user(latest.name.text).with_login(latest.log_in())
+  match step {
+    :start(name, is_in_capitals, password) => {
+      before = stored_accounts()
+      warnings = start_as(if is_in_capitals { name.in_capitals } else { name.text }, password.text)
+      if password.is_allowed and not people.any(person => person.name == name) {
+        people.push(Person { name, password: password.text, role: "admin" })
+      }
+
+      works = people.any(person => person.name == name and person.is_working_admin())
+      expect warnings.size == if works { 0 } else { 1 }
+      after = stored_accounts()
+      expect after.size == people.size and before.all(row => after.has(row))
+    }
+    :hire(name, is_clerk) => {
+      if people.any(person => person.name == name) { return }
+      role = if is_clerk { "clerk" } else { "auditor" }
+      expect admin.post("/accounts", new_account(name.text, role)).status() == 201
+      people.push(Person { name, password: password_of(name.text), role })
+    }
+    :disable(name) => {
+      if name == latest.name { return }
+      at = people.find_where(person => person.name == name) else return
+      expect disable(admin, at) == 204
+      people[at].is_disabled = true
+    }
+  }
+}
+
+test "any start warns exactly when no working admin has its name, and changes no account" (
+  steps: [Step; 10],
+) {
+  set_time_limit(5m)
+  with_server(() => {
+    var people: List<Person> = [Person { name: :admin, password: first_password, role: "admin" }]
+    for step in steps { take_step(edit people, step) }
+
+    // Whatever came before, each name gets the right answer at the end.
+    for name in Name.all { take_step(edit people, :start(name, false, :unset)) }
+    for person in people {
+      reply = person.log_in()
+      if person.is_disabled {
+        expect reply.status() == 403
+      } else {
+        expect reply.text_at("role") == person.role
+      }
+    }
+  })
+}
+
+test "a copy doesn't warn if another adds its new admin, at any point in its start" {
+  set_time_limit(5m)
+  delay = each(0..=200)
+  with_server(() => {
+    since = checkpoint()
+    slow = start_copy("slow", "second")
+    wait(1ms * delay)
+    if delay == 200 { expect is_serving(slow) }  // So no point was left out.
+
+    slow.pause(2s)
+    quick = start_copy("quick", "second")
+    expect becomes_true(1m, () => is_serving(slow) and is_serving(quick))
+    expect warnings_in(since.log_lines()) == []
+    expect account_names() == ["admin", "second"]
   })
 }
