@@ -10,6 +10,8 @@ It needs Postgres 14 or later. `stet build` writes the program to tmp/main, and 
 
 To try it on a development database, run `kit/bin/with-database tmp/main` in place of the second line. It creates its tables, and listens on `HOST` and `PORT`, or else 127.0.0.1:8080. When it's deployed, set `HOSTS` to the names that it answers to. Any number of copies can share the database.
 
+A start adds the admin if `ADMIN_NAME` is new, and never changes an account that's there already. It gives no warning if the name is any admin's who isn't disabled, whatever `ADMIN_PASSWORD` is. It warns, and goes on serving, if the name is a disabled admin's, a clerk's or an auditor's, or if a new admin can't be added beside the existing accounts.
+
     URL=http://127.0.0.1:8080
     TOKEN=$(curl -s $URL/login --json '{"name": "admin", "password": "choose a long password"}' | sed 's/.*"token":"\([^"]*\)".*/\1/')
     AUTH="Authorization: Bearer $TOKEN"
@@ -156,9 +158,10 @@ Each edit locks its trade, and is rolled back unless the saved history adds up a
 - That later lists, bookings and amendments go by a correction, that it changes no other year or calendar, and that one that's refused or has the same dates changes nothing. In test/calendars.py, the model says which of 300 corrections are refused, and for which trade.
 - How long a correction takes, on books of a million trades. That's too slow for the gate, so run it by hand, on a database that it may empty: `stet build && DATA=tmp/slow PORT=8090 PROGRAM=tmp/main env -u DATABASE_URL kit/bin/with-database slow/large_book.py`.
 - That bonds and trades from before there were calendars still open, and that a year from before there were corrections can be corrected.
-- Backing up and restoring. test/restore.py runs the commands above, on backups in a drawn order, and checks the ids, sessions, keys and passwords.
+- Backing up and restoring. test/restore.py runs the commands above, on backups in a drawn order, and checks the ids, sessions, keys, passwords and warnings.
 - That each of the database's rules refuses by itself, and that an edit which leaves a gap is rolled back.
 - That each route for trades, bonds and calendars refuses a query parameter that it doesn't take, that each of those writes refuses a body with anything more in it, and that no row then changes.
+- When a start warns about the admin, and that it changes no account. A plain model checks drawn runs of starts, new accounts and disablings, and a scene overlaps two copies' starts.
 - Signing in, keys, each route's roles, and who can disable whom. That no reply to a stranger, a disabled account or a revoked key depends on a trade.
 - That any two overlapping writes to bonds and trades, or any two that add, extend, correct, delete or name a calendar, get the status and error code that they would in turn. That an edit which waits its turn sees a year that was entered meanwhile. That a correction takes turns with a booking, an amendment, a cancellation or another correction.
 - That 30 writes of any kind which meet a correction hold up no other trade, and are answered in the order that they came. slow/large_book.py has 900 bookings wait on a million trades.

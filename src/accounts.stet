@@ -1,5 +1,6 @@
 // The routes for people's accounts. The admin comes from the settings, and adds everyone else.
 import json { Json }
+import settings
 import server/account { Password }
 import server/db { Tx }
 import server/http { Anyone, NoLimit, Request, Response, SignedIn, Staff }
@@ -24,8 +25,13 @@ pub fn add_routes(edit router: http.Router<Text>) {
 // Adds the admin whom the settings name, unless that name has been used. They outrank every earlier
 // admin, so that they can disable one who was lost.
 pub fn add_admin_from_settings() {
+  // The ranks are read before the name, or another copy could add this admin in between, and
+  // `highest` would be their own rank.
   highest = members_sql.list().items.map(member => member.role).max() else 0
-  rank = max(highest + 1, Int(Role.admin))
+  is_taken = settings.text("ADMIN_NAME") is some(name) and members_sql.by_name(name) is not none
+
+  // The library leaves a taken name's account alone, and warns if it's disabled or below `rank`.
+  rank = if is_taken { Int(Role.admin) } else { max(highest + 1, Int(Role.admin)) }
   members.add_admin_from_env("ADMIN_NAME", "ADMIN_PASSWORD", accounts, rank)
 }
 
