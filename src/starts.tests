@@ -191,19 +191,44 @@ test "any start warns exactly when no working admin has its name, and changes no
   })
 }
 
+// Starts one copy, and freezes it at each point of its start in turn, while another copy starts.
+// Neither may warn. Returns the accounts' names as the first was frozen, and a second later.
+fn overlap_starts(slow_name: Str, quick_name: Str) -> (List<Text>, List<Text>) {
+  last_ms = 250
+  (delay_ms, since) = (each(0..=last_ms), checkpoint())
+  slow = start_copy("slow", slow_name)
+  wait(1ms * delay_ms)
+  if delay_ms == last_ms { expect is_serving(slow) }  // So no point was left out.
+
+  slow.pause(2s)
+  quick = start_copy("quick", quick_name)
+  at_first = account_names()
+  wait(1s)
+  meanwhile = account_names()
+  expect becomes_true(1m, () => is_serving(slow) and is_serving(quick))
+  expect warnings_in(since.log_lines()) == []
+  (at_first, meanwhile)
+}
+
 test "a copy doesn't warn if another adds its new admin, at any point in its start" {
   set_time_limit(5m)
-  delay = each(0..=200)
   with_server(() => {
-    since = checkpoint()
-    slow = start_copy("slow", "second")
-    wait(1ms * delay)
-    if delay == 200 { expect is_serving(slow) }  // So no point was left out.
-
-    slow.pause(2s)
-    quick = start_copy("quick", "second")
-    expect becomes_true(1m, () => is_serving(slow) and is_serving(quick))
-    expect warnings_in(since.log_lines()) == []
+    _ = overlap_starts("second", "second")
     expect account_names() == ["admin", "second"]
+  })
+}
+
+test "if two starts with new names overlap, the admin who's added later can disable the other" {
+  set_time_limit(5m)
+  with_server(() => {
+    (at_first, meanwhile) = overlap_starts("slow", "quick")
+    (slow_at, quick_at) = if account_names()[1] == "slow" { (1, 2) } else { (2, 1) }
+    is_slow_on_top = disable(admin_named("slow"), quick_at) == 204
+    if not is_slow_on_top { expect disable(admin_named("quick"), slow_at) == 204 }
+
+    // Nobody outranks an admin who was added after them.
+    for names in [at_first, meanwhile] {
+      if names.size == 2 { expect is_slow_on_top == names.has("quick") }
+    }
   })
 }
