@@ -23,7 +23,7 @@ None.
 17. A correction changes no other year and no other calendar, and one that's refused changes nothing.
 18. A cancellation that asks for anything more, or a request about trades, bonds or calendars with a query parameter that it doesn't take, is refused and changes nothing.
 19. An id never comes to mean another trade, even after a restore by README.md's steps and within its limit.
-20. A start with `ADMIN_NAME` set warns about the admin exactly when it goes on serving with no working admin of that name.
+20. A start with `ADMIN_NAME` set warns about the admin exactly when it goes on serving with no working admin of that name. The one exception is below: a start that never hears whether its new admin was saved.
 21. A start never changes an existing account's password or role, whether it's disabled, or whom it can disable. A new name adds an admin who can disable every earlier one.
 
 ## Other rules
@@ -66,4 +66,6 @@ None.
 - A session lasts 12 hours. A key lasts until it's revoked, whatever happens to the admin who made it.
 - The admin chooses a person's first password, which they should then change. There's no reset: disable the account, and add another.
 - `ADMIN_NAME` is matched as a login's name is, so capitals and spaces around it don't matter. An empty one counts as not set, and gets no warning.
+- If the database's reply is lost just as a new admin is saved, the start warns that they can't be added, though they may have been. Starting again with the same settings is safe, and settles it.
+- If copies start together with different new names, the admin who's saved last outranks the others, wherever `GET /accounts` lists them.
 - To replace an admin, start the server with a new `ADMIN_NAME`. The earlier admin keeps their access until the new one disables them, and any keys and accounts that they made have to be shut out one by one. An admin can disable an earlier admin, but not themselves or a later one.

@@ -161,7 +161,7 @@ Each edit locks its trade, and is rolled back unless the saved history adds up a
 - Backing up and restoring. test/restore.py runs the commands above, on backups in a drawn order, and checks the ids, sessions, keys, passwords and warnings.
 - That each of the database's rules refuses by itself, and that an edit which leaves a gap is rolled back.
 - That each route for trades, bonds and calendars refuses a query parameter that it doesn't take, that each of those writes refuses a body with anything more in it, and that no row then changes.
-- When a start warns about the admin, and that it changes no account. A plain model checks drawn runs of starts, new accounts and disablings, and a scene overlaps two copies' starts.
+- When a start warns about the admin, and that it changes no account. A plain model checks drawn runs of starts, new accounts and disablings, and scenes overlap two copies' starts, with the same new name and with different ones.
 - Signing in, keys, each route's roles, and who can disable whom. That no reply to a stranger, a disabled account or a revoked key depends on a trade.
 - That any two overlapping writes to bonds and trades, or any two that add, extend, correct, delete or name a calendar, get the status and error code that they would in turn. That an edit which waits its turn sees a year that was entered meanwhile. That a correction takes turns with a booking, an amendment, a cancellation or another correction.
 - That 30 writes of any kind which meet a correction hold up no other trade, and are answered in the order that they came. slow/large_book.py has 900 bookings wait on a million trades.

@@ -11,7 +11,7 @@ import server/row
 import server/verbs
 
 // In order of rank, since the library stores a role as its number. Each includes those before it.
-// The first admin has `admin`'s number, and each later one has the next.
+// The first admin has `admin`'s number, and each later one has a higher one.
 pub type Role = auditor | clerk | admin
 pub Role is Json
 
