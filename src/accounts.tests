@@ -1,5 +1,5 @@
 import keys { FakeKeys }
-import server/scenarios { TestClient, as_user, start }
+import server/scenarios { as_user }
 import ./desk { hire, new_account, password_of, signed_in, try_password, with_server }
 
 with scenarios, Keys, KeyChecks = FakeKeys.with_keys([("DATABASE_URL", "".bytes)])
@@ -31,42 +31,6 @@ test "a disabled account is shut out at once" {
     expect admin.post("/accounts/{id}/disable", "").status() == 204
     expect ann.post("/logout", "").status() == 401
     expect try_password("ann", password_of("ann")).status() == 403
-  })
-}
-
-fn start_with_admin(name: Str) -> TestClient {
-  start(["ADMIN_NAME={name}", "ADMIN_PASSWORD={password_of(name)}"])
-  signed_in(name)
-}
-
-test "a new admin can shut out the one who was lost" {
-  with_server(() => {
-    lost = signed_in("admin")
-    admin = start_with_admin("successor")
-    id = admin.get("/accounts").text_at("items.0.id")
-    expect admin.post("/accounts/{id}/disable", "").status() == 204
-    expect lost.get("/trades").status() == 401
-    expect try_password("admin", password_of("admin")).status() == 403
-  })
-}
-
-test "the latest admin can shut out anyone else, and nobody can shut out a later admin" {
-  (by, target) = (each(0..5), each(0..5))
-  with_server(() => {
-    admins = [signed_in("admin"), start_with_admin("second"), start_with_admin("third")]
-    people = admins[..] + [hire("ann", "clerk"), hire("bo", "auditor")]
-
-    // A copy that still has the old settings doesn't put the first admin back on top.
-    listed = start_with_admin("admin").get("/accounts")
-    expect List.filled_by(5, at => listed.text_at("items.{at}.role"))
-      == ["admin", "admin", "admin", "clerk", "auditor"]
-
-    may_disable = by < admins.size and (target < by or target >= admins.size)
-    reply = people[by].post("/accounts/{listed.text_at("items.{target}.id")}/disable", "")
-    expect reply.status() == if may_disable { 204 } else { 403 }
-    for at, person in people {
-      expect person.get("/trades").status() == if may_disable and at == target { 401 } else { 200 }
-    }
   })
 }
 

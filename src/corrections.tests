@@ -2,42 +2,21 @@
 import keys { FakeKeys }
 import sql
 import server/scenarios { Reply, TestClient, move_clock }
-import server/test_db
 import ./desk {
-  correct, gb_2027, gb_2028, gilt_desk, gilt_trade, hire, issue_key, sample_gilt, with_server,
-  year_of,
+  book_gilt, correct, entry_amounts, gb_2027, gb_2028, gilt_desk, gilt_trade, hire, issue_key,
+  january_gilt, listed_texts, move_to, net_accrued, outcome, sample_gilt, signed_in, stored,
+  with_database, with_server, year_of,
 }
 import ./database
-import ./main
 import ./samples { first_days, holidays_2027 }
 
 with scenarios, Keys, KeyChecks = FakeKeys.with_keys([("DATABASE_URL", "".bytes)])
 
 fn usual_and(extra: [Text]) -> List<Text> { holidays_2027 + extra }
 
-// An edit's `net_accrued`, or else its status and code.
-fn outcome(reply: Reply) -> Text {
-  if reply.status() == 201 { return reply.json_at("net_accrued") }
-  "{reply.status()} {reply.text_at("code")}"
-}
-
-fn book(clerk: TestClient, day: Str) -> Text { outcome(clerk.post("/trades", gilt_trade(day))) }
-
-fn move_to(clerk: TestClient, day: Str) -> Reply {
-  clerk.post("/trades/1/amendments", "\{\"settlement_date\":\"{day}\"}")
-}
-
 fn ex_dates(client: TestClient, year: Int = 2027) -> List<Text> {
-  reply = client.get("/bonds/GILT/coupons?year={year}")
-  List.filled_by(reply.int_at("items.size"), at => reply.text_at("items.{at}.ex_coupon_date"))
+  listed_texts(client.get("/bonds/GILT/coupons?year={year}"), "ex_coupon_date")
 }
-
-fn amounts() -> List<Text> {
-  test_db.rows("select amount from entry order by trade_id, number")
-    .map(columns => columns[0] else panic("an amount is never null"))
-}
-
-fn january_gilt() -> Text { sample_gilt.replace("-06-07", "-01-07") }
 
 test "a holiday that's declared late moves the ex-coupon date, and can't be settled on" {
   with_server(() => {
@@ -48,8 +27,9 @@ test "a holiday that's declared late moves the ex-coupon date, and can't be sett
       == `["2027-01-01","2027-03-26","2027-03-29","2027-05-03","2027-05-31","2027-06-04",`
         + `"2027-08-30","2027-12-27","2027-12-28"]`
     expect ex_dates(clerk) == ["2027-05-25", "2027-11-26"]
-    expect book(clerk, "2027-05-24") == "196153.85" and book(clerk, "2027-05-25") == "-15178.57"
-    expect book(clerk, "2027-06-04") == "422 not_a_business_day"
+    expect net_accrued(book_gilt(clerk, "2027-05-24")) == "196153.85"
+    expect net_accrued(book_gilt(clerk, "2027-05-25")) == "-15178.57"
+    expect outcome(book_gilt(clerk, "2027-06-04")) == "422 not_a_business_day"
   })
 }
 
@@ -60,26 +40,26 @@ test "a holiday that was mistyped is replaced" {
     _ = clerk.post("/calendars/GB/years", gb_2027().replace("05-31", "05-24"))
     _ = clerk.post("/bonds", sample_gilt)
     expect ex_dates(clerk)[0] == "2027-05-27"
-    expect book(clerk, "2027-05-24") == "422 not_a_business_day"
+    expect outcome(book_gilt(clerk, "2027-05-24")) == "422 not_a_business_day"
 
     expect correct(clerk, holidays_2027).status() == 200
     expect ex_dates(clerk)[0] == "2027-05-26"
-    expect book(clerk, "2027-05-24") == "196153.85"
-    expect book(clerk, "2027-05-31") == "422 not_a_business_day"
+    expect net_accrued(book_gilt(clerk, "2027-05-24")) == "196153.85"
+    expect outcome(book_gilt(clerk, "2027-05-31")) == "422 not_a_business_day"
   })
 }
 
 test "a trade that was booked before a correction is amended by the corrected holidays" {
   with_server(() => {
     clerk = gilt_desk()
-    expect book(clerk, "2027-03-01") == "98076.92"
+    expect net_accrued(book_gilt(clerk, "2027-03-01")) == "98076.92"
     expect correct(clerk, usual_and(["06-04", "11-30"])).status() == 200
     expect outcome(move_to(clerk, "2027-11-30")) == "422 not_a_business_day"
 
     amended = move_to(clerk, "2027-11-25")
-    expect outcome(amended) == "-13934.43" and amended.int_at("amendments") == 1
+    expect net_accrued(amended) == "-13934.43" and amended.int_at("amendments") == 1
     expect amended.json_at("is_ex_coupon") == "true"
-    expect amounts() == ["98076.92", "-98076.92", "-13934.43"]
+    expect stored(entry_amounts) == ["98076.92", "-98076.92", "-13934.43"]
   })
 }
 
@@ -92,7 +72,7 @@ test "a correction reaches the next year's coupon, but changes no other year or 
 
     expect correct(hire("bob", "clerk"), usual_and(["12-31"])).status() == 200
     expect ex_dates(clerk, 2028) == ["2027-12-23", "2028-06-28"]
-    expect book(clerk, "2027-12-23") == "-17323.37"
+    expect net_accrued(book_gilt(clerk, "2027-12-23")) == "-17323.37"
     expect clerk.get("/calendars/GB").json_at("years.1") == next_year
     expect clerk.get("/calendars/GB2").body == other
   })
@@ -110,9 +90,10 @@ test "a correction is recorded as its sender's, unless it has the same dates" {
     expect emptied.json_at("years.0.holidays") == "[]"
     expect emptied.text_at("years.0.recorded_by") == "bob"
     expect emptied.text_at("years.0.recorded_at").starts_with("2027-03-01T11:")
-    expect ex_dates(bob)[0] == "2027-05-27" and book(bob, "2027-05-31") == "-8173.08"
+    expect ex_dates(bob)[0] == "2027-05-27"
+    expect net_accrued(book_gilt(bob, "2027-05-31")) == "-8173.08"
 
-    fullest = correct(desk.signed_in("admin"), first_days(100))
+    fullest = correct(signed_in("admin"), first_days(100))
     expect fullest.int_at("years.0.holidays.size") == 100
     expect fullest.text_at("years.0.recorded_by") == "admin"
   })
@@ -153,8 +134,9 @@ fn expect_held_up(clerk: TestClient, trade: Int, holidays: [Text], year: Int = 2
 test "a correction can't shut a live trade's day, or move it into or out of an ex-coupon period" {
   with_server(() => {
     clerk = gilt_desk()
-    expect book(clerk, "2027-05-25") == "197321.43" and book(clerk, "2027-05-26") == "-14010.99"
-    expect book(clerk, "2027-06-07") == "0.00"
+    expect net_accrued(book_gilt(clerk, "2027-05-25")) == "197321.43"
+    expect net_accrued(book_gilt(clerk, "2027-05-26")) == "-14010.99"
+    expect net_accrued(book_gilt(clerk, "2027-06-07")) == "0.00"
     expect_held_up(clerk, 1, usual_and(["06-04"]))
     expect_held_up(clerk, 2, [])
     expect_held_up(clerk, 3, usual_and(["06-07"]))
@@ -162,7 +144,7 @@ test "a correction can't shut a live trade's day, or move it into or out of an e
 
     // As many business days are left before the coupon, and 5 June is a Saturday.
     expect correct(clerk, ["06-04", "06-05"]).status() == 200
-    expect amounts() == ["197321.43", "-14010.99", "0.00"]
+    expect stored(entry_amounts) == ["197321.43", "-14010.99", "0.00"]
   })
 }
 
@@ -170,7 +152,7 @@ test "a correction is held up by a trade in the year before, whose coupon it cou
   with_server(() => {
     clerk = gilt_desk(january_gilt())
     _ = clerk.post("/calendars/GB/years", gb_2028())
-    expect book(clerk, "2027-12-24") == "-16168.48"
+    expect net_accrued(book_gilt(clerk, "2027-12-24")) == "-16168.48"
     expect_held_up(clerk, 1, [], 2028)
     expect correct(clerk, ["01-04"], 2028).status() == 200
   })
@@ -179,24 +161,25 @@ test "a correction is held up by a trade in the year before, whose coupon it cou
 test "only a trade's latest terms hold a correction up, and its earlier entries stay" {
   with_server(() => {
     clerk = gilt_desk()
-    expect book(clerk, "2027-05-25") == "197321.43"
-    expect outcome(move_to(clerk, "2027-05-24")) == "196153.85"
+    expect net_accrued(book_gilt(clerk, "2027-05-25")) == "197321.43"
+    expect net_accrued(move_to(clerk, "2027-05-24")) == "196153.85"
     expect_held_up(clerk, 1, usual_and(["05-24"]))
     expect correct(clerk, usual_and(["06-04"])).status() == 200
 
-    expect outcome(move_to(clerk, "2027-05-25")) == "-15178.57"
-    expect amounts() == ["197321.43", "-197321.43", "196153.85", "-196153.85", "-15178.57"]
+    expect net_accrued(move_to(clerk, "2027-05-25")) == "-15178.57"
+    expect stored(entry_amounts)
+      == ["197321.43", "-197321.43", "196153.85", "-196153.85", "-15178.57"]
   })
 }
 
 test "a cancelled trade holds no correction up, and shows its coupon by the new holidays" {
   with_server(() => {
     clerk = gilt_desk()
-    expect book(clerk, "2027-05-25") == "197321.43"
+    expect net_accrued(book_gilt(clerk, "2027-05-25")) == "197321.43"
     expect clerk.post("/trades/1/cancellation", "").json_at("is_ex_coupon") == "false"
     expect correct(clerk, usual_and(["05-25", "06-04"])).status() == 200
     expect clerk.get("/trades/1").json_at("is_ex_coupon") == "true"
-    expect amounts() == ["197321.43", "-197321.43"]
+    expect stored(entry_amounts) == ["197321.43", "-197321.43"]
   })
 }
 
@@ -204,9 +187,10 @@ test "a trade that accrues 0.00 either way can be moved into an ex-coupon period
   with_server(() => {
     clerk = gilt_desk(sample_gilt.replace("4.25", "0.5"))
     booked = clerk.post("/trades", gilt_trade("2027-05-25").replace("10000000", "1"))
-    expect outcome(booked) == "0.00" and booked.json_at("is_ex_coupon") == "false"
+    expect net_accrued(booked) == "0.00" and booked.json_at("is_ex_coupon") == "false"
     expect correct(clerk, usual_and(["06-04"])).status() == 200
-    expect clerk.get("/trades/1").json_at("is_ex_coupon") == "true" and amounts() == ["0.00"]
+    expect clerk.get("/trades/1").json_at("is_ex_coupon") == "true"
+      and stored(entry_amounts) == ["0.00"]
   })
 }
 
@@ -217,7 +201,7 @@ test "a correction goes by every bond that names its calendar, and by no other" 
     _ = clerk.post("/calendars/GB2/years", gb_2027())
     for (code, calendar) in [("PLAIN", "null"), ("OTHER", `"GB2"`), ("SECOND", `"GB"`)] {
       _ = clerk.post("/bonds", sample_gilt.replace("GILT", code).replace(`"GB"`, calendar))
-      expect outcome(clerk.post("/trades", gilt_trade("2027-05-25", code))) == "197321.43"
+      expect net_accrued(clerk.post("/trades", gilt_trade("2027-05-25", code))) == "197321.43"
     }
 
     expect_held_up(clerk, 3, usual_and(["05-25", "06-04"]))
@@ -245,20 +229,13 @@ const many_bonds: Sql = """
   """
 
 test "a correction names each trade in its way in turn, on both sides of a batch's end" {
-  settings: List<Text> = ["ADMIN_NAME=admin", "ADMIN_PASSWORD={desk.password_of("admin")}"]
-  test_db.run(
-    main.main,
-    database.Migrations.steps,
-    settings: settings,
-    inserts: [many_bonds],
-    () => {
-      admin = desk.signed_in("admin")
-      for trade in [999, 1000, 1001, 2000, 180_000_000_000_000] {
-        expect_held_up(admin, trade, usual_and(["06-04"]))
-        expect outcome(admin.post("/trades/{trade}/cancellation", "")) == "0.00"
-      }
+  with_database(database.Migrations.steps, [many_bonds], () => {
+    admin = signed_in("admin")
+    for trade in [999, 1000, 1001, 2000, 180_000_000_000_000] {
+      expect_held_up(admin, trade, usual_and(["06-04"]))
+      expect net_accrued(admin.post("/trades/{trade}/cancellation", "")) == "0.00"
+    }
 
-      expect correct(admin, usual_and(["06-04"])).status() == 200
-    },
-  )
+    expect correct(admin, usual_and(["06-04"])).status() == 200
+  })
 }

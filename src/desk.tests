@@ -1,6 +1,7 @@
 // What the scenes share. They run the real server beside an empty database, on a simulated network
 // and clock.
 import json
+import sql
 import server/db { Schema }
 import server/scenarios { Reply, TestClient, anonymous, as_user }
 import server/test_db
@@ -8,9 +9,17 @@ import ./database
 import ./main
 import ./samples
 
-pub fn with_server(scene: fn()) {
-  settings: List<Text> = ["ADMIN_NAME=admin", "ADMIN_PASSWORD={password_of("admin")}"]
-  test_db.run(main.main, database.Migrations.steps, settings: settings, scene)
+// The database starts with `migrations` applied, and the rows of `inserts`. The server runs any
+// later migrations itself.
+pub fn with_database(migrations: [db.Step], inserts: [Sql], scene: fn()) {
+  settings = admin_settings("admin", password_of("admin"))
+  test_db.run(main.main, migrations, settings: settings, inserts: inserts, scene)
+}
+
+pub fn with_server(scene: fn()) { with_database(database.Migrations.steps, [], scene) }
+
+pub fn admin_settings(name: Str, password: Str) -> List<Text> {
+  ["ADMIN_NAME={name}", "ADMIN_PASSWORD={password}"]
 }
 
 pub fn password_of(name: Str) -> Text { "the password of {name}" }
@@ -90,6 +99,8 @@ pub const sample_gilt: Str = """
   "calendar":"GB"}
   """
 
+pub fn january_gilt() -> Text { sample_gilt.replace("-06-07", "-01-07") }
+
 // Returns a clerk, who has entered GB and the bond.
 pub fn gilt_desk(bond: Str = sample_gilt) -> TestClient {
   clerk = hire("ann", "clerk")
@@ -106,3 +117,37 @@ pub fn gilt_trade(day: Str, bond: Str = "GILT") -> Text {
     .replace("2027-01-07", day)
     .replace("T-1", "{bond}/{day}")
 }
+
+pub fn book_gilt(client: TestClient, day: Str) -> Reply { client.post("/trades", gilt_trade(day)) }
+
+// Amends the first trade's settlement date.
+pub fn move_to(client: TestClient, day: Str) -> Reply {
+  client.post("/trades/1/amendments", json.object().put("settlement_date", day).finish())
+}
+
+// The status, and a refusal's code if it has one.
+pub fn outcome(reply: Reply) -> Text {
+  if reply.status() < 400 or not reply.body.contains(`"code"`) { return "{reply.status()}" }
+  "{reply.status()} {reply.text_at("code")}"
+}
+
+// The amount in the reply to an edit that has to be accepted, as it's written there.
+pub fn net_accrued(reply: Reply) -> Text {
+  expect reply.status() == 201
+  reply.json_at("net_accrued")
+}
+
+// One field of each item in a list.
+pub fn listed_texts(reply: Reply, field: Str) -> List<Text> {
+  List.filled_by(reply.int_at("items.size"), at => reply.text_at("items.{at}.{field}"))
+}
+
+// The first column of each row that the query finds.
+pub fn stored(query: Sql) -> List<Text> {
+  test_db.rows(query).map(columns => columns[0] else panic("the query has no nulls"))
+}
+
+pub const entry_amounts: Sql = "select amount from entry order by trade_id, number"
+
+pub const entry_lines: Sql =
+  "select concat_ws(' ', event, kind, amount) from entry order by trade_id, number"

@@ -8,24 +8,15 @@ import server/request_search
 import server/scenarios { Reply, TestClient }
 import server/test_db
 import ./desk {
-  book_sample, correct, gb_2027, gb_2028, gilt_desk, gilt_trade, sample_gilt, hire, issue_key,
-  open_desk, password_of, sample_bond, sample_trade, signed_in, with_server, year_of,
+  book_gilt, book_sample, correct, entry_amounts, gb_2027, gb_2028, gilt_desk, gilt_trade, hire,
+  issue_key, january_gilt, open_desk, outcome, password_of, sample_bond, sample_gilt, sample_trade,
+  signed_in, stored, with_server, year_of,
 }
 import ./history { Changes, Stamp }
 import ./ledger
 import ./samples
 
 with scenarios, Keys, KeyChecks = FakeKeys.with_keys([("DATABASE_URL", "".bytes)])
-
-fn stored(query: Sql) -> List<Text> {
-  test_db.rows(query).map(columns => columns[0] else panic("the query has no nulls"))
-}
-
-// The status, and a refusal's code if it has one.
-fn outcome(reply: Reply) -> Text {
-  if reply.status() < 400 or not reply.body.contains(`"code"`) { return "{reply.status()}" }
-  "{reply.status()} {reply.text_at("code")}"
-}
 
 test "amendments that race each get a number, and none loses another's change" {
   with_server(() => {
@@ -64,7 +55,7 @@ test "a trade that's sent twice at once is booked once" {
     senders = [open_desk(), issue_key().1]
     outcomes = tasks.map_index(2, i => outcome(senders[i].post("/trades", sample_trade)))
     expect outcomes.sorted() == ["201", "409 already_booked"]
-    expect stored("select amount from entry") == ["15745.86"]
+    expect stored(entry_amounts) == ["15745.86"]
   })
 }
 
@@ -79,7 +70,7 @@ test "a bond that's deleted as it's traded keeps either both or neither" {
     is_booked = outcomes[0] == "201"
     expect outcomes == if is_booked { ["201", "409"] } else { ["422 unknown_bond", "204"] }
     expect stored("select code from bond") == if is_booked { ["DESK-2035"] } else { [] }
-    expect stored("select amount from entry") == if is_booked { ["15745.86"] } else { [] }
+    expect stored(entry_amounts) == if is_booked { ["15745.86"] } else { [] }
   })
 }
 
@@ -256,9 +247,9 @@ test "a correction and an edit that overlap take turns" {
 // Each correction starts the ex-coupon period a day sooner. It takes both to reach 22 December.
 test "corrections to two years that overlap can't upset a trade between them" {
   with_server(() => {
-    clerk = gilt_desk(sample_gilt.replace("-06-07", "-01-07"))
+    clerk = gilt_desk(january_gilt())
     _ = clerk.post("/calendars/GB/years", gb_2028())
-    expect clerk.post("/trades", gilt_trade("2027-12-22")).status() == 201
+    expect book_gilt(clerk, "2027-12-22").status() == 201
     outcomes = overlap("lock table calendar_year in share mode", i => {
       if i == 0 {
         return outcome(correct(clerk, samples.holidays_2027 + ["12-31"]))
@@ -342,7 +333,7 @@ test "no crowd of writes that meets a correction holds up the desk, and each is 
   crowd = each(Crowd.all)
   with_server(() => {
     clerk = gilt_desk()
-    expect clerk.post("/trades", gilt_trade("2027-03-01")).status() == 201
+    expect book_gilt(clerk, "2027-03-01").status() == 201
     other = if crowd == :retried_booking { clerk } else { hire("cy", "clerk") }
     outcomes =
       crowd_behind_correction(clerk, i => crowd.send(if i % 7 < 5 { clerk } else { other }, i))
@@ -375,13 +366,13 @@ test "a booking that runs out of time in a calendar's queue saves nothing, and c
 
     expect statuses == [503, 503, 503] and stored("select reference from trade").is_empty()
     expect [0, 1, 2, 2].all(i => book_with_key(clerk, i).status() == 201)
-    expect stored("select amount from entry").size == 3
+    expect stored(entry_amounts).size == 3
   })
 }
 
 fn book_with_key(clerk: TestClient, number: Int) -> Reply {
   sender = clerk.with_header("idempotency-key", "booking {number}")
-  sender.post("/trades", gilt_trade("2027-03-0{number + 1}"))
+  book_gilt(sender, "2027-03-0{number + 1}")
 }
 
 // Stands for another copy of the server. It amends the first trade twice, without letting go of it.
@@ -402,7 +393,7 @@ fn reprice_and_move(day: Str) -> Text {
 test "an amendment that waits its turn sees a year that was entered meanwhile" {
   with_server(() => {
     clerk = gilt_desk()
-    expect clerk.post("/trades", gilt_trade("2027-05-25")).status() == 201
+    expect book_gilt(clerk, "2027-05-25").status() == 201
 
     // The other copy is held up with the trade locked. The clerk's amendment then arrives, and
     // 2028 is entered only after that.
@@ -431,7 +422,7 @@ test "a booking that's retried after any failure is posted exactly once" {
     _ = simulate(() => sender.post("/trades", sample_trade))
     expect sender.post("/trades", sample_trade).json_at("net_accrued") == "15745.86"
     expect stored("select reference from trade") == ["T-1"]
-    expect stored("select amount from entry") == ["15745.86"]
+    expect stored(entry_amounts) == ["15745.86"]
   })
 }
 
@@ -442,7 +433,7 @@ test "a cancellation that's retried after any failure is posted exactly once" {
     sender = issue_key().1.with_header("idempotency-key", "cancellation 1")
     _ = simulate(() => sender.post("{trade}/cancellation", ""))
     expect sender.post("{trade}/cancellation", "").json_at("is_cancelled") == "true"
-    expect stored("select amount from entry order by number") == ["15745.86", "-15745.86"]
+    expect stored(entry_amounts) == ["15745.86", "-15745.86"]
   })
 }
 
@@ -453,8 +444,7 @@ test "an amendment that's retried after any failure is posted exactly once" {
     sender = issue_key().1.with_header("idempotency-key", "amendment 1")
     _ = simulate(() => sender.post("{trade}/amendments", `{"quantity":2000000}`))
     expect sender.post("{trade}/amendments", `{"quantity":2000000}`).int_at("amendments") == 1
-    expect stored("select amount from entry order by number")
-      == ["15745.86", "-15745.86", "31491.71"]
+    expect stored(entry_amounts) == ["15745.86", "-15745.86", "31491.71"]
   })
 }
 

@@ -5,7 +5,10 @@ import server/scenarios {
   main_host, start, start_command, wait,
 }
 import server/test_db
-import ./desk { hire, new_account, password_of, signed_in, try_password, with_server }
+import ./desk {
+  admin_settings, hire, listed_texts, new_account, password_of, signed_in, try_password,
+  with_server,
+}
 
 with scenarios, Keys, KeyChecks = FakeKeys.with_keys([("DATABASE_URL", "".bytes)])
 
@@ -23,7 +26,7 @@ fn warnings_in(log: [Text]) -> List<Warning> {
 // Restarts the server, which has to go on serving, and returns its warnings.
 fn start_as(name: Str, password: Str = first_password) -> List<Warning> {
   since = checkpoint()
-  start(["ADMIN_NAME={name}", "ADMIN_PASSWORD={password}"])
+  start(admin_settings(name, password))
   expect anonymous().get("/healthz").status() == 200
   warnings_in(since.log_lines())
 }
@@ -42,14 +45,49 @@ fn admin_named(name: Str) -> TestClient {
   as_user(name).with_login(try_password(name, first_password))
 }
 
-fn account_names() -> List<Text> {
-  listed = signed_in("admin").get("/accounts")
-  List.filled_by(listed.int_at("items.size"), at => listed.text_at("items.{at}.name"))
-}
+fn account_names() -> List<Text> { listed_texts(signed_in("admin").get("/accounts"), "name") }
 
 // Disables the account that's listed at this position, and returns the status.
 fn disable(admin: TestClient, at: Int) -> Int {
   admin.post("/accounts/{admin.get("/accounts").text_at("items.{at}.id")}/disable", "").status()
+}
+
+test "a new admin can shut out the one who was lost" {
+  with_server(() => {
+    lost = signed_in("admin")
+    expect start_as("successor") == []
+    admin = admin_named("successor")
+    id = admin.get("/accounts").text_at("items.0.id")
+    expect admin.post("/accounts/{id}/disable", "").status() == 204
+    expect lost.get("/trades").status() == 401
+    expect try_password("admin", password_of("admin")).status() == 403
+  })
+}
+
+test "the latest admin can shut out anyone else, and nobody can shut out a later admin" {
+  (by, target) = (each(0..5), each(0..5))
+  with_server(() => {
+    var admins: List<TestClient> = [admin_named("admin")]
+    for name in ["second", "third"] {
+      expect start_as(name) == []
+      admins.push(admin_named(name))
+    }
+
+    people = admins + [hire("ann", "clerk"), hire("bo", "auditor")]
+
+    // A copy that still has the old settings doesn't put the first admin back on top.
+    expect start_as("admin") == []
+    listed = admin_named("admin").get("/accounts")
+    expect List.filled_by(5, at => listed.text_at("items.{at}.role"))
+      == ["admin", "admin", "admin", "clerk", "auditor"]
+
+    may_disable = by < admins.size and (target < by or target >= admins.size)
+    reply = people[by].post("/accounts/{listed.text_at("items.{target}.id")}/disable", "")
+    expect reply.status() == if may_disable { 204 } else { 403 }
+    for at, person in people {
+      expect person.get("/trades").status() == if may_disable and at == target { 401 } else { 200 }
+    }
+  })
 }
 
 test "neither a restart nor a second copy warns about an admin who works" {

@@ -1,18 +1,12 @@
 import csv
 import keys { FakeKeys }
 import server/scenarios { Reply, TestClient, anonymous }
-import server/test_db
 import ./desk {
-  book_sample, gilt_desk, gilt_trade, hire, open_desk, sample_bond, sample_trade, with_server,
+  book_sample, entry_lines, gilt_desk, gilt_trade, hire, listed_texts, net_accrued, open_desk,
+  sample_bond, sample_trade, stored, with_server,
 }
 
 with scenarios, Keys, KeyChecks = FakeKeys.with_keys([("DATABASE_URL", "".bytes)])
-
-// Each stored entry, in order.
-fn entries() -> List<Text> {
-  test_db.rows("select concat_ws(' ', event, kind, amount) from entry order by trade_id, number")
-    .map(columns => columns[0] else panic("concat_ws is never null"))
-}
 
 test "booking a trade posts its accrual" {
   with_server(() => {
@@ -20,7 +14,7 @@ test "booking a trade posts its accrual" {
     booked = clerk.post("/trades", sample_trade)
     expect booked.status() == 201 and booked.json_at("net_accrued") == "15745.86"
     expect clerk.get("/trades/{booked.int_at("id")}").body == booked.body
-    expect entries() == ["booking accrual 15745.86"]
+    expect stored(entry_lines) == ["booking accrual 15745.86"]
     expect clerk.get("/trades/99").status() == 404
     expect clerk.delete("/bonds/DESK-2035").status() == 409
   })
@@ -64,7 +58,7 @@ test "a trade that's refused posts nothing" {
     }
 
     expect hire("bo", "auditor").post("/trades", sample_trade).status() == 403
-    expect entries().is_empty() and clerk.get("/trades").int_at("items.size") == 0
+    expect stored(entry_lines).is_empty() and clerk.get("/trades").int_at("items.size") == 0
   })
 }
 
@@ -79,7 +73,7 @@ test "each amendment reverses the last accrual, and posts one for the new terms"
       == `{"id":1,"reference":"T-1","bond":"DESK-2035","quantity":2000000,"price":101.25000000,`
         + `"settlement_date":"2027-03-08","amendments":3,"is_cancelled":false,"net_accrued":-1933.70,`
         + `"coupon_date":"2027-03-15","is_ex_coupon":true}`
-    expect entries() == [
+    expect stored(entry_lines) == [
       "booking accrual 15745.86",
       "amendment reversal -15745.86",
       "amendment accrual 31491.71",
@@ -115,7 +109,7 @@ test "an amendment that's refused posts nothing, and uses no number" {
     expect hire("bo", "auditor").post(amendments, `{"price":99}`).status() == 403
     expect clerk.post("/trades/99/amendments", `{"price":99}`).status() == 404
     expect clerk.get("/trades/99/amendments").status() == 404
-    expect entries() == ["booking accrual 15745.86"]
+    expect stored(entry_lines) == ["booking accrual 15745.86"]
 
     expect clerk.post(amendments, `{"number":1,"price":99}`).int_at("amendments") == 1
     expect clerk.post(amendments, `{"number":1,"price":99}`).status() == 409
@@ -136,7 +130,7 @@ test "a cancellation brings the entries to zero, keeps the amendments, and is fi
     expect clerk.post("{trade}/amendments", `{"price":99}`).status() == 409
     expect clerk.post("/trades", sample_trade).text_at("code") == "already_booked"
     expect clerk.get("{trade}/amendments").int_at("items.size") == 1
-    expect entries() == [
+    expect stored(entry_lines) == [
       "booking accrual 15745.86",
       "amendment reversal -15745.86",
       "amendment accrual -966.85",
@@ -146,25 +140,25 @@ test "a cancellation brings the entries to zero, keeps the amendments, and is fi
 }
 
 // It's for 10,000,000, and accrues 98,076.92.
-fn book_gilt(clerk: TestClient, reference: Str) {
+fn book_in_march(clerk: TestClient, reference: Str) {
   booking = gilt_trade("2027-03-01").replace("GILT/2027-03-01", reference)
-  expect accepted(clerk.post("/trades", booking)) == "98076.92"
+  expect net_accrued(clerk.post("/trades", booking)) == "98076.92"
 }
 
 test "a cancellation that asks for anything more is refused, and the trade can be amended" {
   with_server(() => {
     clerk = gilt_desk()
-    book_gilt(clerk, "T-1")
+    book_in_march(clerk, "T-1")
     for body in [`{"quantity": 4000000}`, `{"number": 7}`, `[]`, `junk`] {
       expect clerk.post("/trades/1/cancellation", body).status() == 400
     }
 
     expect clerk.post("/trades/1/cancellation?quantity=4000000", "").status() == 400
     expect clerk.get("/trades/1").json_at("is_cancelled") == "false"
-    expect entries() == ["booking accrual 98076.92"]
+    expect stored(entry_lines) == ["booking accrual 98076.92"]
 
     amended = clerk.post("/trades/1/amendments", `{"quantity":6000000}`)
-    expect accepted(amended) == "58846.15" and amended.int_at("amendments") == 1
+    expect net_accrued(amended) == "58846.15" and amended.int_at("amendments") == 1
   })
 }
 
@@ -172,9 +166,10 @@ test "a cancellation has no body, or an empty object" {
   with_server(() => {
     clerk = gilt_desk()
     for at, body in ["", `{}`, " \{ }\n"] {
-      book_gilt(clerk, "T-{at}")
-      expect accepted(clerk.post("/trades/{at + 1}/cancellation", body)) == "0.00"
-      expect entries()[2 * at..] == ["booking accrual 98076.92", "cancellation reversal -98076.92"]
+      book_in_march(clerk, "T-{at}")
+      expect net_accrued(clerk.post("/trades/{at + 1}/cancellation", body)) == "0.00"
+      expect stored(entry_lines)[2 * at..]
+        == ["booking accrual 98076.92", "cancellation reversal -98076.92"]
     }
   })
 }
@@ -182,7 +177,7 @@ test "a cancellation has no body, or an empty object" {
 test "a mistyped filter is refused by name, and finds no other trade" {
   with_server(() => {
     clerk = gilt_desk()
-    for reference in ["T-1", "T-2"] { book_gilt(clerk, reference) }
+    for reference in ["T-1", "T-2"] { book_in_march(clerk, reference) }
     for (query, name) in [
       ("refrence=T-2", "refrence"),
       ("Reference=T-2", "Reference"),
@@ -194,22 +189,18 @@ test "a mistyped filter is refused by name, and finds no other trade" {
     }
 
     first = clerk.get("/trades?limit=1")
-    expect references(first) == ["T-1"]
-    expect references(clerk.get("/trades?after={first.text_at("next")}")) == ["T-2"]
-    expect references(clerk.get("/trades?reference=T-2")) == ["T-2"]
-    expect references(clerk.get("/trades?%72eference=T-2&")) == ["T-2"]
+    expect listed_texts(first, "reference") == ["T-1"]
+    expect listed_texts(clerk.get("/trades?after={first.text_at("next")}"), "reference") == ["T-2"]
+    expect listed_texts(clerk.get("/trades?reference=T-2"), "reference") == ["T-2"]
+    expect listed_texts(clerk.get("/trades?%72eference=T-2&"), "reference") == ["T-2"]
     expect anonymous().get("/trades?refrence=T-2").status() == 401
   })
-}
-
-fn references(page: Reply) -> List<Text> {
-  List.filled_by(page.int_at("items.size"), at => page.text_at("items.{at}.reference"))
 }
 
 test "an amendment's number in the query is refused, as is a filter that a route lacks" {
   with_server(() => {
     clerk = gilt_desk()
-    book_gilt(clerk, "T-1")
+    book_in_march(clerk, "T-1")
     for target in [
       "/bonds?code=GILT",
       "/calendars?code=GB",
@@ -245,12 +236,6 @@ fn booking(quantity: Int, day: Str) -> Text {
   sample_trade.replace("1000000", "{quantity}").replace("2027-01-07", day)
 }
 
-// The `net_accrued` of an edit that has to be accepted, as it's written in the reply.
-fn accepted(reply: Reply) -> Text {
-  expect reply.status() == 201
-  reply.json_at("net_accrued")
-}
-
 // Each line of the first trade's download, as its event, amendment, kind, amount and balance.
 fn downloaded(client: TestClient) -> List<Text> {
   lines = csv.rows(client.get("/trades/1/entries.csv").body, ',')
@@ -260,11 +245,11 @@ fn downloaded(client: TestClient) -> List<Text> {
 test "an ex-coupon trade that counts no days is booked at 0.00, and can be cancelled" {
   with_server(() => {
     clerk = month_end_desk("thirty_e_360")
-    expect accepted(clerk.post("/trades", booking(5_000_000, "2027-03-30"))) == "0.00"
+    expect net_accrued(clerk.post("/trades", booking(5_000_000, "2027-03-30"))) == "0.00"
     expect downloaded(clerk) == ["booking,,accrual,0.00,0.00"]
     expect clerk.get("/trades/1").json_at("is_ex_coupon") == "true"
 
-    expect accepted(clerk.post("/trades/1/cancellation", "")) == "0.00"
+    expect net_accrued(clerk.post("/trades/1/cancellation", "")) == "0.00"
     expect downloaded(clerk) == ["booking,,accrual,0.00,0.00", "cancellation,,reversal,0.00,0.00"]
   })
 }
@@ -273,9 +258,9 @@ test "an amendment to an ex-coupon accrual of 0.00 takes a number, and posts bot
   with_server(() => {
     clerk = month_end_desk("thirty_e_360")
     amendments = "/trades/1/amendments"
-    expect accepted(clerk.post("/trades", booking(5_000_000, "2027-03-29"))) == "-694.44"
-    expect accepted(clerk.post(amendments, `{"settlement_date":"2027-03-30"}`)) == "0.00"
-    expect accepted(clerk.post(amendments, `{"settlement_date":"2027-03-23"}`)) == "120138.89"
+    expect net_accrued(clerk.post("/trades", booking(5_000_000, "2027-03-29"))) == "-694.44"
+    expect net_accrued(clerk.post(amendments, `{"settlement_date":"2027-03-30"}`)) == "0.00"
+    expect net_accrued(clerk.post(amendments, `{"settlement_date":"2027-03-23"}`)) == "120138.89"
 
     listed = clerk.get(amendments)
     expect listed.int_at("items.size") == 2
@@ -298,7 +283,7 @@ test "the day count decides whether a large trade accrues anything on the eve of
   )
 
   with_server(() => {
-    expect accepted(month_end_desk(day_count).post("/trades", booking(quantity, day))) == amount
+    expect net_accrued(month_end_desk(day_count).post("/trades", booking(quantity, day))) == amount
   })
 }
 
@@ -306,10 +291,10 @@ test "the day count decides whether a large trade accrues anything on the eve of
 test "ex-coupon interest of half a cent or less is 0.00, and any more is negative" {
   with_server(() => {
     clerk = month_end_desk("actual_360")
-    expect accepted(clerk.post("/trades", booking(36, "2027-03-30"))) == "0.00"
-    expect accepted(clerk.post("/trades/1/amendments", `{"quantity":37}`)) == "-0.01"
-    expect accepted(clerk.post("/trades/1/amendments", `{"quantity":108}`)) == "-0.02"
-    expect accepted(clerk.post("/trades/1/amendments", `{"quantity":1}`)) == "0.00"
+    expect net_accrued(clerk.post("/trades", booking(36, "2027-03-30"))) == "0.00"
+    expect net_accrued(clerk.post("/trades/1/amendments", `{"quantity":37}`)) == "-0.01"
+    expect net_accrued(clerk.post("/trades/1/amendments", `{"quantity":108}`)) == "-0.02"
+    expect net_accrued(clerk.post("/trades/1/amendments", `{"quantity":1}`)) == "0.00"
     expect downloaded(clerk) == [
       "booking,,accrual,0.00,0.00",
       "amendment,1,reversal,0.00,0.00",
@@ -325,7 +310,7 @@ test "ex-coupon interest of half a cent or less is 0.00, and any more is negativ
 test "a trade that accrues 0.00 on the eve of maturity still can't be moved to maturity" {
   with_server(() => {
     clerk = month_end_desk("thirty_e_360")
-    expect accepted(clerk.post("/trades", booking(5_000_000, "2035-03-30"))) == "0.00"
+    expect net_accrued(clerk.post("/trades", booking(5_000_000, "2035-03-30"))) == "0.00"
 
     refused = clerk.post("/trades/1/amendments", `{"settlement_date":"2035-03-31"}`)
     expect refused.status() == 422 and refused.text_at("code") == "not_outstanding"
