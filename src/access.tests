@@ -2,9 +2,8 @@
 import keys { FakeKeys }
 import server/scenarios { anonymous, as_user, move_clock }
 import server/two_worlds
-import ./desk {
-  book_sample, gb_2027, hire, issue_key, open_desk, sample_trade, signed_in, with_server,
-}
+import ./bodies { gb_2027, sample_trade }
+import ./desk { book_sample, hire, issue_key, open_desk, send_trade, signed_in, with_server }
 
 with scenarios, Keys, KeyChecks = FakeKeys.with_keys([("DATABASE_URL", "".bytes)])
 
@@ -19,14 +18,10 @@ test "no reply to a stranger, a leaver or a revoked key depends on a trade" {
 
     forger = as_user("forger").with_header("authorization", "Bearer [REDACTED]")
     outsiders = [anonymous(), leaver, revoked, forger]
-    _ = worlds.secretly(
-      owner: clerk,
-      outsiders: outsiders,
-      () => clerk.post("/trades", sample_trade),
-    )
+    _ = worlds.secretly(owner: clerk, outsiders: outsiders, () => send_trade(clerk, sample_trade))
     worlds.also_get(["/trades?reference=T-1", "/trades/1/amendments", "/trades/1/entries.csv"])
     for outsider in outsiders {
-      expect outsider.post("/trades", sample_trade).status() == 401
+      expect send_trade(outsider, sample_trade).status() == 401
       expect outsider.post("/trades/1/amendments", `{"price":99}`).status() == 401
       expect outsider.post("/trades/1/cancellation", "").status() == 401
       expect outsider.post("/calendars/GB/years", gb_2027()).status() == 401

@@ -1,6 +1,7 @@
 import keys { FakeKeys }
 import server/scenarios { anonymous, move_clock }
-import ./desk { book_sample, hire, open_desk, sample_trade, signed_in, with_server }
+import ./bodies { TradeBody, sample_trade }
+import ./desk { book_sample, hire, open_desk, send_trade, signed_in, with_server }
 
 with scenarios, Keys, KeyChecks = FakeKeys.with_keys([("DATABASE_URL", "".bytes)])
 
@@ -8,7 +9,7 @@ test "an auditor downloads each entry, with its terms, the balance and who poste
   with_server(() => {
     (clerk, auditor) = (open_desk(), hire("bo", "auditor"))
     trade = book_sample(clerk)
-    _ = clerk.post("/trades", sample_trade.replace("T-1", "T-2"))
+    _ = send_trade(clerk, TradeBody { ..sample_trade, reference: "T-2" })
     _ = clerk.post("{trade}/amendments", `{"settlement_date":"2027-03-08"}`)
     _ = signed_in("admin").post("{trade}/cancellation", "")
 
@@ -52,7 +53,7 @@ test "each entry has its edit's time, which is never before the entry above" {
 test "a reference can't run as a formula in the auditor's spreadsheet" {
   with_server(() => {
     clerk = open_desk()
-    id = clerk.post("/trades", sample_trade.replace("T-1", "=SUM(A1)")).int_at("id")
+    id = send_trade(clerk, TradeBody { ..sample_trade, reference: "=SUM(A1)" }).int_at("id")
     expect clerk.get("/trades/{id}/entries.csv").body.contains("'=SUM(A1)")
   })
 }

@@ -1,15 +1,16 @@
 import keys { FakeKeys }
 import server/scenarios
-import ./desk { gilt_desk, hire, sample_bond, sample_gilt, with_server }
+import ./bodies { BondBody, sample_bond, sample_gilt }
+import ./desk { gilt_desk, hire, send_bond, with_server }
 
 with scenarios, Keys, KeyChecks = FakeKeys.with_keys([("DATABASE_URL", "".bytes)])
 
 test "a clerk adds a bond once, and an auditor can only read it" {
   with_server(() => {
     (clerk, auditor) = (hire("ann", "clerk"), hire("bo", "auditor"))
-    expect auditor.post("/bonds", sample_bond).status() == 403
-    expect clerk.post("/bonds", sample_bond).status() == 201
-    expect clerk.post("/bonds", sample_bond).status() == 409
+    expect send_bond(auditor, sample_bond).status() == 403
+    expect send_bond(clerk, sample_bond).status() == 201
+    expect send_bond(clerk, sample_bond).status() == 409
     expect auditor.get("/bonds/DESK-2035").text_at("maturity_date") == "2035-03-15"
     expect auditor.get("/bonds").text_at("items.0.code") == "DESK-2035"
 
@@ -22,17 +23,17 @@ test "a clerk adds a bond once, and an auditor can only read it" {
 test "terms that make no sense are refused, with the reason" {
   with_server(() => {
     clerk = hire("ann", "clerk")
-    for (good, bad, reason) in [
-      ("DESK-2035", "desk 2035", "capital letters"),
-      (`rate":5`, `rate":-1`, "coupon_rate"),
-      (`rate":5`, `rate":5.0000001`, "coupon_rate"),
-      (`rate":5`, `rate":0`, "no coupon"),
-      ("2025-03-15", "2035-03-15", "after issue_date"),
-      ("2025-03-15", "0000-03-15", "after year 0"),
-      (`day":15`, `day":31`, "on coupon_day"),
-      (`days":7`, `days":168`, "ex_coupon_days"),
+    for (bad, reason) in [
+      (BondBody { ..sample_bond, code: "desk 2035" }, "capital letters"),
+      (BondBody { ..sample_bond, coupon_rate: -1.0 }, "coupon_rate"),
+      (BondBody { ..sample_bond, coupon_rate: 5.0000001 }, "coupon_rate"),
+      (BondBody { ..sample_bond, coupon_rate: 0.0 }, "no coupon"),
+      (BondBody { ..sample_bond, issue_date: "2035-03-15" }, "after issue_date"),
+      (BondBody { ..sample_bond, issue_date: "0000-03-15" }, "after year 0"),
+      (BondBody { ..sample_bond, coupon_day: 31 }, "on coupon_day"),
+      (BondBody { ..sample_bond, ex_coupon_days: 168 }, "ex_coupon_days"),
     ] {
-      reply = clerk.post("/bonds", sample_bond.replace(good, bad))
+      reply = send_bond(clerk, bad)
       expect reply.status() == 400 and reply.contains(reason)
     }
   })
@@ -41,18 +42,19 @@ test "terms that make no sense are refused, with the reason" {
 test "a bond shows its calendar, or null, and can't name an unknown one" {
   with_server(() => {
     clerk = gilt_desk()
-    expect clerk.post("/bonds", sample_bond).json_at("calendar") == "null"
+    expect send_bond(clerk, sample_bond).json_at("calendar") == "null"
     expect clerk.get("/bonds/GILT").text_at("calendar") == "GB"
     listed = clerk.get("/bonds")
     expect listed.json_at("items.0.calendar") == "null"
     expect listed.text_at("items.1.calendar") == "GB"
 
-    other = sample_gilt.replace("GILT", "OTHER")
-    unknown = clerk.post("/bonds", other.replace("GB", "XX"))
+    other = BondBody { ..sample_gilt, code: "OTHER" }
+    unknown = send_bond(clerk, BondBody { ..other, calendar: "XX" })
     expect unknown.status() == 422 and unknown.text_at("code") == "unknown_calendar"
-    expect clerk.post("/bonds", other.replace("GB", "")).status() == 400
-    expect clerk.post("/bonds", other.replace(`days":7`, `days":168`)).status() == 400
-    expect clerk.post("/bonds", other.replace(`"GB"`, "null")).json_at("calendar") == "null"
+    expect send_bond(clerk, BondBody { ..other, calendar: "" }).status() == 400
+    expect send_bond(clerk, BondBody { ..other, ex_coupon_days: 168 }).status() == 400
+    expect send_bond(clerk, BondBody { ..other, calendar: some(none) }).json_at("calendar")
+      == "null"
   })
 }
 

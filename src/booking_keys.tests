@@ -1,8 +1,9 @@
 import json
 import keys { FakeKeys }
 import server/scenarios { checkpoint, kill, start }
+import ./bodies { sample_bond, sample_trade }
 import ./desk {
-  book_sample, issue_key, open_desk, password_of, sample_bond, sample_trade, signed_in, with_server,
+  book_sample, issue_key, open_desk, password_of, send_bond, send_trade, signed_in, with_server,
 }
 
 with scenarios, Keys, KeyChecks = FakeKeys.with_keys([("DATABASE_URL", "".bytes)])
@@ -27,7 +28,7 @@ test "a key reaches nothing but trades" {
   with_server(() => {
     trade = book_sample(open_desk())
     (_, booking_system) = issue_key()
-    expect booking_system.post("/bonds", sample_bond).status() == 401
+    expect send_bond(booking_system, sample_bond).status() == 401
     expect booking_system.get("{trade}/entries.csv").status() == 401
     expect booking_system.get("/accounts").status() == 401
     expect booking_system.post("/keys", new_key(password_of("admin"))).status() == 401
@@ -51,8 +52,8 @@ test "a revoked key stops at once, and others go on" {
     expect clerk.delete("/keys/{old_id}").status() == 403
     expect admin.delete("/keys/mistyped").status() == 404
     expect admin.delete("/keys/{old_id}").status() == 204
-    expect retired.post("/trades", sample_trade).status() == 401
-    expect current.post("/trades", sample_trade).status() == 201
+    expect send_trade(retired, sample_trade).status() == 401
+    expect send_trade(current, sample_trade).status() == 201
   })
 }
 

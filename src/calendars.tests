@@ -1,7 +1,8 @@
 import keys { FakeKeys }
 import server/scenarios { anonymous }
 import server/test_db
-import ./desk { add_gb, gb_2027, gb_2028, hire, issue_key, with_server, year_of }
+import ./bodies { gb_2027, gb_2028, year_of }
+import ./desk { add_gb, hire, issue_key, with_server }
 import ./samples { first_days }
 
 with scenarios, Keys, KeyChecks = FakeKeys.with_keys([("DATABASE_URL", "".bytes)])

@@ -2,10 +2,12 @@
 import keys { FakeKeys }
 import sql
 import server/scenarios { Reply, TestClient, move_clock }
+import ./bodies {
+  BondBody, TradeBody, gb_2027, gb_2028, gilt_trade, january_gilt, sample_gilt, year_of,
+}
 import ./desk {
-  book_gilt, correct, entry_amounts, gb_2027, gb_2028, gilt_desk, gilt_trade, hire, issue_key,
-  january_gilt, listed_texts, move_to, net_accrued, outcome, sample_gilt, signed_in, stored,
-  with_database, with_server, year_of,
+  book_gilt, correct, entry_amounts, gilt_desk, hire, issue_key, listed_texts, move_to, net_accrued,
+  outcome, send_bond, send_trade, signed_in, stored, with_database, with_server,
 }
 import ./database
 import ./samples { first_days, holidays_2027 }
@@ -37,8 +39,9 @@ test "a holiday that was mistyped is replaced" {
   with_server(() => {
     clerk = hire("ann", "clerk")
     _ = clerk.post("/calendars", `{"code":"GB"}`)
-    _ = clerk.post("/calendars/GB/years", gb_2027().replace("05-31", "05-24"))
-    _ = clerk.post("/bonds", sample_gilt)
+    mistyped = usual_and(["05-24"]).filter(day => day != "05-31")
+    _ = clerk.post("/calendars/GB/years", year_of(2027, mistyped))
+    _ = send_bond(clerk, sample_gilt)
     expect ex_dates(clerk)[0] == "2027-05-27"
     expect outcome(book_gilt(clerk, "2027-05-24")) == "422 not_a_business_day"
 
@@ -65,7 +68,7 @@ test "a trade that was booked before a correction is amended by the corrected ho
 
 test "a correction reaches the next year's coupon, but changes no other year or calendar" {
   with_server(() => {
-    clerk = gilt_desk(january_gilt())
+    clerk = gilt_desk(january_gilt)
     next_year = clerk.post("/calendars/GB/years", gb_2028()).json_at("years.1")
     _ = clerk.post("/calendars", `{"code":"GB2"}`)
     other = clerk.post("/calendars/GB2/years", gb_2027()).body
@@ -150,7 +153,7 @@ test "a correction can't shut a live trade's day, or move it into or out of an e
 
 test "a correction is held up by a trade in the year before, whose coupon it counts back from" {
   with_server(() => {
-    clerk = gilt_desk(january_gilt())
+    clerk = gilt_desk(january_gilt)
     _ = clerk.post("/calendars/GB/years", gb_2028())
     expect net_accrued(book_gilt(clerk, "2027-12-24")) == "-16168.48"
     expect_held_up(clerk, 1, [], 2028)
@@ -185,8 +188,8 @@ test "a cancelled trade holds no correction up, and shows its coupon by the new 
 
 test "a trade that accrues 0.00 either way can be moved into an ex-coupon period" {
   with_server(() => {
-    clerk = gilt_desk(sample_gilt.replace("4.25", "0.5"))
-    booked = clerk.post("/trades", gilt_trade("2027-05-25").replace("10000000", "1"))
+    clerk = gilt_desk(BondBody { ..sample_gilt, coupon_rate: 0.5 })
+    booked = send_trade(clerk, TradeBody { ..gilt_trade("2027-05-25"), quantity: 1 })
     expect net_accrued(booked) == "0.00" and booked.json_at("is_ex_coupon") == "false"
     expect correct(clerk, usual_and(["06-04"])).status() == 200
     expect clerk.get("/trades/1").json_at("is_ex_coupon") == "true"
@@ -199,9 +202,13 @@ test "a correction goes by every bond that names its calendar, and by no other" 
     clerk = gilt_desk()
     _ = clerk.post("/calendars", `{"code":"GB2"}`)
     _ = clerk.post("/calendars/GB2/years", gb_2027())
-    for (code, calendar) in [("PLAIN", "null"), ("OTHER", `"GB2"`), ("SECOND", `"GB"`)] {
-      _ = clerk.post("/bonds", sample_gilt.replace("GILT", code).replace(`"GB"`, calendar))
-      expect net_accrued(clerk.post("/trades", gilt_trade("2027-05-25", code))) == "197321.43"
+    for bond in [
+      BondBody { ..sample_gilt, code: "PLAIN", calendar: none },
+      BondBody { ..sample_gilt, code: "OTHER", calendar: "GB2" },
+      BondBody { ..sample_gilt, code: "SECOND", calendar: "GB" },
+    ] {
+      _ = send_bond(clerk, bond)
+      expect net_accrued(send_trade(clerk, gilt_trade("2027-05-25", bond.code))) == "197321.43"
     }
 
     expect_held_up(clerk, 3, usual_and(["05-25", "06-04"]))

@@ -2,9 +2,9 @@
 import keys { FakeKeys }
 import server/scenarios { Reply, TestClient }
 import server/test_db
+import ./bodies { BondBody, gb_2028, gilt_trade, january_gilt, sample_gilt, year_of }
 import ./desk {
-  book_gilt, gb_2028, gilt_desk, gilt_trade, hire, issue_key, january_gilt, move_to, outcome,
-  sample_gilt, with_server, year_of,
+  book_gilt, gilt_desk, hire, issue_key, move_to, outcome, send_bond, send_trade, with_server,
 }
 
 with scenarios, Keys, KeyChecks = FakeKeys.with_keys([("DATABASE_URL", "".bytes)])
@@ -79,7 +79,7 @@ test "a booking that lacked a year can be sent again once that's entered" {
 
 test "an ex-coupon period can start in the year before its coupon" {
   with_server(() => {
-    clerk = gilt_desk(january_gilt())
+    clerk = gilt_desk(january_gilt)
     expect clerk.post("/calendars/GB/years", gb_2028()).status() == 201
     expect listed(clerk, 2028) == ["2028-01-07 from 2027-12-24", "2028-07-07 from 2028-06-28"]
     expect shown_by_edit(book_gilt(clerk, "2027-12-23")) == "195176.63 2028-01-07 false"
@@ -89,15 +89,15 @@ test "an ex-coupon period can start in the year before its coupon" {
 
 test "each trade in the list goes by its own calendar, on both sides of the new year" {
   with_server(() => {
-    clerk = gilt_desk(january_gilt())
+    clerk = gilt_desk(january_gilt)
     _ = clerk.post("/calendars/GB/years", gb_2028())
     _ = clerk.post("/calendars", `{"code":"OPEN"}`)
     for year in [2027, 2028] { _ = clerk.post("/calendars/OPEN/years", year_of(year, [])) }
-    _ = clerk.post("/bonds", january_gilt().replace("GILT", "OTHER").replace("GB", "OPEN"))
+    _ = send_bond(clerk, BondBody { ..january_gilt, code: "OTHER", calendar: "OPEN" })
 
     // It takes GB's holidays in both years to make this day ex-coupon.
     _ = book_gilt(clerk, "2027-12-24")
-    _ = clerk.post("/trades", gilt_trade("2027-12-24", "OTHER"))
+    _ = send_trade(clerk, gilt_trade("2027-12-24", "OTHER"))
 
     page = clerk.get("/trades")
     expect shown(page, "items.0.") == "-16168.48 2028-01-07 true"
@@ -111,7 +111,7 @@ test "a booking needs no year before its own, even if its ex-coupon period start
     _ = clerk.post("/calendars", `{"code":"LATE"}`)
     _ = clerk.post("/calendars/LATE/years", gb_2028())
     _ = clerk.delete("/bonds/GILT")
-    expect clerk.post("/bonds", january_gilt().replace("GB", "LATE")).status() == 201
+    expect send_bond(clerk, BondBody { ..january_gilt, calendar: "LATE" }).status() == 201
     expect lacks(ask(clerk, 2028), 2027)
     expect shown_by_edit(book_gilt(clerk, "2028-01-04")) == "-3464.67 2028-01-07 true"
   })
@@ -119,7 +119,8 @@ test "a booking needs no year before its own, even if its ex-coupon period start
 
 test "a coupon on a Sunday isn't moved, and is counted back from" {
   with_server(() => {
-    clerk = gilt_desk(sample_gilt.replace("-06-07", "-03-07"))
+    clerk =
+      gilt_desk(BondBody { ..sample_gilt, issue_date: "2025-03-07", maturity_date: "2035-03-07" })
     expect listed(clerk, 2027)[0] == "2027-03-07 from 2027-02-25"
     expect shown_by_edit(book_gilt(clerk, "2027-02-24")) == "199585.64 2027-03-07 false"
     expect shown_by_edit(book_gilt(clerk, "2027-02-25")) == "-11740.33 2027-03-07 true"
@@ -127,11 +128,13 @@ test "a coupon on a Sunday isn't moved, and is counted back from" {
 }
 
 test "an ex-coupon period starts no earlier than the day after the previous coupon" {
-  monthly = sample_gilt
-    .replace("semiannual", "monthly")
-    .replace("2025-06-07", "2027-04-07")
-    .replace("2035-06-07", "2027-07-07")
-    .replace(`days":7`, `days":27`)
+  monthly = BondBody {
+    ..sample_gilt,
+    frequency: "monthly",
+    issue_date: "2027-04-07",
+    maturity_date: "2027-07-07",
+    ex_coupon_days: 27,
+  }
 
   with_server(() => {
     clerk = gilt_desk(monthly)
@@ -145,7 +148,7 @@ test "an ex-coupon period starts no earlier than the day after the previous coup
 
 test "with no ex-coupon days there's no period, but settlement still follows the calendar" {
   with_server(() => {
-    clerk = gilt_desk(sample_gilt.replace(`days":7`, `days":0`))
+    clerk = gilt_desk(BondBody { ..sample_gilt, ex_coupon_days: 0 })
 
     // 212,500 * 179 / 182
     expect ask(clerk, 2035).body == `{"items":[{"coupon_date":"2035-06-07","ex_coupon_date":null}]}`
@@ -157,7 +160,7 @@ test "with no ex-coupon days there's no period, but settlement still follows the
 
 test "a bond with no calendar counts calendar days, and settles on any of them" {
   with_server(() => {
-    clerk = gilt_desk(sample_gilt.replace(`"GB"`, "null"))
+    clerk = gilt_desk(BondBody { ..sample_gilt, calendar: none })
     expect listed(clerk, 2027) == ["2027-06-07 from 2027-05-31", "2027-12-07 from 2027-11-30"]
     expect shown_by_edit(book_gilt(clerk, "2027-05-29")) == "201991.76 2027-06-07 false"
     expect shown_by_edit(book_gilt(clerk, "2027-05-31")) == "-8173.08 2027-06-07 true"
@@ -165,10 +168,13 @@ test "a bond with no calendar counts calendar days, and settles on any of them" 
 }
 
 test "a coupon on 1 January is listed without its own year, which counting back never reaches" {
-  annual = sample_gilt
-    .replace("semiannual", "annual")
-    .replace("-06-07", "-01-01")
-    .replace(`day":7`, `day":1`)
+  annual = BondBody {
+    ..sample_gilt,
+    frequency: "annual",
+    issue_date: "2025-01-01",
+    maturity_date: "2035-01-01",
+    coupon_day: 1,
+  }
 
   with_server(() => {
     clerk = gilt_desk(annual)
@@ -178,12 +184,12 @@ test "a coupon on 1 January is listed without its own year, which counting back 
 }
 
 test "a list of coupons that lacks two years names the earlier" {
-  with_server(() => { expect lacks(ask(gilt_desk(january_gilt()), 2030), 2029) })
+  with_server(() => { expect lacks(ask(gilt_desk(january_gilt), 2030), 2029) })
 }
 
 test "a short first period can be ex-coupon from before the issue" {
   with_server(() => {
-    clerk = gilt_desk(sample_gilt.replace("2025-06-07", "2027-06-01"))
+    clerk = gilt_desk(BondBody { ..sample_gilt, issue_date: "2027-06-01" })
     expect listed(clerk, 2027)[0] == "2027-06-07 from 2027-05-26"
 
     // 212,500 * 6 / 182
@@ -192,10 +198,12 @@ test "a short first period can be ex-coupon from before the issue" {
 }
 
 test "an auditor can list any year's coupons from 1 to 9999, and a key can't" {
-  longest = sample_gilt
-    .replace(`"GB"`, "null")
-    .replace("2025-06-07", "0001-01-01")
-    .replace("2035-06-07", "9999-07-07")
+  longest = BondBody {
+    ..sample_gilt,
+    calendar: none,
+    issue_date: "0001-01-01",
+    maturity_date: "9999-07-07",
+  }
 
   with_server(() => {
     _ = gilt_desk(longest)

@@ -5,9 +5,9 @@ import sql
 import server/db { Schema }
 import server/scenarios { Reply, TestClient, anonymous, as_user }
 import server/test_db
+import ./bodies { BondBody, TradeBody, gb_2027, gilt_trade, sample_bond, sample_gilt, sample_trade }
 import ./database
 import ./main
-import ./samples
 
 // The database starts with `migrations` applied, and the rows of `inserts`. The server runs any
 // later migrations itself.
@@ -41,28 +41,22 @@ pub fn hire(name: Str, role: Str) -> TestClient {
   signed_in(name)
 }
 
-// It has the terms of `samples.five_percent`.
-pub const sample_bond: Str = """
-  \{"code":"DESK-2035","coupon_rate":5,"frequency":"semiannual","day_count":"actual_actual",
-  "issue_date":"2025-03-15","maturity_date":"2035-03-15","coupon_day":15,"ex_coupon_days":7}
-  """
+pub fn send_bond(client: TestClient, bond: BondBody) -> Reply { client.post("/bonds", bond.json()) }
+
+pub fn send_trade(client: TestClient, trade: TradeBody) -> Reply {
+  client.post("/trades", trade.json())
+}
 
 // Returns a clerk, who has entered the sample bond.
 pub fn open_desk() -> TestClient {
   clerk = hire("ann", "clerk")
-  expect clerk.post("/bonds", sample_bond).status() == 201
+  expect send_bond(clerk, sample_bond).status() == 201
   clerk
 }
 
-// It accrues 15,745.86.
-pub const sample_trade: Str = """
-  \{"reference":"T-1","bond":"DESK-2035","quantity":1000000,"price":99.5,
-  "settlement_date":"2027-01-07"}
-  """
-
 // Returns the trade's path.
 pub fn book_sample(booker: TestClient) -> Text {
-  "/trades/{booker.post("/trades", sample_trade).int_at("id")}"
+  "/trades/{send_trade(booker, sample_trade).int_at("id")}"
 }
 
 // Returns a new key's id, and a client that sends the key.
@@ -73,18 +67,10 @@ pub fn issue_key() -> (Text, TestClient) {
   (reply.text_at("id"), client)
 }
 
-// The body that enters a year. Each holiday is written as MM-DD.
-pub fn year_of(year: Int, holidays: [Text]) -> Text {
-  json.object().put("year", year).put("holidays", holidays.map(day => "{year}-{day}")).finish()
-}
-
 pub fn correct(client: TestClient, holidays: [Text], year: Int = 2027, code: Str = "GB") -> Reply {
   body = json.object().put("holidays", holidays.map(day => "{year}-{day}")).finish()
   client.put("/calendars/{code}/years/{year}", body)
 }
-
-pub fn gb_2027() -> Text { year_of(2027, samples.holidays_2027) }
-pub fn gb_2028() -> Text { year_of(2028, samples.holidays_2028) }
 
 // Adds the calendar GB, with only 2027.
 pub fn add_gb(clerk: TestClient) {
@@ -92,33 +78,15 @@ pub fn add_gb(clerk: TestClient) {
   expect clerk.post("/calendars/GB/years", gb_2027()).status() == 201
 }
 
-// It pays on 7 June and 7 December, and goes ex-coupon 7 of GB's business days before.
-pub const sample_gilt: Str = """
-  \{"code":"GILT","coupon_rate":4.25,"frequency":"semiannual","day_count":"actual_actual",
-  "issue_date":"2025-06-07","maturity_date":"2035-06-07","coupon_day":7,"ex_coupon_days":7,
-  "calendar":"GB"}
-  """
-
-pub fn january_gilt() -> Text { sample_gilt.replace("-06-07", "-01-07") }
-
 // Returns a clerk, who has entered GB and the bond.
-pub fn gilt_desk(bond: Str = sample_gilt) -> TestClient {
+pub fn gilt_desk(bond: BondBody = sample_gilt) -> TestClient {
   clerk = hire("ann", "clerk")
   add_gb(clerk)
-  expect clerk.post("/bonds", bond).status() == 201
+  expect send_bond(clerk, bond).status() == 201
   clerk
 }
 
-// Its reference is the bond's code and the day.
-pub fn gilt_trade(day: Str, bond: Str = "GILT") -> Text {
-  sample_trade
-    .replace("DESK-2035", bond)
-    .replace("1000000", "10000000")
-    .replace("2027-01-07", day)
-    .replace("T-1", "{bond}/{day}")
-}
-
-pub fn book_gilt(client: TestClient, day: Str) -> Reply { client.post("/trades", gilt_trade(day)) }
+pub fn book_gilt(client: TestClient, day: Str) -> Reply { send_trade(client, gilt_trade(day)) }
 
 // Amends the first trade's settlement date.
 pub fn move_to(client: TestClient, day: Str) -> Reply {

@@ -2,9 +2,8 @@
 import keys { FakeKeys }
 import server/scenarios { Reply, TestClient, anonymous, served_routes }
 import server/test_db
-import ./desk {
-  gb_2028, gilt_desk, gilt_trade, hire, issue_key, sample_bond, signed_in, with_server,
-}
+import ./bodies { gb_2028, gilt_trade, sample_bond }
+import ./desk { gilt_desk, hire, issue_key, send_bond, signed_in, with_server }
 
 with scenarios, Keys, KeyChecks = FakeKeys.with_keys([("DATABASE_URL", "".bytes)])
 
@@ -28,7 +27,7 @@ fn examples() -> List<Example> {
       body: `{"holidays":[]}`,
     },
     Example { route: "DELETE /calendars/:code", target: "/calendars/US" },
-    Example { route: "POST /bonds", target: "/bonds", body: sample_bond },
+    Example { route: "POST /bonds", target: "/bonds", body: sample_bond.json() },
     Example { route: "GET /bonds", target: "/bonds", takes: ["after", "limit"] },
     Example { route: "GET /bonds/:code", target: "/bonds/GILT" },
     Example {
@@ -37,7 +36,7 @@ fn examples() -> List<Example> {
       takes: ["year"],
     },
     Example { route: "DELETE /bonds/:code", target: "/bonds/DESK-2035" },
-    Example { route: "POST /trades", target: "/trades", body: gilt_trade("2027-03-01") },
+    Example { route: "POST /trades", target: "/trades", body: gilt_trade("2027-03-01").json() },
     Example { route: "GET /trades", target: "/trades", takes: ["reference", "after", "limit"] },
     Example { route: "GET /trades/:id", target: "/trades/1" },
     Example {
@@ -117,7 +116,7 @@ test "a parameter that's misspelt is named, and not the one that's then missing"
 test "each list is still paged, and the routes for accounts still ignore a query" {
   with_server(() => {
     clerk = gilt_desk()
-    expect clerk.post("/bonds", sample_bond).status() == 201
+    expect send_bond(clerk, sample_bond).status() == 201
     expect clerk.post("/calendars", `{"code":"DE"}`).status() == 201
     for (path, second) in [("/bonds", "GILT"), ("/calendars", "GB")] {
       next = clerk.get("{path}?limit=1").text_at("next")

@@ -7,10 +7,13 @@ import server/access_test { Customer }
 import server/request_search
 import server/scenarios { Reply, TestClient }
 import server/test_db
+import ./bodies {
+  BondBody, TradeBody, gb_2027, gb_2028, gilt_trade, january_gilt, sample_bond, sample_gilt,
+  sample_trade, year_of,
+}
 import ./desk {
-  book_gilt, book_sample, correct, entry_amounts, gb_2027, gb_2028, gilt_desk, gilt_trade, hire,
-  issue_key, january_gilt, open_desk, outcome, password_of, sample_bond, sample_gilt, sample_trade,
-  signed_in, stored, with_server, year_of,
+  book_gilt, book_sample, correct, entry_amounts, gilt_desk, hire, issue_key, open_desk, outcome,
+  password_of, send_bond, send_trade, signed_in, stored, with_server,
 }
 import ./history { Changes, Stamp }
 import ./ledger
@@ -53,7 +56,7 @@ test "a cancellation that races with amendments and itself leaves zero" {
 test "a trade that's sent twice at once is booked once" {
   with_server(() => {
     senders = [open_desk(), issue_key().1]
-    outcomes = tasks.map_index(2, i => outcome(senders[i].post("/trades", sample_trade)))
+    outcomes = tasks.map_index(2, i => outcome(send_trade(senders[i], sample_trade)))
     expect outcomes.sorted() == ["201", "409 already_booked"]
     expect stored(entry_amounts) == ["15745.86"]
   })
@@ -63,7 +66,7 @@ test "a bond that's deleted as it's traded keeps either both or neither" {
   with_server(() => {
     clerk = open_desk()
     outcomes = simulate(only: [], () => tasks.map_index(2, i => {
-      if i == 0 { return outcome(clerk.post("/trades", sample_trade)) }
+      if i == 0 { return outcome(send_trade(clerk, sample_trade)) }
       outcome(clerk.delete("/bonds/DESK-2035"))
     }))
 
@@ -107,17 +110,17 @@ type Write = book | book_on_other_bond | add_bond | delete_bond | amend | cancel
 type Case { name: Text, trade: Text }
 
 fn Case.new(clerk: TestClient, name: Str) -> Case {
-  expect clerk.post("/bonds", sample_bond.replace("DESK-2035", name)).status() == 201
-  booked = clerk.post("/trades", sample_trade.replace("T-1", "earlier-{name}"))
+  expect send_bond(clerk, BondBody { ..sample_bond, code: name }).status() == 201
+  booked = send_trade(clerk, TradeBody { ..sample_trade, reference: "earlier-{name}" })
   Case { name, trade: "/trades/{booked.int_at("id")}" }
 }
 
 fn Case.send(self, clerk: TestClient, write: Write) -> Text {
-  booking = sample_trade.replace("T-1", @name)
+  booking = TradeBody { ..sample_trade, reference: @name }
   outcome(match write {
-    :book => clerk.post("/trades", booking.replace("DESK-2035", @name))
-    :book_on_other_bond => clerk.post("/trades", booking)
-    :add_bond => clerk.post("/bonds", sample_bond.replace("DESK-2035", @name))
+    :book => send_trade(clerk, TradeBody { ..booking, bond: @name })
+    :book_on_other_bond => send_trade(clerk, booking)
+    :add_bond => send_bond(clerk, BondBody { ..sample_bond, code: @name })
     :delete_bond => clerk.delete("/bonds/{@name}")
     :amend => clerk.post("{@trade}/amendments", `{"number":1,"price":99}`)
     :cancel => clerk.post("{@trade}/cancellation", "")
@@ -163,7 +166,7 @@ fn send_to_calendar(clerk: TestClient, code: Str, write: CalendarWrite) -> Text 
     :enter_year => clerk.post("/calendars/{code}/years", gb_2027())
     :correct_year => correct(clerk, [], 2028, code)
     :delete => clerk.delete("/calendars/{code}")
-    :name_in_bond => clerk.post("/bonds", sample_gilt.replace("GILT", code).replace("GB", code))
+    :name_in_bond => send_bond(clerk, BondBody { ..sample_gilt, code, calendar: code })
   })
 }
 
@@ -204,14 +207,14 @@ fn Case.with_calendar(clerk: TestClient, name: Str, change: Edit) -> Case {
   expect send_to_calendar(clerk, name, :enter_year) == "201"
   expect send_to_calendar(clerk, name, :name_in_bond) == "201"
   day = if change is :move_off | :cancel { "2027-05-25" } else { "2027-05-24" }
-  Case { name, trade: "/trades/{clerk.post("/trades", gilt_trade(day, name)).int_at("id")}" }
+  Case { name, trade: "/trades/{send_trade(clerk, gilt_trade(day, name)).int_at("id")}" }
 }
 
 // With no edit, it sends the correction.
 fn Case.edit_or_correct(self, clerk: TestClient, change: Edit?) -> Text {
   given = change else return outcome(correct(clerk, samples.holidays_2027 + ["06-04"], code: @name))
   reply = match given {
-    :book => clerk.post("/trades", gilt_trade("2027-05-25", @name))
+    :book => send_trade(clerk, gilt_trade("2027-05-25", @name))
     :move_onto => clerk.post("{@trade}/amendments", `{"settlement_date":"2027-05-25"}`)
     :move_off => clerk.post("{@trade}/amendments", `{"settlement_date":"2027-05-24"}`)
     :cancel => clerk.post("{@trade}/cancellation", "")
@@ -247,7 +250,7 @@ test "a correction and an edit that overlap take turns" {
 // Each correction starts the ex-coupon period a day sooner. It takes both to reach 22 December.
 test "corrections to two years that overlap can't upset a trade between them" {
   with_server(() => {
-    clerk = gilt_desk(january_gilt())
+    clerk = gilt_desk(january_gilt)
     _ = clerk.post("/calendars/GB/years", gb_2028())
     expect book_gilt(clerk, "2027-12-22").status() == 201
     outcomes = overlap("lock table calendar_year in share mode", i => {
@@ -267,7 +270,7 @@ test "corrections to two years that overlap can't upset a trade between them" {
 // While any of them waits, the rest of the desk has to be answered promptly. Returns the 30
 // outcomes.
 fn crowd_behind_correction(clerk: TestClient, send: concurrent fn(Int) -> Text) -> List<Text> {
-  expect clerk.post("/bonds", sample_bond).status() == 201
+  expect send_bond(clerk, sample_bond).status() == 201
   elsewhere = book_sample(clerk)
   (_, outcomes) = tasks.all(
     () => hold("select 1 from calendar_year where calendar = 'GB' for share", 6s),
@@ -281,7 +284,7 @@ fn crowd_behind_correction(clerk: TestClient, send: concurrent fn(Int) -> Text) 
 
       prompt = clerk.with_timeout(2s)
       expect prompt.get(elsewhere).end is :status(200)
-      expect prompt.post("/trades", sample_trade.replace("T-1", "T-2")).end is :status(201)
+      expect send_trade(prompt, TradeBody { ..sample_trade, reference: "T-2" }).end is :status(201)
       ""
     }),
   )
@@ -295,7 +298,7 @@ test "bookings that wait for a correction hold up nobody else, and then go by it
   with_server(() => {
     clerk = gilt_desk()
     accruals = crowd_behind_correction(clerk, i => {
-      clerk.post("/trades", gilt_trade("2027-05-25").replace("GILT/", "{i}/"))
+      send_trade(clerk, TradeBody { ..gilt_trade("2027-05-25"), reference: "CROWD-{i}" })
         .json_at("net_accrued")
     })
 
@@ -317,12 +320,12 @@ type Crowd =
 fn Crowd.send(self, clerk: TestClient, i: Int) -> Text {
   outcome(match self {
     :retried_booking =>
-      clerk.with_header("idempotency-key", "once").post("/trades", gilt_trade("2027-05-25"))
+      send_trade(clerk.with_header("idempotency-key", "once"), gilt_trade("2027-05-25"))
     :amendments => clerk.post("/trades/1/amendments", "\{\"number\":{i + 1},\"price\":99}")
     :cancellations => clerk.post("/trades/1/cancellation", "")
     :corrections => correct(clerk, [if i % 2 == 0 { "10-11" } else { "03-01" }])
     :years => clerk.post("/calendars/GB/years", year_of(2027 + i, []))
-    :bonds => clerk.post("/bonds", sample_gilt.replace("GILT", "G{i}"))
+    :bonds => send_bond(clerk, BondBody { ..sample_gilt, code: "G{i}" })
     :bond_deletions => clerk.delete("/bonds/GILT")
     :calendar_deletions => clerk.delete("/calendars/GB")
   })
@@ -419,8 +422,8 @@ test "a booking that's retried after any failure is posted exactly once" {
   with_server(() => {
     _ = open_desk()
     sender = issue_key().1.with_header("idempotency-key", "booking 1")
-    _ = simulate(() => sender.post("/trades", sample_trade))
-    expect sender.post("/trades", sample_trade).json_at("net_accrued") == "15745.86"
+    _ = simulate(() => send_trade(sender, sample_trade))
+    expect send_trade(sender, sample_trade).json_at("net_accrued") == "15745.86"
     expect stored("select reference from trade") == ["T-1"]
     expect stored(entry_amounts) == ["15745.86"]
   })
@@ -454,15 +457,15 @@ fn set_up_desk(name: Str) -> Customer {
   code = name.upper_ascii()
   for suffix in ["", "-SPARE"] {
     _ = clerk.post("/calendars", json.object().put("code", code + suffix).finish())
-    _ = clerk.post("/bonds", sample_bond.replace("DESK-2035", code + suffix))
+    _ = send_bond(clerk, BondBody { ..sample_bond, code: code + suffix })
   }
 
-  booked = clerk.post("/trades", sample_trade.replace("DESK-2035", code).replace("T-1", name))
+  booked = send_trade(clerk, TradeBody { ..sample_trade, reference: name, bond: code })
   _ = clerk.post("/trades/{booked.int_at("id")}/amendments", `{"number":1,"price":99}`)
   _ = clerk.post("/calendars/{code}/years", gb_2027())
   gilt = "{code}-GILT"
-  _ = clerk.post("/bonds", sample_gilt.replace("GILT", gilt).replace("GB", code))
-  _ = clerk.post("/trades", gilt_trade("2027-05-26", gilt))
+  _ = send_bond(clerk, BondBody { ..sample_gilt, code: gilt, calendar: code })
+  _ = send_trade(clerk, gilt_trade("2027-05-26", gilt))
   _ = clerk.get("/bonds/{gilt}/coupons?year=2027")
   booking_system = issue_key().1
 

@@ -1,9 +1,10 @@
 import csv
 import keys { FakeKeys }
 import server/scenarios { Reply, TestClient, anonymous }
+import ./bodies { BondBody, TradeBody, gilt_trade, sample_bond, sample_trade }
 import ./desk {
-  book_sample, entry_lines, gilt_desk, gilt_trade, hire, listed_texts, net_accrued, open_desk,
-  sample_bond, sample_trade, stored, with_server,
+  book_sample, entry_lines, gilt_desk, hire, listed_texts, net_accrued, open_desk, send_bond,
+  send_trade, stored, with_server,
 }
 
 with scenarios, Keys, KeyChecks = FakeKeys.with_keys([("DATABASE_URL", "".bytes)])
@@ -11,7 +12,7 @@ with scenarios, Keys, KeyChecks = FakeKeys.with_keys([("DATABASE_URL", "".bytes)
 test "booking a trade posts its accrual" {
   with_server(() => {
     clerk = open_desk()
-    booked = clerk.post("/trades", sample_trade)
+    booked = send_trade(clerk, sample_trade)
     expect booked.status() == 201 and booked.json_at("net_accrued") == "15745.86"
     expect clerk.get("/trades/{booked.int_at("id")}").body == booked.body
     expect stored(entry_lines) == ["booking accrual 15745.86"]
@@ -23,10 +24,10 @@ test "booking a trade posts its accrual" {
 test "a reference is booked once, and finds its trade" {
   with_server(() => {
     clerk = open_desk()
-    expect clerk.post("/trades", sample_trade).status() == 201
-    again = clerk.post("/trades", sample_trade)
+    expect send_trade(clerk, sample_trade).status() == 201
+    again = send_trade(clerk, sample_trade)
     expect again.status() == 409 and again.text_at("code") == "already_booked"
-    expect clerk.post("/trades", sample_trade.replace("T-1", "T-2")).status() == 201
+    expect send_trade(clerk, TradeBody { ..sample_trade, reference: "T-2" }).status() == 201
     expect clerk.get("/trades").int_at("items.size") == 2
 
     found = clerk.get("/trades?reference=T-2")
@@ -45,19 +46,19 @@ test "a blank reference is refused, and doesn't find another trade" {
 test "a trade that's refused posts nothing" {
   with_server(() => {
     clerk = open_desk()
-    for (good, bad, status) in [
-      ("T-1", "T 1", 400),
-      ("1000000", "0", 400),
-      ("1000000", "1000000000001", 400),
-      ("99.5", "0", 400),
-      ("2027-01-07", "2027-02-29", 400),
-      ("2027-01-07", "2035-03-15", 422),
-      ("DESK-2035", "DESK-2036", 422),
+    for (bad, status) in [
+      (TradeBody { ..sample_trade, reference: "T 1" }, 400),
+      (TradeBody { ..sample_trade, quantity: 0 }, 400),
+      (TradeBody { ..sample_trade, quantity: 1_000_000_000_001 }, 400),
+      (TradeBody { ..sample_trade, price: 0.0 }, 400),
+      (TradeBody { ..sample_trade, settlement_date: "2027-02-29" }, 400),
+      (TradeBody { ..sample_trade, settlement_date: "2035-03-15" }, 422),
+      (TradeBody { ..sample_trade, bond: "DESK-2036" }, 422),
     ] {
-      expect clerk.post("/trades", sample_trade.replace(good, bad)).status() == status
+      expect send_trade(clerk, bad).status() == status
     }
 
-    expect hire("bo", "auditor").post("/trades", sample_trade).status() == 403
+    expect send_trade(hire("bo", "auditor"), sample_trade).status() == 403
     expect stored(entry_lines).is_empty() and clerk.get("/trades").int_at("items.size") == 0
   })
 }
@@ -128,7 +129,7 @@ test "a cancellation brings the entries to zero, keeps the amendments, and is fi
       and cancelled.json_at("net_accrued") == "0.00"
     expect clerk.post("{trade}/cancellation", "").status() == 409
     expect clerk.post("{trade}/amendments", `{"price":99}`).status() == 409
-    expect clerk.post("/trades", sample_trade).text_at("code") == "already_booked"
+    expect send_trade(clerk, sample_trade).text_at("code") == "already_booked"
     expect clerk.get("{trade}/amendments").int_at("items.size") == 1
     expect stored(entry_lines) == [
       "booking accrual 15745.86",
@@ -141,8 +142,8 @@ test "a cancellation brings the entries to zero, keeps the amendments, and is fi
 
 // It's for 10,000,000, and accrues 98,076.92.
 fn book_in_march(clerk: TestClient, reference: Str) {
-  booking = gilt_trade("2027-03-01").replace("GILT/2027-03-01", reference)
-  expect net_accrued(clerk.post("/trades", booking)) == "98076.92"
+  booking = TradeBody { ..gilt_trade("2027-03-01"), reference }
+  expect net_accrued(send_trade(clerk, booking)) == "98076.92"
 }
 
 test "a cancellation that asks for anything more is refused, and the trade can be amended" {
@@ -224,16 +225,20 @@ test "an amendment's number in the query is refused, as is a filter that a route
 // Returns a clerk, who has entered a bond that pays 5% on 31 March and 30 September.
 fn month_end_desk(day_count: Str) -> TestClient {
   clerk = hire("ann", "clerk")
-  bond = sample_bond
-    .replace("actual_actual", day_count)
-    .replace("-03-15", "-03-31")
-    .replace(`"coupon_day":15`, `"coupon_day":31`)
-  expect clerk.post("/bonds", bond).status() == 201
+  bond = BondBody {
+    ..sample_bond,
+    day_count,
+    issue_date: "2025-03-31",
+    maturity_date: "2035-03-31",
+    coupon_day: 31,
+  }
+
+  expect send_bond(clerk, bond).status() == 201
   clerk
 }
 
-fn booking(quantity: Int, day: Str) -> Text {
-  sample_trade.replace("1000000", "{quantity}").replace("2027-01-07", day)
+fn booking(quantity: Int, day: Str) -> TradeBody {
+  TradeBody { ..sample_trade, quantity, settlement_date: day }
 }
 
 // Each line of the first trade's download, as its event, amendment, kind, amount and balance.
@@ -245,7 +250,7 @@ fn downloaded(client: TestClient) -> List<Text> {
 test "an ex-coupon trade that counts no days is booked at 0.00, and can be cancelled" {
   with_server(() => {
     clerk = month_end_desk("thirty_e_360")
-    expect net_accrued(clerk.post("/trades", booking(5_000_000, "2027-03-30"))) == "0.00"
+    expect net_accrued(send_trade(clerk, booking(5_000_000, "2027-03-30"))) == "0.00"
     expect downloaded(clerk) == ["booking,,accrual,0.00,0.00"]
     expect clerk.get("/trades/1").json_at("is_ex_coupon") == "true"
 
@@ -258,7 +263,7 @@ test "an amendment to an ex-coupon accrual of 0.00 takes a number, and posts bot
   with_server(() => {
     clerk = month_end_desk("thirty_e_360")
     amendments = "/trades/1/amendments"
-    expect net_accrued(clerk.post("/trades", booking(5_000_000, "2027-03-29"))) == "-694.44"
+    expect net_accrued(send_trade(clerk, booking(5_000_000, "2027-03-29"))) == "-694.44"
     expect net_accrued(clerk.post(amendments, `{"settlement_date":"2027-03-30"}`)) == "0.00"
     expect net_accrued(clerk.post(amendments, `{"settlement_date":"2027-03-23"}`)) == "120138.89"
 
@@ -283,7 +288,7 @@ test "the day count decides whether a large trade accrues anything on the eve of
   )
 
   with_server(() => {
-    expect net_accrued(month_end_desk(day_count).post("/trades", booking(quantity, day))) == amount
+    expect net_accrued(send_trade(month_end_desk(day_count), booking(quantity, day))) == amount
   })
 }
 
@@ -291,7 +296,7 @@ test "the day count decides whether a large trade accrues anything on the eve of
 test "ex-coupon interest of half a cent or less is 0.00, and any more is negative" {
   with_server(() => {
     clerk = month_end_desk("actual_360")
-    expect net_accrued(clerk.post("/trades", booking(36, "2027-03-30"))) == "0.00"
+    expect net_accrued(send_trade(clerk, booking(36, "2027-03-30"))) == "0.00"
     expect net_accrued(clerk.post("/trades/1/amendments", `{"quantity":37}`)) == "-0.01"
     expect net_accrued(clerk.post("/trades/1/amendments", `{"quantity":108}`)) == "-0.02"
     expect net_accrued(clerk.post("/trades/1/amendments", `{"quantity":1}`)) == "0.00"
@@ -310,7 +315,7 @@ test "ex-coupon interest of half a cent or less is 0.00, and any more is negativ
 test "a trade that accrues 0.00 on the eve of maturity still can't be moved to maturity" {
   with_server(() => {
     clerk = month_end_desk("thirty_e_360")
-    expect net_accrued(clerk.post("/trades", booking(5_000_000, "2035-03-30"))) == "0.00"
+    expect net_accrued(send_trade(clerk, booking(5_000_000, "2035-03-30"))) == "0.00"
 
     refused = clerk.post("/trades/1/amendments", `{"settlement_date":"2035-03-31"}`)
     expect refused.status() == 422 and refused.text_at("code") == "not_outstanding"
