@@ -2,6 +2,7 @@
 // and clock.
 import json
 import sql
+import tasks
 import server/db { Schema }
 import server/scenarios { Reply, TestClient, anonymous, as_user }
 import server/test_db
@@ -119,3 +120,16 @@ pub const entry_amounts: Sql = "select amount from entry order by trade_id, numb
 
 pub const entry_lines: Sql =
   "select concat_ws(' ', event, kind, amount) from entry order by trade_id, number"
+
+// Stands for another program, which holds the statement's lock for that long.
+pub fn hold_lock(lock: sql.Statement, time: Duration) {
+  with db.Pool = db.new_pool(), db.Db = test_db.of_scene() {
+    db.transaction_no_retry(tx => {
+      // A transaction that's idle for 3 s is ended.
+      for _ in 0..20 {
+        _ = tx.execute_and_count(lock)
+        _ = tasks.sleep(time / 20)
+      }
+    })
+  }
+}

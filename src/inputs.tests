@@ -2,8 +2,11 @@
 import keys { FakeKeys }
 import server/scenarios { Reply, TestClient, anonymous, served_routes }
 import server/test_db
-import ./bodies { gb_2028, gilt_trade, sample_bond }
-import ./desk { gilt_desk, hire, issue_key, send_bond, signed_in, with_server }
+import ./bodies { TradeBody, gb_2028, gilt_trade, sample_bond }
+import ./desk {
+  book_sample, entry_lines, gilt_desk, hire, issue_key, listed_texts, net_accrued, open_desk,
+  send_bond, send_trade, signed_in, stored, with_server,
+}
 
 with scenarios, Keys, KeyChecks = FakeKeys.with_keys([("DATABASE_URL", "".bytes)])
 
@@ -137,5 +140,95 @@ test "a caller who may not use a route is told that first" {
       if not odd.route.starts_with("GET ") { expect odd.send(auditor).status() == 403 }
       if not odd.target.starts_with("/trades") { expect odd.send(key).status() == 401 }
     }
+  })
+}
+
+// ## Slips that would change or find the wrong trade
+
+// It's for 10,000,000, and accrues 98,076.92.
+fn book_in_march(clerk: TestClient, reference: Str) {
+  booking = TradeBody { ..gilt_trade("2027-03-01"), reference }
+  expect net_accrued(send_trade(clerk, booking)) == "98076.92"
+}
+
+test "a cancellation that asks for anything more is refused, and the trade can be amended" {
+  with_server(() => {
+    clerk = gilt_desk()
+    book_in_march(clerk, "T-1")
+    for body in [`{"quantity": 4000000}`, `{"number": 7}`, `[]`, `junk`] {
+      expect clerk.post("/trades/1/cancellation", body).status() == 400
+    }
+
+    expect clerk.post("/trades/1/cancellation?quantity=4000000", "").status() == 400
+    expect clerk.get("/trades/1").json_at("is_cancelled") == "false"
+    expect stored(entry_lines) == ["booking accrual 98076.92"]
+
+    amended = clerk.post("/trades/1/amendments", `{"quantity":6000000}`)
+    expect net_accrued(amended) == "58846.15" and amended.int_at("amendments") == 1
+  })
+}
+
+test "a cancellation has no body, or an empty object" {
+  with_server(() => {
+    clerk = gilt_desk()
+    for at, body in ["", `{}`, " \{ }\n"] {
+      book_in_march(clerk, "T-{at}")
+      expect net_accrued(clerk.post("/trades/{at + 1}/cancellation", body)) == "0.00"
+      expect stored(entry_lines)[2 * at..]
+        == ["booking accrual 98076.92", "cancellation reversal -98076.92"]
+    }
+  })
+}
+
+test "a blank reference is refused, and doesn't find another trade" {
+  with_server(() => {
+    clerk = open_desk()
+    _ = book_sample(clerk)
+    expect clerk.get(each("/trades?reference=", "/trades?reference")).status() == 400
+  })
+}
+
+test "a mistyped filter is refused by name, and finds no other trade" {
+  with_server(() => {
+    clerk = gilt_desk()
+    for reference in ["T-1", "T-2"] { book_in_march(clerk, reference) }
+    for (query, name) in [
+      ("refrence=T-2", "refrence"),
+      ("Reference=T-2", "Reference"),
+      ("bond=GILT", "bond"),
+      ("reference=T-2&x=1", "x"),
+    ] {
+      refused = clerk.get("/trades?{query}")
+      expect refused.status() == 400 and refused.text_at("error").contains(name)
+    }
+
+    first = clerk.get("/trades?limit=1")
+    expect listed_texts(first, "reference") == ["T-1"]
+    expect listed_texts(clerk.get("/trades?after={first.text_at("next")}"), "reference") == ["T-2"]
+    expect listed_texts(clerk.get("/trades?reference=T-2"), "reference") == ["T-2"]
+    expect listed_texts(clerk.get("/trades?%72eference=T-2&"), "reference") == ["T-2"]
+    expect anonymous().get("/trades?refrence=T-2").status() == 401
+  })
+}
+
+test "an amendment's number in the query is refused, as is a filter that a route lacks" {
+  with_server(() => {
+    clerk = gilt_desk()
+    book_in_march(clerk, "T-1")
+    for target in [
+      "/bonds?code=GILT",
+      "/calendars?code=GB",
+      "/trades/1/entries.csv?from=2028-01-01",
+      "/bonds/GILT/coupons?year=2027&x=1",
+    ] {
+      expect clerk.get(target).status() == 400
+    }
+
+    expect clerk.post("/trades/1/amendments?number=7", `{"quantity": 5}`).status() == 400
+    expect clerk.get("/trades/1/amendments").int_at("items.size") == 0
+
+    coupons = clerk.get("/bonds/GILT/coupons?year=2027")
+    expect [0, 1].map(at => coupons.text_at("items.{at}.ex_coupon_date"))
+      == ["2027-05-26", "2027-11-26"]
   })
 }
