@@ -90,19 +90,36 @@ fn overlap(lock: sql.Statement, send: concurrent fn(Int) -> Text) -> List<Text> 
   outcomes
 }
 
-type Write = book | book_on_other_bond | add_bond | delete_bond | amend | cancel
-
-// Rows of one case's own. The bond whose code is `name` has no trades, and no trade has that
-// reference.
-type Case { name: Text, trade: Text }
-
-fn Case.new(clerk: TestClient, name: Str) -> Case {
-  expect send_bond(clerk, BondBody { ..sample_bond, code: name }).status() == 201
-  booked = send_trade(clerk, TradeBody { ..sample_trade, reference: "earlier-{name}" })
-  Case { name, trade: "/trades/{booked.int_at("id")}" }
+// Overlaps writes 0 and 1 while each of `locks` is held. They have to get the outcomes that they
+// get when one is sent after the other, in either order. Each try has rows of its own, which
+// `set_up` adds under a name that ends with the suffix that it's given.
+fn expect_as_in_turn<Rows: Owned>(
+  locks: [sql.Statement],
+  set_up: fn(Str) -> Rows,
+  send: concurrent fn(Rows, Int) -> Text,
+) {
+  (forward, backward) = (set_up("FORWARD"), set_up("BACKWARD"))
+  in_turn = [[0, 1].map(i => send(forward, i)), [1, 0].map(i => send(backward, i)).reversed()]
+  for number, lock in locks {
+    rows = set_up("LOCK{number}")
+    outcomes = overlap(lock, i => send(rows, i))
+    expect in_turn.has(outcomes)
+  }
 }
 
-fn Case.send(self, clerk: TestClient, write: Write) -> Text {
+type TradeWrite = book | book_on_other_bond | add_bond | delete_bond | amend | cancel
+
+// The bond whose code is `name` has no trades, and no trade has that reference. `trade` is the path
+// of one in another bond.
+type TradeRows { name: Text, trade: Text }
+
+fn TradeRows.new(clerk: TestClient, name: Str) -> TradeRows {
+  expect send_bond(clerk, BondBody { ..sample_bond, code: name }).status() == 201
+  booked = send_trade(clerk, TradeBody { ..sample_trade, reference: "earlier-{name}" })
+  TradeRows { name, trade: "/trades/{booked.int_at("id")}" }
+}
+
+fn TradeRows.send(self, clerk: TestClient, write: TradeWrite) -> Text {
   booking = TradeBody { ..sample_trade, reference: @name }
   outcome(match write {
     :book => send_trade(clerk, TradeBody { ..booking, bond: @name })
@@ -116,24 +133,15 @@ fn Case.send(self, clerk: TestClient, write: Write) -> Text {
 
 test "any two writes that overlap get the answers that they'd get in turn" {
   set_time_limit(5m)
-  first = each(Write.all)
+  first = each(TradeWrite.all)
   with_server(() => {
     clerk = open_desk()
-    for number, second in Write.all {
-      writes = [first, second]
-      (a, b) = (Case(clerk, "A{number}"), Case(clerk, "B{number}"))
-      in_turn = [
-        [0, 1].map(i => a.send(clerk, writes[i])),
-        [1, 0].map(i => b.send(clerk, writes[i])).reversed(),
-      ]
-
-      c = Case(clerk, "C{number}")
-      before_insert = overlap("lock table trade in share mode", i => c.send(clerk, writes[i]))
-      expect in_turn.has(before_insert)
-
-      d = Case(clerk, "D{number}")
-      before_commit = overlap("lock table entry in share mode", i => d.send(clerk, writes[i]))
-      expect in_turn.has(before_commit)
+    for number, second in TradeWrite.all {
+      expect_as_in_turn(
+        ["lock table trade in share mode", "lock table entry in share mode"],
+        suffix => TradeRows(clerk, "{number}-{suffix}"),
+        (rows, i) => rows.send(clerk, [first, second][i]),
+      )
     }
   })
 }
@@ -163,24 +171,11 @@ test "any two writes to a calendar that overlap get the answers that they'd get 
   with_server(() => {
     clerk = hire("ann", "clerk")
     for number, second in CalendarWrite.all {
-      writes = [first, second]
-      (a, b) = (new_calendar(clerk, "A{number}"), new_calendar(clerk, "B{number}"))
-      in_turn = [
-        [0, 1].map(i => send_to_calendar(clerk, a, writes[i])),
-        [1, 0].map(i => send_to_calendar(clerk, b, writes[i])).reversed(),
-      ]
-
-      c = new_calendar(clerk, "C{number}")
-      before_bond =
-        overlap("lock table bond in share mode", i => send_to_calendar(clerk, c, writes[i]))
-      expect in_turn.has(before_bond)
-
-      d = new_calendar(clerk, "D{number}")
-      before_year = overlap(
-        "lock table calendar_year in share mode",
-        i => send_to_calendar(clerk, d, writes[i]),
+      expect_as_in_turn(
+        ["lock table bond in share mode", "lock table calendar_year in share mode"],
+        suffix => new_calendar(clerk, "{number}-{suffix}"),
+        (code, i) => send_to_calendar(clerk, code, [first, second][i]),
       )
-      expect in_turn.has(before_year)
     }
   })
 }
@@ -188,17 +183,19 @@ test "any two writes to a calendar that overlap get the answers that they'd get 
 // Each edit moves a trade onto or off 25 May, which a holiday on 4 June makes ex-coupon.
 type Edit = book | move_onto | move_off | cancel
 
-// The case has a calendar and a bond of its own, with a trade that's ready for the edit.
-fn Case.with_calendar(clerk: TestClient, name: Str, change: Edit) -> Case {
+// A calendar and a bond whose codes are `name`, and the path of a trade that's ready for an edit.
+type Market { name: Text, trade: Text }
+
+fn Market.new(clerk: TestClient, name: Str, change: Edit) -> Market {
   expect send_to_calendar(clerk, name, :add) == "201"
   expect send_to_calendar(clerk, name, :enter_year) == "201"
   expect send_to_calendar(clerk, name, :name_in_bond) == "201"
   day = if change is :move_off | :cancel { "2027-05-25" } else { "2027-05-24" }
-  Case { name, trade: "/trades/{send_trade(clerk, gilt_trade(day, name)).int_at("id")}" }
+  Market { name, trade: "/trades/{send_trade(clerk, gilt_trade(day, name)).int_at("id")}" }
 }
 
 // With no edit, it sends the correction.
-fn Case.edit_or_correct(self, clerk: TestClient, change: Edit?) -> Text {
+fn Market.edit_or_correct(self, clerk: TestClient, change: Edit?) -> Text {
   given = change else return outcome(correct(clerk, samples.holidays_2027 + ["06-04"], code: @name))
   reply = match given {
     :book => send_trade(clerk, gilt_trade("2027-05-25", @name))
@@ -221,7 +218,7 @@ test "a correction and an edit that overlap take turns" {
 
   with_server(() => {
     clerk = hire("ann", "clerk")
-    (a, b) = (Case.with_calendar(clerk, "A", change), Case.with_calendar(clerk, "B", change))
+    (a, b) = (Market(clerk, "A", change), Market(clerk, "B", change))
     first = overlap("lock table entry in share mode", i => {
       a.edit_or_correct(clerk, if i == 0 { change } else { none })
     })
