@@ -152,7 +152,7 @@ Of the routes (src/main.stet, src/trades.stet and src/access.stet):
 Each edit locks its trade, and is rolled back unless the saved history adds up and has no gaps. That check doesn't look at each entry's other fields. An edit is also rolled back if a person's name could pass for a key's. Postgres itself refuses an update to a bond, and an update or delete of a trade, amendment, cancellation or entry. It also refuses to give a year's row another year or calendar, to delete one without its calendar, and to delete a calendar that a bond names. It doesn't check a change to a year's holidays against the trades.
 
 ## What's only tested
-- That the five definitions give the amounts that were worked by hand, and agree with a plain model in test/desk.py.
+- That the five definitions give the amounts that were worked by hand, and agree with a plain model in test/support/model.py.
 - Saving and loading, and what the replies and the CSV show, which is never -0.00. That model checks each line of 100 trades' histories, apart from its author and time, which scenes check.
 - Entering, showing and deleting calendars, and that the right holidays reach an accrual, a reply and a list of coupons. The model checks 80 more bonds that have calendars, before and after their missing years are entered.
 - That later lists, bookings and amendments go by a correction, that it changes no other year or calendar, and that one that's refused or has the same dates changes nothing. In test/calendars.py, the model says which of 300 corrections are refused, and for which trade.

@@ -11,7 +11,8 @@ from itertools import count
 from pathlib import Path
 
 sys.path.append(str(Path(__file__).parent.parent / "test"))
-from desk import USUAL_EIGHT, add_gilt, book, call, empty_database, log_in, psql, serving
+from support.client import USUAL_EIGHT, add_gilt, book, call, log_in
+from support.server import empty_database, psql, serving
 
 
 @contextmanager

@@ -1,14 +1,17 @@
 #!/usr/bin/env python3
-"""Compares bonds that have calendars, and corrections to those, with the plain model in desk.py. It
-then uses the largest calendar."""
+"""Compares bonds that have calendars, and corrections to those, with the model. It then uses the
+largest calendar."""
 import random
 from concurrent.futures import ThreadPoolExecutor
 from datetime import date, timedelta
 
-from desk import (
-    DAY_COUNTS, ENTERED, HOLIDAYS, MONTHS, audit, call, check_coupon, check_listed_coupons, coupons, create, day_in,
-    ex_coupon_date, expected, is_business_day, kind_of, missing_years, period_of, run,
+from support.checks import audit, check_coupon, check_listed_coupons
+from support.client import call, create
+from support.model import (
+    DAY_COUNTS, ENTERED, HOLIDAYS, MONTHS, coupons, day_in, ex_coupon_date, expected, is_business_day, kind_of,
+    missing_years, period_of,
 )
+from support.server import run
 
 
 def add_calendar(admin, rng, code, years, per_year):

@@ -7,7 +7,8 @@ import subprocess
 from decimal import Decimal
 from pathlib import Path
 
-from desk import PASSWORD, add_gilt, book, call, create, empty_database, issue_key, log_in, serving
+from support.client import PASSWORD, add_gilt, book, call, create, issue_key, log_in
+from support.server import empty_database, serving
 
 README = (Path(__file__).parent.parent / "README.md").read_text()
 
