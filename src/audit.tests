@@ -1,7 +1,7 @@
 import keys { FakeKeys }
 import server/scenarios { anonymous, move_clock }
-import ./bodies { TradeBody, sample_trade }
-import ./desk { book_sample, hire, open_desk, send_trade, signed_in, with_server }
+import ./bodies { TradeBody, gilt_trade, sample_trade }
+import ./desk { book_sample, gilt_desk, hire, open_desk, send_trade, signed_in, with_server }
 
 with scenarios, Keys, KeyChecks = FakeKeys.with_keys([("DATABASE_URL", "".bytes)])
 
@@ -55,5 +55,17 @@ test "a reference can't run as a formula in the auditor's spreadsheet" {
     clerk = open_desk()
     id = send_trade(clerk, TradeBody { ..sample_trade, reference: "=SUM(A1)" }).int_at("id")
     expect clerk.get("/trades/{id}/entries.csv").body.contains("'=SUM(A1)")
+  })
+}
+
+test "a reference that a spreadsheet would take for a number is marked, but only in the download" {
+  with_server(() => {
+    clerk = gilt_desk()
+    for (reference, cell) in [("007", "'007"), ("2027-001", "'2027-001"), ("MAR12", "MAR12")] {
+      booked = send_trade(clerk, TradeBody { ..gilt_trade("2027-03-01"), reference })
+      expect booked.text_at("reference") == reference
+      download = clerk.get("/trades/{booked.int_at("id")}/entries.csv")
+      expect csv.rows(download.body, ',')[1][0] == cell
+    }
   })
 }

@@ -1,7 +1,7 @@
 import keys { FakeKeys }
 import server/scenarios
 import ./bodies { BondBody, sample_bond, sample_gilt }
-import ./desk { gilt_desk, hire, send_bond, with_server }
+import ./desk { gilt_desk, hire, outcome, send_bond, with_server }
 
 with scenarios, Keys, KeyChecks = FakeKeys.with_keys([("DATABASE_URL", "".bytes)])
 
@@ -55,6 +55,13 @@ test "a bond shows its calendar, or null, and can't name an unknown one" {
     expect send_bond(clerk, BondBody { ..other, ex_coupon_days: 168 }).status() == 400
     expect send_bond(clerk, BondBody { ..other, calendar: some(none) }).json_at("calendar")
       == "null"
+  })
+}
+
+test "a bond is told of an unknown calendar before a code that's taken" {
+  with_server(() => {
+    again = send_bond(gilt_desk(), BondBody { ..sample_gilt, calendar: "XX" })
+    expect outcome(again) == "422 unknown_calendar"
   })
 }
 

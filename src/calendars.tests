@@ -1,8 +1,8 @@
 import keys { FakeKeys }
-import server/scenarios { anonymous }
+import server/scenarios { Reply, TestClient, anonymous }
 import server/test_db
 import ./bodies { gb_2027, gb_2028, year_of }
-import ./desk { add_gb, hire, issue_key, with_server }
+import ./desk { add_gb, gilt_desk, hire, issue_key, with_server }
 import ./samples { first_days }
 
 with scenarios, Keys, KeyChecks = FakeKeys.with_keys([("DATABASE_URL", "".bytes)])
@@ -66,6 +66,42 @@ test "a year that's refused changes nothing" {
     for body in [year_of(2028, first_days(100)), year_of(1900, []), year_of(2200, [])] {
       expect clerk.post("/calendars/GB/years", body).status() == 201
     }
+  })
+}
+
+// Unlike `year_of` and `correct`, these two take whole dates, which may be in another year.
+fn post_dates(clerk: TestClient, year: Int, dates: List<Text>) -> Reply {
+  clerk.post("/calendars/GB/years", json.object().put("year", year).put("holidays", dates).finish())
+}
+
+fn put_dates(clerk: TestClient, year: Int, dates: List<Text>) -> Reply {
+  clerk.put("/calendars/GB/years/{year}", json.object().put("holidays", dates).finish())
+}
+
+fn complaint(reply: Reply) -> Text {
+  expect reply.status() == 400
+  reply.text_at("error")
+}
+
+test "of a list's faults, a new year is told of a stray date first, and a correction of a repeat" {
+  with_server(() => {
+    clerk = gilt_desk()
+    twice: List<Text> = ["2029-01-01", "2029-01-01"]
+    expect complaint(post_dates(clerk, 2028, twice)) == "each holiday must be in that year"
+    expect complaint(put_dates(clerk, 2027, twice)) == "a holiday can't be repeated"
+
+    too_many = (first_days(100) + ["01-01"]).map(day => "2029-{day}")
+    expect complaint(post_dates(clerk, 2028, too_many)) == "a year can have at most 100 holidays"
+    expect complaint(put_dates(clerk, 2027, too_many)) == "a year can have at most 100 holidays"
+  })
+}
+
+test "a correction's list is checked if its year isn't entered, but not if that's out of range" {
+  with_server(() => {
+    clerk = gilt_desk()
+    expect complaint(put_dates(clerk, 2028, ["2029-01-01"])) == "each holiday must be in that year"
+    expect put_dates(clerk, 2201, ["2029-01-01"]).status() == 404
+    expect put_dates(clerk, 2201, ["2201-01-01", "2201-01-01"]).status() == 404
   })
 }
 

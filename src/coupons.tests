@@ -4,7 +4,8 @@ import server/scenarios { Reply, TestClient }
 import server/test_db
 import ./bodies { BondBody, gb_2028, gilt_trade, january_gilt, sample_gilt, year_of }
 import ./desk {
-  book_gilt, gilt_desk, hire, issue_key, move_to, outcome, send_bond, send_trade, with_server,
+  book_gilt, gilt_desk, hire, issue_key, listed_texts, move_to, net_accrued, outcome, send_bond,
+  send_trade, with_server,
 }
 
 with scenarios, Keys, KeyChecks = FakeKeys.with_keys([("DATABASE_URL", "".bytes)])
@@ -216,5 +217,20 @@ test "an auditor can list any year's coupons from 1 to 9999, and a key can't" {
 
     expect auditor.get("/bonds/OTHER/coupons?year=2027").status() == 404
     expect ask(issue_key().1, 2027).status() == 401
+  })
+}
+
+test "a coupon after 2200 can be traded and listed only if the bond has no calendar" {
+  long_gilt = BondBody { ..sample_gilt, maturity_date: "2300-06-07" }
+  with_server(() => {
+    clerk = gilt_desk(long_gilt)
+    expect clerk.post("/calendars/GB/years", year_of(2200, [])).status() == 201
+    expect net_accrued(book_gilt(clerk, "2200-12-05")) == "-2322.40"
+    expect lacks(book_gilt(clerk, "2200-12-08"), 2201) and lacks(ask(clerk, 2201), 2201)
+
+    expect send_bond(clerk, BondBody { ..long_gilt, code: "PLAIN", calendar: none }).status() == 201
+    expect net_accrued(send_trade(clerk, gilt_trade("2200-12-08", "PLAIN"))) == "1167.58"
+    expect listed_texts(clerk.get("/bonds/PLAIN/coupons?year=2201"), "ex_coupon_date")
+      == ["2201-05-31", "2201-11-30"]
   })
 }

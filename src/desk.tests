@@ -89,6 +89,12 @@ pub fn gilt_desk(bond: BondBody = sample_gilt) -> TestClient {
 
 pub fn book_gilt(client: TestClient, day: Str) -> Reply { send_trade(client, gilt_trade(day)) }
 
+// It's for 10,000,000, and accrues 98,076.92.
+pub fn book_in_march(clerk: TestClient, reference: Str) {
+  booking = TradeBody { ..gilt_trade("2027-03-01"), reference }
+  expect net_accrued(send_trade(clerk, booking)) == "98076.92"
+}
+
 // Amends the first trade's settlement date.
 pub fn move_to(client: TestClient, day: Str) -> Reply {
   client.post("/trades/1/amendments", json.object().put("settlement_date", day).finish())

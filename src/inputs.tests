@@ -2,10 +2,10 @@
 import keys { FakeKeys }
 import server/scenarios { Reply, TestClient, anonymous, served_routes }
 import server/test_db
-import ./bodies { TradeBody, gb_2028, gilt_trade, sample_bond }
+import ./bodies { gb_2028, gilt_trade, sample_bond }
 import ./desk {
-  book_sample, entry_lines, gilt_desk, hire, issue_key, listed_texts, net_accrued, open_desk,
-  send_bond, send_trade, signed_in, stored, with_server,
+  book_in_march, book_sample, entry_lines, gilt_desk, hire, issue_key, listed_texts, net_accrued,
+  open_desk, send_bond, signed_in, stored, with_server,
 }
 
 with scenarios, Keys, KeyChecks = FakeKeys.with_keys([("DATABASE_URL", "".bytes)])
@@ -145,12 +145,6 @@ test "a caller who may not use a route is told that first" {
 
 // ## Slips that would change or find the wrong trade
 
-// It's for 10,000,000, and accrues 98,076.92.
-fn book_in_march(clerk: TestClient, reference: Str) {
-  booking = TradeBody { ..gilt_trade("2027-03-01"), reference }
-  expect net_accrued(send_trade(clerk, booking)) == "98076.92"
-}
-
 test "a cancellation that asks for anything more is refused, and the trade can be amended" {
   with_server(() => {
     clerk = gilt_desk()
@@ -230,5 +224,21 @@ test "an amendment's number in the query is refused, as is a filter that a route
     coupons = clerk.get("/bonds/GILT/coupons?year=2027")
     expect [0, 1].map(at => coupons.text_at("items.{at}.ex_coupon_date"))
       == ["2027-05-26", "2027-11-26"]
+  })
+}
+
+test "a deletion takes an empty object, and shutting someone out ignores its body" {
+  with_server(() => {
+    (clerk, auditor, admin) = (gilt_desk(), hire("bo", "auditor"), signed_in("admin"))
+    for path in ["/bonds/GILT", "/calendars/GB"] {
+      expect clerk.call("DELETE", path, `{}`).status() == 204
+    }
+
+    (key_id, booking_system) = issue_key()
+    auditor_id = admin.get("/accounts").text_at("items.2.id")
+    expect admin.call("DELETE", "/keys/{key_id}", "junk").status() == 204
+    expect clerk.post("/logout", "junk").status() == 204
+    expect admin.post("/accounts/{auditor_id}/disable", "junk").status() == 204
+    for client in [booking_system, clerk, auditor] { expect client.get("/trades").status() == 401 }
   })
 }

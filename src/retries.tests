@@ -2,7 +2,10 @@
 import keys { FakeKeys }
 import server/scenarios
 import ./bodies { sample_trade }
-import ./desk { book_sample, entry_amounts, issue_key, open_desk, send_trade, stored, with_server }
+import ./desk {
+  book_in_march, book_sample, entry_amounts, gilt_desk, issue_key, net_accrued, open_desk, outcome,
+  send_trade, stored, with_server,
+}
 
 with scenarios, Keys, KeyChecks = FakeKeys.with_keys([("DATABASE_URL", "".bytes)])
 
@@ -37,5 +40,23 @@ test "an amendment that's retried after any failure is posted exactly once" {
     _ = simulate(() => sender.post("{trade}/amendments", `{"quantity":2000000}`))
     expect sender.post("{trade}/amendments", `{"quantity":2000000}`).int_at("amendments") == 1
     expect stored(entry_amounts) == ["15745.86", "-15745.86", "31491.71"]
+  })
+}
+
+test "a retry has to be the same request, and under another API key it's a new one" {
+  with_server(() => {
+    book_in_march(gilt_desk(), "T-1")
+    (path, body) = ("/trades/1/amendments", `{"quantity":6000000}`)
+    sender = issue_key().1.with_header("idempotency-key", "amendment 1")
+    for _ in 0..2 {
+      reply = sender.post(path, body)
+      expect net_accrued(reply) == "58846.15" and reply.int_at("amendments") == 1
+    }
+
+    expect outcome(sender.post(path, `{"quantity":5000000}`)) == "409 key_reused"
+
+    anew = issue_key().1.with_header("idempotency-key", "amendment 1").post(path, body)
+    expect anew.status() == 201 and anew.int_at("amendments") == 2
+    expect stored(entry_amounts) == ["98076.92", "-98076.92", "58846.15", "-58846.15", "58846.15"]
   })
 }

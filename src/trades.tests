@@ -1,10 +1,10 @@
 import csv
 import keys { FakeKeys }
 import server/scenarios { TestClient }
-import ./bodies { BondBody, TradeBody, sample_bond, sample_trade }
+import ./bodies { BondBody, TradeBody, gilt_trade, sample_bond, sample_trade }
 import ./desk {
-  book_sample, entry_lines, hire, net_accrued, open_desk, send_bond, send_trade, stored,
-  with_server,
+  book_in_march, book_sample, entry_lines, gilt_desk, hire, net_accrued, open_desk, outcome,
+  send_bond, send_trade, stored, with_server,
 }
 
 with scenarios, Keys, KeyChecks = FakeKeys.with_keys([("DATABASE_URL", "".bytes)])
@@ -129,6 +129,35 @@ test "a cancellation brings the entries to zero, keeps the amendments, and is fi
       "amendment accrual -966.85",
       "cancellation reversal 966.85",
     ]
+  })
+}
+
+test "a booking is told of a reference that's taken before a bad bond or day" {
+  with_server(() => {
+    clerk = gilt_desk()
+    book_in_march(clerk, "T-1")
+    for again in [
+      gilt_trade("2027-03-01"),
+      gilt_trade("2027-03-01", "XX"),
+      gilt_trade("2027-03-06"),
+    ] {
+      reply = send_trade(clerk, TradeBody { ..again, reference: "T-1" })
+      expect outcome(reply) == "409 already_booked"
+    }
+  })
+}
+
+test "an amendment is told of a cancellation first, and of a wrong number before a bad day" {
+  with_server(() => {
+    clerk = gilt_desk()
+    book_in_march(clerk, "T-1")
+    to_saturday = `{"number":2,"settlement_date":"2027-03-06"}`
+    early = clerk.post("/trades/1/amendments", to_saturday)
+    expect outcome(early) == "409 wrong_number"
+    expect early.text_at("error") == "the next amendment is number 1"
+
+    expect clerk.post("/trades/1/cancellation", "").status() == 201
+    expect outcome(clerk.post("/trades/1/amendments", to_saturday)) == "409 cancelled"
   })
 }
 
