@@ -5,6 +5,7 @@ import time { Date }
 import ./bond { Bond, Frequency, Period, Rate }
 import ./coupons { is_ex_coupon }
 import ./holidays { Holidays }
+import ./refusal { Refusal }
 
 pub type Money = Decimal(2)
 
@@ -19,8 +20,6 @@ pub type Price = Decimal(8) where 0 < it <= 1_000_000
 pub data Terms { quantity: Quantity, price: Price, settlement_date: Date }
 pub Terms is Json
 pub Terms is Row
-
-pub type Refusal = not_outstanding | holidays_missing(year: Int) | not_a_business_day
 
 // `holidays` are those of the bond's calendar, and are ignored if it has none.
 pub fn accrued(bond: Bond, holidays: Holidays, terms: Terms) -> Money {

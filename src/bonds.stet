@@ -14,7 +14,6 @@ import ./access { Clerk }
 import ./bond { Bond, Code, Year }
 import ./calendars
 import ./coupons { Coupon }
-import ./history
 import ./holidays { Holidays }
 import ./inputs { NoBody, NoQuery, Only }
 
@@ -111,10 +110,7 @@ fn list_coupons(
     Holidays {}
   }
 
-  items = coupons.paid_in(bond, holidays, wanted.year) catch missing {
-    fail history.explain(:holidays_missing(missing.year))
-  }
-
+  items = coupons.paid_in(bond, holidays, wanted.year) catch refusal { fail refusal.to_error() }
   Coupons { items }
 }
 

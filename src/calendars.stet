@@ -14,9 +14,9 @@ import server/verbs { Verbs }
 import ./access { Clerk }
 import ./bond { Code }
 import ./calendar_lock
-import ./history { Stamp }
 import ./holidays { Holidays }
 import ./inputs { NoBody, NoQuery, Only }
+import ./stamp { Stamp }
 import ./turns
 
 pub fn add_routes(edit router: http.Router<Text>) {

@@ -9,9 +9,9 @@ import ./access { Clerk }
 import ./bond { Code }
 import ./calendar_lock
 import ./calendars { Calendar, Year }
-import ./history { Stamp }
 import ./inputs { NoQuery }
 import ./ledger
+import ./stamp { Stamp }
 import ./turns
 
 pub fn add_routes(edit router: http.Router<Text>) {

@@ -3,6 +3,7 @@ import json { Json }
 import time { Date }
 import ./bond { Bond, Period, Year }
 import ./holidays { Holidays }
+import ./refusal { Refusal }
 
 // Whether a buyer who settles on `day` misses the coming coupon. It counts back no further than
 // `day`, so it needs no earlier year, even if the ex-coupon period starts in one.
@@ -23,10 +24,9 @@ pub fn misses_coupon(bond: Bond, holidays: Holidays, day: Date) -> Bool {
 pub data Coupon { coupon_date: Date, ex_coupon_date: Date? }
 pub Coupon is Json { writes_null = true }
 
-pub data YearMissing { year: Int }
-
 pub fn paid_in(bond: Bond, holidays: Holidays, year: Year) -> List<Coupon> {
   claim never panics
+  claim if fails { fails :holidays_missing(_) }
   claim if bond.calendar is none
       or (holidays.by_year.has(year - 1) and holidays.by_year.has(year)) {
     succeeds
@@ -77,7 +77,10 @@ fn goes_ex(bond: Bond, holidays: Holidays, period: Period) -> Date? {
   if bond.calendar is none { return shift(period.end, -bond.ex_coupon_days) }
 
   first = holidays.count_back(period.end, bond.ex_coupon_days, shift(period.start, 1))
-  if holidays.missing_year(first, shift(period.end, -1)) is some(year) { fail YearMissing { year } }
+  if holidays.missing_year(first, shift(period.end, -1)) is some(year) {
+    fail Refusal.holidays_missing(year)
+  }
+
   first
 }
 

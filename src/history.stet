@@ -5,12 +5,10 @@ import json { Json }
 import maps
 import sql { Row }
 import time { Date }
-import ./accrual { Money, Price, Quantity, Refusal, Terms }
+import ./accrual { Money, Price, Quantity, Terms }
 import ./bond { Bond }
 import ./holidays { Holidays }
-
-// Who did something, and when.
-pub data Stamp is Json, Row { recorded_by: Text, recorded_at: Moment }
+import ./stamp { Stamp }
 
 // A trade as it was first booked.
 pub data Trade is Row { reference: Text, bond_id: Int, terms: Terms, stamp: Stamp }
@@ -243,27 +241,7 @@ fn History.post(edit self, entry: Entry) {
 }
 
 fn accrued_or_refuse(bond: Bond, holidays: Holidays, terms: Terms) -> Money {
-  accrual.accrued(bond, holidays, terms) catch refusal { fail explain(refusal) }
-}
-
-pub fn explain(refusal: Refusal) -> error.Error {
-  match refusal {
-    :not_outstanding => error.new(
-      422,
-      "settlement must be on or after the bond's issue date, and before it matures",
-      code: "not_outstanding",
-    )
-    :holidays_missing(year) => error.new(
-      422,
-      "the holidays for {year} haven't been entered in the bond's calendar",
-      code: "holidays_missing",
-    )
-    :not_a_business_day => error.new(
-      422,
-      "settlement must be on a business day, by the bond's calendar",
-      code: "not_a_business_day",
-    )
-  }
+  accrual.accrued(bond, holidays, terms) catch refusal { fail refusal.to_error() }
 }
 
 // ## Rules

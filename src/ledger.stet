@@ -14,8 +14,9 @@ import ./bonds
 import ./calendar_lock
 import ./calendars
 import ./coupons
-import ./history { Entry, History, Stamp }
+import ./history { Entry, History }
 import ./holidays { Holidays }
+import ./stamp { Stamp }
 
 pub type Trades {}
 Trades is tables.Shared { name = "trade" }

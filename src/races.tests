@@ -14,9 +14,10 @@ import ./desk {
   book_gilt, book_sample, correct, entry_amounts, gilt_desk, hire, hold_lock, issue_key, open_desk,
   outcome, send_bond, send_trade, stored, with_server,
 }
-import ./history { Changes, Stamp }
+import ./history { Changes }
 import ./ledger
 import ./samples
+import ./stamp { Stamp }
 
 with scenarios, Keys, KeyChecks = FakeKeys.with_keys([("DATABASE_URL", "".bytes)])
 

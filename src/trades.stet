@@ -10,9 +10,10 @@ import ./access { Booker }
 import ./accrual { Terms }
 import ./bond { Code }
 import ./bonds
-import ./history { Changes, History, Stamp, Trade }
+import ./history { Changes, History, Trade }
 import ./inputs { NoBody, NoQuery, Only }
 import ./ledger { NumberedAmendment, Summary }
+import ./stamp { Stamp }
 import ./turns
 
 pub fn add_routes(edit router: http.Router<Text>) {
