@@ -94,7 +94,8 @@ pub fn Bond.period_of(self, day: Date) -> Period {
   Period { start: @coupon_date(periods + 1), end: @coupon_date(periods) }
 }
 
-pub type Year = Int where 1 <= it <= 9999
+// A year whose coupons can be listed. It needn't be one that a calendar can have.
+pub type CouponYear = Int where 1 <= it <= 9999
 
 pub spec fn Bond.is_paid_in(self, day: Date, year: Int) -> Bool {
   @is_on_schedule(day) and day > @issue_date and day.year == year
@@ -107,7 +108,7 @@ pub spec fn Bond.is_period(self, period: Period) -> Bool {
 }
 
 // The periods whose coupons are paid in `year`, in order.
-pub fn Bond.periods_ending_in(self, year: Year) -> List<Period> {
+pub fn Bond.periods_ending_in(self, year: CouponYear) -> List<Period> {
   claim never panics
   claim every period in result { @is_paid_in(period.end, year) and @is_period(period) }
   claim every day: Date {

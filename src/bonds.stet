@@ -11,7 +11,7 @@ import server/row_ids { Id }
 import server/tables
 import server/verbs { Verbs }
 import ./access { Clerk }
-import ./bond { Bond, Code, Year }
+import ./bond { Bond, Code, CouponYear }
 import ./calendars
 import ./coupons { Coupon }
 import ./holidays { Holidays }
@@ -93,7 +93,7 @@ fn show_bond(_: SignedIn<Text>, edit tx: Tx, _query: NoQuery, code: Code) -> Lis
   find(edit tx, code)
 }
 
-data InYear is http.Query { year: Year }
+data InYear is http.Query { year: CouponYear }
 data Coupons is Json { items: List<Coupon> }
 
 fn list_coupons(

@@ -14,6 +14,7 @@ import server/verbs { Verbs }
 import ./access { Clerk }
 import ./bond { Code }
 import ./calendar_lock
+import ./calendar_year { NewYear }
 import ./holidays { Holidays }
 import ./inputs { NoBody, NoQuery, Only }
 import ./stamp { Stamp }
@@ -83,13 +84,6 @@ fn list_calendars(
 fn show_calendar(_: SignedIn<Text>, edit tx: Tx, _query: NoQuery, code: Code) -> Calendar {
   find(edit tx, code)
 }
-
-pub type Year = Int where 1900 <= it <= 2200
-
-data NewYear is Json { year: Year, holidays: List<Date> }
-  where @holidays.size <= 100, "a year can have at most 100 holidays",
-    @holidays.all(day => day.year == @year), "each holiday must be in that year",
-    Set.of(@holidays).size == @holidays.size, "a holiday can't be repeated"
 
 fn add_year(
   clerk: Clerk,

@@ -96,6 +96,26 @@ test "of a list's faults, a new year is told of a stray date first, and a correc
   })
 }
 
+test "a list that's far too long is refused as it's read, by its field's name" {
+  with_server(() => {
+    (clerk, dates) = (gilt_desk(), first_days(365).map(day => "2027-{day}"))
+    for reply in [post_dates(clerk, 2027, dates), put_dates(clerk, 2027, dates)] {
+      expect complaint(reply) == "holidays: a year can have at most 100 holidays"
+    }
+  })
+}
+
+test "a list with a repeat is told of that, even under an Idempotency-Key that has been used" {
+  with_server(() => {
+    sender = gilt_desk().with_header("idempotency-key", "year 1")
+    expect post_dates(sender, 2028, []).status() == 201
+    twice: List<Text> = ["2028-01-03", "2028-01-03"]
+    for reply in [post_dates(sender, 2028, twice), put_dates(sender, 2028, twice)] {
+      expect complaint(reply) == "a holiday can't be repeated"
+    }
+  })
+}
+
 test "a correction's list is checked if its year isn't entered, but not if that's out of range" {
   with_server(() => {
     clerk = gilt_desk()

@@ -1,14 +1,13 @@
 // Correcting a year's holidays. It posts nothing, so it's refused if a live trade would then settle
 // on a holiday, or accrue another amount.
 import error
-import json { Json }
-import time { Date }
 import server/db { Tx }
 import server/http
 import ./access { Clerk }
 import ./bond { Code }
 import ./calendar_lock
-import ./calendars { Calendar, Year }
+import ./calendar_year { CalendarYear, Correction }
+import ./calendars { Calendar }
 import ./inputs { NoQuery }
 import ./ledger
 import ./stamp { Stamp }
@@ -18,17 +17,12 @@ pub fn add_routes(edit router: http.Router<Text>) {
   turns.change(edit router, "PUT /calendars/:code/years/:year", correct_year)
 }
 
-// It's checked as a new year's list is, once the path has given the year.
-data Correction is Json { holidays: List<Date> }
-  where @holidays.size <= 100, "a year can have at most 100 holidays",
-    Set.of(@holidays).size == @holidays.size, "a holiday can't be repeated"
-
 fn correct_year(
   clerk: Clerk,
   edit tx: Tx,
   _query: NoQuery,
   code: Code,
-  year: Year,
+  year: CalendarYear,
   new: Correction,
 ) -> Calendar {
   // What's saved is what was sent, for the year in the path.
@@ -36,10 +30,7 @@ fn correct_year(
     named == code and replaced == year and is_permutation(saved, new.holidays)
   }
 
-  if not new.holidays.all(day => day.year == year) {
-    fail error.bad_request("each holiday must be in that year")
-  }
-
+  new.check_year(year)
   calendar_lock.take_for_correction(edit tx, code)
   if not calendars.hold(edit tx, code) { fail error.not_found() }
   var holidays = calendars.holidays_of(edit tx, code)

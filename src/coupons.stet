@@ -1,7 +1,7 @@
 // Who gets a bond's coupon.
 import json { Json }
 import time { Date }
-import ./bond { Bond, Period, Year }
+import ./bond { Bond, Period, CouponYear }
 import ./holidays { Holidays }
 import ./refusal { Refusal }
 
@@ -24,7 +24,7 @@ pub fn misses_coupon(bond: Bond, holidays: Holidays, day: Date) -> Bool {
 pub data Coupon { coupon_date: Date, ex_coupon_date: Date? }
 pub Coupon is Json { writes_null = true }
 
-pub fn paid_in(bond: Bond, holidays: Holidays, year: Year) -> List<Coupon> {
+pub fn paid_in(bond: Bond, holidays: Holidays, year: CouponYear) -> List<Coupon> {
   claim never panics
   claim if fails { fails :holidays_missing(_) }
   claim if bond.calendar is none
