@@ -35,6 +35,7 @@ expect clerk_rank == Int(Role.clerk)
 pub type PersonName = Text where not it.contains(":"), "can't have a colon"
 
 pub fn name_of(edit tx: Tx, person: SignedIn<Text>) -> PersonName {
+  // allow(slow-guard): A name is short, and one with a colon mustn't reach the ledger.
   row.required(tx.one<Text>("select name from {members_sql.member_names()} where id = {person.id}"))
 }
 

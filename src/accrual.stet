@@ -73,20 +73,21 @@ pub fn accrued(bond: Bond, holidays: Holidays, terms: Terms) -> Money {
   Money.units(interest_in_cents(terms.quantity, bond.coupon_rate, days, year))
 }
 
-// Whether a live trade whose entries add up to `posted` is still right by these holidays.
-pub fn still_stands(bond: Bond, holidays: Holidays, terms: Terms, posted: Money) -> Bool {
+// Whether correcting the calendar to these holidays affects a live trade whose entries add up to
+// `posted`. It does if the terms would then be refused, or accrue another amount.
+pub fn is_affected(bond: Bond, holidays: Holidays, terms: Terms, posted: Money) -> Bool {
   spec day = terms.settlement_date
   claim never panics
-  claim result == (accrued(bond, holidays, terms) returns amount and amount == posted)
+  claim result == not (accrued(bond, holidays, terms) returns amount and amount == posted)
 
   // No trade is left to settle when the market is shut, or with an accrual of the wrong sign.
-  claim if result and bond.calendar is not none { holidays.is_open(day) }
-  claim if result {
+  claim if not result and bond.calendar is not none { holidays.is_open(day) }
+  claim if not result {
     if is_ex_coupon(bond, holidays, day) { posted <= 0 } else { posted >= 0 }
   }
 
-  due = accrued(bond, holidays, terms) catch _ { return false }
-  due == posted
+  due = accrued(bond, holidays, terms) catch _ { return true }
+  due != posted
 }
 
 // A rate's units are millionths of a percent, and one percent of a whole unit is a cent.
@@ -145,7 +146,9 @@ pub proof fn outlasts_other_corrections(
 ) {
   require every year: Int { year == corrected or before.agrees(after, year) }
   require not (corrected - 1 <= terms.settlement_date.year <= corrected)
-  claim if accrued(bond, before, terms) returns amount { still_stands(bond, after, terms, amount) }
+  claim if accrued(bond, before, terms) returns amount {
+    not is_affected(bond, after, terms, amount)
+  }
 
   if bond.calendar is not none and is_fair(bond, before, terms) {
     coupons.ignores_other_years(bond, before, after, terms.settlement_date)

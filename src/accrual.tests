@@ -93,20 +93,20 @@ test "the largest accrual is exact" {
   expect on("2028-03-14", dearest, 1_000_000_000_000) == 1_013_888_888_888.89  // 365 / 360
 }
 
-// Whether a trade that was booked by GB's holidays still stands once `extra` is one too.
-fn outlasts(extra: Str, day: Str) -> Bool {
+// Whether a trade that was booked by GB's holidays is affected once `extra` is one too.
+fn affects(extra: Str, day: Str) -> Bool {
   bond = Bond { ..five_percent(), calendar: "GB" }
   terms = Terms { quantity: 1_000_000, price: 100, settlement_date: date(day) }
   var corrected = samples.gb()
   corrected.by_year.get_or_insert(2027, []).push(date(extra))
-  still_stands(bond, corrected, terms, accrued(bond, samples.gb(), terms))
+  is_affected(bond, corrected, terms, accrued(bond, samples.gb(), terms))
 }
 
 // A holiday on 12 March moves the start of the ex-coupon period from the 4th to the 3rd.
-test "a trade stands unless a new holiday shuts its day or changes its amount" {
-  expect outlasts("2027-03-12", "2027-03-02") and outlasts("2027-03-12", "2027-03-04")
-  expect not outlasts("2027-03-12", "2027-03-03") and not outlasts("2027-03-12", "2027-03-12")
+test "a trade is affected only if a new holiday shuts its day or changes its amount" {
+  expect not affects("2027-03-12", "2027-03-02") and not affects("2027-03-12", "2027-03-04")
+  expect affects("2027-03-12", "2027-03-03") and affects("2027-03-12", "2027-03-12")
 
   // It accrues 0.00 on a coupon date, but that still has to be a business day.
-  expect not outlasts("2027-03-15", "2027-03-15")
+  expect affects("2027-03-15", "2027-03-15")
 }

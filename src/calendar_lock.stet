@@ -4,7 +4,7 @@
 import sql
 import server/db { Tx }
 
-// The lock couldn't be had at once. `turns.change` catches this, and waits for it.
+// The lock couldn't be had at once. `calendar_queue.change` catches this, and waits for it.
 pub type Busy { pub readonly calendar: Text, is_for_correction: Bool }
 
 fn key(code: Str) -> sql.Fragment<Busy> {
@@ -12,14 +12,14 @@ fn key(code: Str) -> sql.Fragment<Busy> {
 }
 
 // Keeps corrections out. It fails if one has begun, or is waiting to.
-pub fn take_for_edit(edit tx: Tx, code: Str) {
+pub fn share(edit tx: Tx, code: Str) {
   if tx.one<Bool>("select pg_try_advisory_xact_lock_shared({key(code)})") != true {
     fail Busy { calendar: code, is_for_correction: false }
   }
 }
 
 // Keeps edits and other corrections out. It fails if any has begun.
-pub fn take_for_correction(edit tx: Tx, code: Str) {
+pub fn take_alone(edit tx: Tx, code: Str) {
   if tx.one<Bool>("select pg_try_advisory_xact_lock({key(code)})") != true {
     fail Busy { calendar: code, is_for_correction: true }
   }

@@ -14,18 +14,18 @@ import server/verbs { Verbs }
 import ./access { Clerk }
 import ./bond { Code }
 import ./calendar_lock
+import ./calendar_queue
 import ./calendar_year { NewYear }
 import ./holidays { Holidays }
 import ./inputs { NoBody, NoQuery, Only }
 import ./stamp { Stamp }
-import ./turns
 
 pub fn add_routes(edit router: http.Router<Text>) {
   router.change("POST /calendars", add_calendar)
   router.read("GET /calendars", list_calendars)
   router.query("GET /calendars/:code", show_calendar)
   router.change("POST /calendars/:code/years", add_year)
-  turns.change(edit router, "DELETE /calendars/:code", delete_calendar)
+  calendar_queue.change(edit router, "DELETE /calendars/:code", delete_calendar)
 }
 
 pub type Calendars {}
@@ -114,6 +114,8 @@ pub fn replace_year(edit tx: Tx, code: Str, year: Int, holidays: List<Date>, sta
 
 // Its years go with it. While a bond names it, the foreign key refuses with 409.
 fn delete_calendar(_: Clerk, edit tx: Tx, _query: NoQuery, code: Code, _body: NoBody) {
-  calendar_lock.take_for_edit(edit tx, code)  // Or it would wait for a correction's `hold`.
+  // A correction holds the calendar's row. With the lock, this waits for one in the calendar's
+  // queue, and not in Postgres.
+  calendar_lock.share(edit tx, code)
   tx.must_change("delete from {Calendars.rows()} where code = {code}")
 }

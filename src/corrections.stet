@@ -6,15 +6,15 @@ import server/http
 import ./access { Clerk }
 import ./bond { Code }
 import ./calendar_lock
+import ./calendar_queue
 import ./calendar_year { CalendarYear, Correction }
 import ./calendars { Calendar }
 import ./inputs { NoQuery }
 import ./ledger
 import ./stamp { Stamp }
-import ./turns
 
 pub fn add_routes(edit router: http.Router<Text>) {
-  turns.change(edit router, "PUT /calendars/:code/years/:year", correct_year)
+  calendar_queue.change(edit router, "PUT /calendars/:code/years/:year", correct_year)
 }
 
 fn correct_year(
@@ -31,14 +31,14 @@ fn correct_year(
   }
 
   new.check_year(year)
-  calendar_lock.take_for_correction(edit tx, code)
+  calendar_lock.take_alone(edit tx, code)
   if not calendars.hold(edit tx, code) { fail error.not_found() }
   var holidays = calendars.holidays_of(edit tx, code)
   dates = new.holidays.sorted()
   if dates == error.found(holidays.by_year.get(year)) { return calendars.find(edit tx, code) }
 
   holidays.by_year[year] = dates
-  if ledger.first_upset_by(edit tx, code, year, holidays) is some(id) {
+  if ledger.first_affected(edit tx, code, year, holidays) is some(id) {
     fail error.conflict(
       "trade {id} would settle on a holiday or accrue another amount, so move or cancel it first",
       code: "trade_affected",

@@ -126,7 +126,7 @@ test "a correction that's refused changes nothing" {
 // ## Trades that are already booked
 
 // The correction has to be refused because of that trade, and change nothing.
-fn expect_held_up(clerk: TestClient, trade: Int, holidays: [Text], year: Int = 2027) {
+fn expect_affected(clerk: TestClient, trade: Int, holidays: [Text], year: Int = 2027) {
   before = (clerk.get("/calendars/GB").body, clerk.get("/trades").body)
   reply = correct(clerk, holidays, year)
   expect outcome(reply) == "409 trade_affected"
@@ -140,10 +140,10 @@ test "a correction can't shut a live trade's day, or move it into or out of an e
     expect net_accrued(book_gilt(clerk, "2027-05-25")) == "197321.43"
     expect net_accrued(book_gilt(clerk, "2027-05-26")) == "-14010.99"
     expect net_accrued(book_gilt(clerk, "2027-06-07")) == "0.00"
-    expect_held_up(clerk, 1, usual_and(["06-04"]))
-    expect_held_up(clerk, 2, [])
-    expect_held_up(clerk, 3, usual_and(["06-07"]))
-    expect_held_up(clerk, 1, usual_and(["06-07", "06-04"]))
+    expect_affected(clerk, 1, usual_and(["06-04"]))
+    expect_affected(clerk, 2, [])
+    expect_affected(clerk, 3, usual_and(["06-07"]))
+    expect_affected(clerk, 1, usual_and(["06-07", "06-04"]))
 
     // As many business days are left before the coupon, and 5 June is a Saturday.
     expect correct(clerk, ["06-04", "06-05"]).status() == 200
@@ -156,7 +156,7 @@ test "a correction is held up by a trade in the year before, whose coupon it cou
     clerk = gilt_desk(january_gilt)
     _ = clerk.post("/calendars/GB/years", gb_2028())
     expect net_accrued(book_gilt(clerk, "2027-12-24")) == "-16168.48"
-    expect_held_up(clerk, 1, [], 2028)
+    expect_affected(clerk, 1, [], 2028)
     expect correct(clerk, ["01-04"], 2028).status() == 200
   })
 }
@@ -166,7 +166,7 @@ test "only a trade's latest terms hold a correction up, and its earlier entries 
     clerk = gilt_desk()
     expect net_accrued(book_gilt(clerk, "2027-05-25")) == "197321.43"
     expect net_accrued(move_to(clerk, "2027-05-24")) == "196153.85"
-    expect_held_up(clerk, 1, usual_and(["05-24"]))
+    expect_affected(clerk, 1, usual_and(["05-24"]))
     expect correct(clerk, usual_and(["06-04"])).status() == 200
 
     expect net_accrued(move_to(clerk, "2027-05-25")) == "-15178.57"
@@ -211,7 +211,7 @@ test "a correction goes by every bond that names its calendar, and by no other" 
       expect net_accrued(send_trade(clerk, gilt_trade("2027-05-25", bond.code))) == "197321.43"
     }
 
-    expect_held_up(clerk, 3, usual_and(["05-25", "06-04"]))
+    expect_affected(clerk, 3, usual_and(["05-25", "06-04"]))
     _ = clerk.post("/trades/3/cancellation", "")
     expect correct(clerk, usual_and(["05-25", "06-04"])).status() == 200
   })
@@ -239,7 +239,7 @@ test "a correction names each trade in its way in turn, on both sides of a batch
   with_database(database.Migrations.steps, [many_bonds], () => {
     admin = signed_in("admin")
     for trade in [999, 1000, 1001, 2000, 180_000_000_000_000] {
-      expect_held_up(admin, trade, usual_and(["06-04"]))
+      expect_affected(admin, trade, usual_and(["06-04"]))
       expect net_accrued(admin.post("/trades/{trade}/cancellation", "")) == "0.00"
     }
 

@@ -54,7 +54,7 @@ fn History.net_cents(self) -> i128 { maps.sum(@entries, entry => entry.amount.un
 
 // An edit reads the clock before it waits for its turn, and each copy of the server has its own. So
 // its time is moved up to the last entry's, if that's later.
-pub fn History.in_turn(self, stamp: Stamp) -> Stamp {
+pub fn History.after_last_entry(self, stamp: Stamp) -> Stamp {
   last = @entries.get(@entries.size) else return stamp
   Stamp { ..stamp, recorded_at: max(stamp.recorded_at, last.stamp.recorded_at) }
 }
@@ -197,23 +197,6 @@ pub fn History.cancel(edit self, stamp: Stamp) {
   @reverse(:cancellation, none, terms, stamp)
 }
 
-// Nothing calls this. It shows that "always", in the claims above, has no exception for a panic.
-pub fn History.try_edit(edit self, changes: Changes?, stamp: Stamp) {
-  require @is_valid()
-  claim never panics
-
-  proof {
-    if @latest_terms() is some(terms) { accrual.never_overcharges(@bond, @holidays, terms) }
-  }
-
-  // The sum is one accrual, so it's small enough to reverse.
-  prove if @cancellation is none {
-    -1_000_000_000_000_000 < @net_cents() < 1_000_000_000_000_000
-  }
-
-  if changes is some(given) { @amend(given, stamp) } else { @cancel(stamp) }
-}
-
 fn History.terms_to_edit(self) -> Terms {
   if @cancellation is not none {
     fail error.conflict("the trade is cancelled", code: "cancelled")
@@ -341,15 +324,35 @@ pub proof fn starts_sound(bond: Bond, holidays: Holidays) {
   claim History { bond, holidays }.is_valid() and History { bond, holidays }.is_itemized()
 }
 
+// Nothing calls this. It shows that "always", in the claims of `amend` and `cancel`, has no
+// exception for a panic. It would be a `proof fn`, but those can't call a function that edits.
+pub fn prove_edits_never_panic(take history: History, changes: Changes?, stamp: Stamp) {
+  require history.is_valid()
+  claim never panics
+
+  proof {
+    if history.latest_terms() is some(terms) {
+      accrual.never_overcharges(history.bond, history.holidays, terms)
+    }
+  }
+
+  // The sum is one accrual, so it's small enough to reverse.
+  prove if history.cancellation is none {
+    -1_000_000_000_000_000 < history.net_cents() < 1_000_000_000_000_000
+  }
+
+  if changes is some(given) { history.amend(given, stamp) } else { history.cancel(stamp) }
+}
+
 // A correction looks at just a trade's last entry. If that's an accrual, the trade keeps both rules
-// under the new holidays exactly when it still stands. Any other trade keeps them regardless.
+// under the new holidays exactly when it isn't affected. Any other trade keeps them regardless.
 pub proof fn outlasts_correction(history: History, holidays: Holidays) {
   require history.is_valid(), history.is_itemized()
   claim History { ..history, holidays }.is_itemized()
   claim History { ..history, holidays }.is_valid()
     == match history.entries.get(history.entries.size) {
       some(last) if last.kind == :accrual =>
-        accrual.still_stands(history.bond, holidays, last.terms, last.amount)
+        not accrual.is_affected(history.bond, holidays, last.terms, last.amount)
       else => true
     }
 }

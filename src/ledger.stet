@@ -62,7 +62,7 @@ pub fn update(edit tx: Tx, id: Int, bond: Bond, change: pure fn(edit History) fa
 fn holidays_in_turn(edit tx: Tx, id: Int, bond: Bond) -> Holidays {
   calendar = bond.calendar else return Holidays {}
   _ = tx.one<Int>("select id from {Trades.rows()} where id = {id} for no key update")
-  calendar_lock.take_for_edit(edit tx, calendar)
+  calendar_lock.share(edit tx, calendar)
   calendars.holidays_of(edit tx, calendar)
 }
 
@@ -177,11 +177,11 @@ pub fn list(edit tx: Tx, reference: Str?, wanted: db.PageRequest) -> Page<Summar
 data InBond is Row { id: Int, bond_id: Int }
 data Live is Row { trade: InBond, terms: Terms, amount: Money }
 
-// The first live trade that wouldn't stand if the calendar had these holidays, which differ from
+// The first live trade that's affected if the calendar had these holidays, which differ from
 // its own only in `year`. That year can matter to trades that settle in it, or in the one before.
 // Each query reads one table by its key. Given a join, Postgres may read all of the bonds, or all
 // of a bond's trades, for every batch.
-pub fn first_upset_by(edit tx: Tx, calendar: Str, year: Int, holidays: Holidays) -> Int? {
+pub fn first_affected(edit tx: Tx, calendar: Str, year: Int, holidays: Holidays) -> Int? {
   named = bonds.naming(edit tx, calendar)
   var done = 0
   loop {
@@ -191,7 +191,7 @@ pub fn first_upset_by(edit tx: Tx, calendar: Str, year: Int, holidays: Holidays)
     done = (try batch.last()).id
     for live in live_among(edit tx, batch.filter(trade => named.has(trade.bond_id)), year) {
       bond = named.get(live.trade.bond_id) else panic("the batch was filtered by its bonds")
-      if not accrual.still_stands(bond, holidays, live.terms, live.amount) { return live.trade.id }
+      if accrual.is_affected(bond, holidays, live.terms, live.amount) { return live.trade.id }
     }
   }
 }

@@ -15,12 +15,12 @@ import ./audit
 import ./bonds
 import ./booking_keys
 import ./calendar_lock
+import ./calendar_queue
 import ./calendars
 import ./corrections
 import ./database
 import ./ledger
 import ./trades
-import ./turns
 
 // Apart from the library's accounts and keys, only these functions write to the database. So no
 // route can change a trade without `History.keep_rules`.
@@ -38,15 +38,15 @@ claim never uses Db.write except [
 claim before ledger.update inside db.change { access.Booker.admit returned _ }
 
 // A year is only replaced under its calendar's lock, once no trade was found that those dates
-// upset.
+// affect.
 claim before calendars.replace_year(_, code, year, dates, _) inside db.change {
-  any ledger.first_upset_by(_, checked, checked_year, holidays) returned none {
+  any ledger.first_affected(_, checked, checked_year, holidays) returned none {
     checked == code and checked_year == year and holidays.by_year.get(year) == dates
   }
 }
 
-claim before ledger.first_upset_by(_, code, _, _) inside db.change {
-  any calendar_lock.take_for_correction(_, locked) returned _ { locked == code }
+claim before ledger.first_affected(_, code, _, _) inside db.change {
+  any calendar_lock.take_alone(_, locked) returned _ { locked == code }
 }
 
 fn add_routes(edit router: http.Router<Text>) {
@@ -76,7 +76,7 @@ fn main() {
   with Db = opened { accounts.add_admin_from_settings() }
 
   // The cores share each calendar's queue, as they do the connections.
-  with turns.Waiting = turns.Queues {} {
+  with calendar_queue.Waiting = calendar_queue.Queues {} {
     cores.each(config.core_count(port), _ => {
       with Db = opened, session.Sessions = session_sql.in_db() {
         http.serve(host, port, http_config, access.sign_in, http.json_errors, add_routes)

@@ -233,7 +233,7 @@ test "a correction and an edit that overlap take turns" {
 }
 
 // Each correction starts the ex-coupon period a day sooner. It takes both to reach 22 December.
-test "corrections to two years that overlap can't upset a trade between them" {
+test "corrections to two years that overlap can't affect a trade between them" {
   with_server(() => {
     clerk = gilt_desk(january_gilt)
     _ = clerk.post("/calendars/GB/years", gb_2028())

@@ -10,19 +10,19 @@ import ./access { Booker }
 import ./accrual { Terms }
 import ./bond { Code }
 import ./bonds
+import ./calendar_queue
 import ./history { Changes, History, Trade }
 import ./inputs { NoBody, NoQuery, Only }
 import ./ledger { NumberedAmendment, Summary }
 import ./stamp { Stamp }
-import ./turns
 
 pub fn add_routes(edit router: http.Router<Text>) {
-  turns.change(edit router, "POST /trades", book)
+  calendar_queue.change(edit router, "POST /trades", book)
   router.query("GET /trades", list_trades)
   router.query("GET /trades/:id", show_trade)
-  turns.change(edit router, "POST /trades/:id/amendments", amend)
+  calendar_queue.change(edit router, "POST /trades/:id/amendments", amend)
   router.query("GET /trades/:id/amendments", list_amendments)
-  turns.change(edit router, "POST /trades/:id/cancellation", cancel)
+  calendar_queue.change(edit router, "POST /trades/:id/cancellation", cancel)
 }
 
 fn stamp_by(booker: Booker) -> Stamp {
@@ -103,7 +103,12 @@ fn amend(
   claim if succeeds { History.amend returned _ }
 
   (bond, stamp) = (ledger.bond_of(edit tx, id), stamp_by(booker))
-  ledger.update(edit tx, id, bond, history => history.amend(changes, history.in_turn(stamp)))
+  ledger.update(
+    edit tx,
+    id,
+    bond,
+    history => history.amend(changes, history.after_last_entry(stamp)),
+  )
   Created(ledger.summary(edit tx, id))
 }
 
@@ -129,6 +134,6 @@ fn cancel(
   claim if succeeds { History.cancel returned _ }
 
   (bond, stamp) = (ledger.bond_of(edit tx, id), stamp_by(booker))
-  ledger.update(edit tx, id, bond, history => history.cancel(history.in_turn(stamp)))
+  ledger.update(edit tx, id, bond, history => history.cancel(history.after_last_entry(stamp)))
   Created(ledger.summary(edit tx, id))
 }

@@ -118,16 +118,16 @@ def compare_corrections_with_model(admin, key, histories):
         toggled = rng.choice([day, coupon - timedelta(rng.randrange(10)), day + timedelta(rng.randrange(-60, 60))])
         HOLIDAYS[code] = before ^ {toggled}
         due = {each: expected(held, 10**7, on) for each, (held, on) in live.items() if held["calendar"] == code}
-        upset = min((each for each in due if due[each] != posted[each]), default=None)
+        affected = min((each for each in due if due[each] != posted[each]), default=None)
         status, reply = correct(admin, code, toggled.year, HOLIDAYS[code], rng.randrange(2))
         if sum(each.year == toggled.year for each in HOLIDAYS[code]) > 100:
             assert status == 400, reply
             kinds.add("too many")
-        elif upset:
+        elif affected:
             assert (status, reply["code"]) == (409, "trade_affected"), (bond, toggled, reply)
-            assert reply["error"].startswith(f"trade {upset} "), (upset, reply)
-            kinds.add("shut" if due[upset] == "not_a_business_day" else "to ex" if due[upset] < 0 else "from ex")
-            kinds.add("same year" if live[upset][1].year == toggled.year else "year before")
+            assert reply["error"].startswith(f"trade {affected} "), (affected, reply)
+            kinds.add("shut" if due[affected] == "not_a_business_day" else "to ex" if due[affected] < 0 else "from ex")
+            kinds.add("same year" if live[affected][1].year == toggled.year else "year before")
         else:
             assert status == 200, (bond, toggled, reply)
             kinds.add("accepted")

@@ -12,6 +12,10 @@ import server/row_ids
 import server/verbs { Caller }
 import ./calendar_lock { Busy }
 
+// This is the limit that any request has by default. But routes that state one have request slots
+// of their own, so a queue can't use up the others'.
+const time_limit = 30s
+
 // Like `router.change`. If the handler finds its calendar busy, it's rolled back, and joins that
 // calendar's queue. Only the first in the queue waits for the lock, and it then runs from the top.
 pub fn change<W: Caller<Text>, A: record of Input, R: row_ids.Searchable + verbs.Outcome of db.Recorded>(
@@ -21,8 +25,7 @@ pub fn change<W: Caller<Text>, A: record of Input, R: row_ids.Searchable + verbs
 ) {
   from handler
 
-  // With a time limit, these have request slots of their own, so a queue can't use up the others'.
-  router.with(http.Options { time_limit: 30s }, group => group.writes(route.planned, call => {
+  router.with(http.Options { time_limit }, group => group.writes(route.planned, call => {
     W.enter(call.verified(), call.request)
     key = repeats.key_sent(call)
     var awaited: Busy? = none
