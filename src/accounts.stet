@@ -10,6 +10,7 @@ import server/members_sql
 import server/row
 import server/verbs { Verbs }
 import ./access { PersonName, Role, accounts }
+import ./locks
 
 pub fn add_routes(edit router: http.Router<Text>) {
   router.with(members.slow, group => {
@@ -42,10 +43,7 @@ pub fn add_admin_from_settings() {
 // Raises a new admin's rank if accounts were added since it was chosen, as one may be another
 // copy's admin. The lock lasts until the commit, so each new admin counts all the earlier ones.
 fn keep_on_top(edit tx: Tx, id: Str, listed_count: Int) {
-  _ = tx.one<Text>("""
-    select pg_advisory_xact_lock(hashtextextended(current_schema() || ' admins', 0))::text
-    """)
-
+  locks.acquire(edit tx, :admins, :alone)
   count =
     row.required(tx.one<Int>("select count(*) from {members_sql.member_names()} where id <> {id}"))
   if count == listed_count { return }

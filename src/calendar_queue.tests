@@ -5,6 +5,7 @@ import ./desk {
   book_gilt, book_sample, correct, entry_amounts, gilt_desk, hire, hold_lock, outcome, send_bond,
   send_trade, stored, with_server,
 }
+import ./locks { Lock }
 import ./samples
 
 with scenarios, Keys, KeyChecks = FakeKeys.with_keys([("DATABASE_URL", "".bytes)])
@@ -103,10 +104,7 @@ test "a booking that runs out of time in a calendar's queue saves nothing, and c
   with_server(() => {
     clerk = gilt_desk()
     (_, statuses) = tasks.all(
-      () => hold_lock(
-        "select pg_advisory_xact_lock(hashtextextended('public calendar GB', 0))",
-        35s,
-      ),
+      () => hold_lock("select pg_advisory_xact_lock({Lock.calendar("GB").key()})", 35s),
       () => tasks.map_index(3, i => {
         _ = tasks.sleep(100ms * (3 - i))
         book_with_key(clerk, i).status()

@@ -16,6 +16,7 @@ import ./calendars
 import ./coupons
 import ./history { Entry, History }
 import ./holidays { Holidays }
+import ./locks
 import ./stamp { Stamp }
 
 pub type Trades {}
@@ -69,9 +70,7 @@ fn holidays_in_turn(edit tx: Tx, id: Int, bond: Bond) -> Holidays {
 // Returns false if a trade has that reference. Any other booking of it waits here until this one
 // has ended. There may be no row to lock yet, so the lock is on the name.
 pub fn reserve_reference(edit tx: Tx, reference: Str) -> Bool {
-  _ = tx.one<Text>("""
-    select pg_advisory_xact_lock(hashtextextended(current_schema() || ' trade ' || {reference}, 0))::text
-    """)
+  locks.acquire(edit tx, :reference(reference), :alone)
   tx.one<Int>("select id from {Trades.rows()} where reference = {reference}") is none
 }
 
