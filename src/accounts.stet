@@ -1,16 +1,13 @@
-// The routes for people's accounts. The admin comes from the settings, and adds everyone else.
+// The routes for people's accounts. An admin adds clerks and auditors, and admins.stet adds admins.
 import json { Json }
-import settings
 import server/account { Password }
 import server/db { Tx }
 import server/http { Anyone, NoLimit, Request, Response, SignedIn, Staff }
 import server/idempotency_sql
 import server/members { Member }
 import server/members_sql
-import server/row
 import server/verbs { Verbs }
 import ./access { PersonName, Role, accounts }
-import ./locks
 
 pub fn add_routes(edit router: http.Router<Text>) {
   router.with(members.slow, group => {
@@ -22,35 +19,6 @@ pub fn add_routes(edit router: http.Router<Text>) {
   router.write("POST /logout", log_out)
   router.read("GET /accounts", list_accounts)
   router.change("POST /accounts/:id/disable", disable_account)
-}
-
-// Adds the admin whom the settings name, unless that name has been used. They outrank every earlier
-// admin, so that they can disable one who was lost.
-pub fn add_admin_from_settings() {
-  // The ranks are read before the name, or another copy could add this admin in between, and
-  // `highest` would be their own rank.
-  listed = members_sql.list().items
-  highest = listed.map(member => member.role).max() else 0
-  is_taken = settings.text("ADMIN_NAME") is some(name) and members_sql.by_name(name) is not none
-
-  // The library leaves a taken name's account alone, and warns if it's disabled or below `rank`.
-  rank = if is_taken { Int(Role.admin) } else { max(highest + 1, Int(Role.admin)) }
-  members.add_admin_from_env_with("ADMIN_NAME", "ADMIN_PASSWORD", accounts, rank, (tx, added) => {
-    keep_on_top(edit tx, added.id, listed.size)
-  })
-}
-
-// Raises a new admin's rank if accounts were added since it was chosen, as one may be another
-// copy's admin. The lock lasts until the commit, so each new admin counts all the earlier ones.
-fn keep_on_top(edit tx: Tx, id: Str, listed_count: Int) {
-  locks.acquire(edit tx, :admins, :alone)
-  count =
-    row.required(tx.one<Int>("select count(*) from {members_sql.member_names()} where id <> {id}"))
-  if count == listed_count { return }
-
-  // The library doesn't let a transaction read ranks. But no account is ever deleted, and no rank
-  // passes `admin`'s by more than the number of accounts before it, so this is above them all.
-  members.set_role(edit tx, id, Int(Role.admin) + count, members.allowed_by_app(), accounts)
 }
 
 data Account is Json { id: Text, name: Text, role: Role, is_disabled: Bool }

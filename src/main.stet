@@ -11,6 +11,7 @@ import server/session
 import server/session_sql
 import ./access { PersonName, Role }
 import ./accounts
+import ./admins
 import ./audit
 import ./bonds
 import ./booking_keys
@@ -73,7 +74,7 @@ fn main() {
 
   var opened = db.open_from_settings(db.all_read_committed())
   opened.migrate<database.Migrations>()
-  with Db = opened { accounts.add_admin_from_settings() }
+  with Db = opened { admins.add_from_settings() }
 
   // The cores share each calendar's queue, as they do the connections.
   with calendar_queue.Waiting = calendar_queue.Queues {} {
