@@ -14,7 +14,6 @@ import ./access { Clerk }
 import ./bond { Bond, Code, CouponYear }
 import ./calendars
 import ./coupons { Coupon }
-import ./holidays { Holidays }
 import ./inputs { NoBody, NoQuery, Only }
 
 pub fn add_routes(edit router: http.Router<Text>) {
@@ -104,12 +103,7 @@ fn list_coupons(
   wanted: InYear,
 ) -> Coupons {
   bond = find(edit tx, code).terms.value
-  holidays = if bond.calendar is some(calendar) {
-    calendars.holidays_of(edit tx, calendar)
-  } else {
-    Holidays {}
-  }
-
+  holidays = calendars.holidays_of(edit tx, bond.calendar)
   items = coupons.paid_in(bond, holidays, wanted.year) catch refusal { fail refusal.to_error() }
   Coupons { items }
 }

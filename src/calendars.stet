@@ -55,7 +55,9 @@ fn years_of(edit tx: Tx, code: Str) -> List<EnteredYear> {
   tx.all<EnteredYear>("select * from {Years.rows()} where calendar = {code} order by year")
 }
 
-pub fn holidays_of(edit tx: Tx, code: Str) -> Holidays {
+// With no calendar, there are no holidays.
+pub fn holidays_of(edit tx: Tx, calendar: Str?) -> Holidays {
+  code = calendar else return Holidays {}
   Holidays { by_year: Map.of(years_of(edit tx, code), entered => (entered.year, entered.holidays)) }
 }
 

@@ -50,21 +50,20 @@ fn tables_of(edit history: History, edit group: db_group.Tables) {
 pub fn update(edit tx: Tx, id: Int, bond: Bond, change: pure fn(edit History) fails error.Error) {
   claim if succeeds { History.keep_rules returned _ }
 
+  if bond.calendar is some(calendar) { lock_with_calendar(edit tx, id, calendar) }
   key = db_group.key(["{id}"])
-  empty = History { bond, holidays: holidays_in_turn(edit tx, id, bond) }
+  empty = History { bond, holidays: calendars.holidays_of(edit tx, bond.calendar) }
   _ = db_group.update(edit tx, key, empty, tables_of, History.is_valid, history => {
     history.keep_rules(change)
   })
 }
 
-// This waits for the trade's earlier edits before it reads the calendar. Otherwise one of them
-// could move the trade into a year that was entered since. The calendar then can't be corrected
-// until this edit has been saved.
-fn holidays_in_turn(edit tx: Tx, id: Int, bond: Bond) -> Holidays {
-  calendar = bond.calendar else return Holidays {}
+// An edit calls this before it reads the holidays. It waits for the trade's earlier edits, or one
+// of them could move the trade into a year that was entered since. The calendar then can't be
+// corrected until this edit has been saved.
+fn lock_with_calendar(edit tx: Tx, id: Int, calendar: Str) {
   _ = tx.one<Int>("select id from {Trades.rows()} where id = {id} for no key update")
   calendar_lock.share(edit tx, calendar)
-  calendars.holidays_of(edit tx, calendar)
 }
 
 // Returns false if a trade has that reference. Any other booking of it waits here until this one
@@ -99,8 +98,9 @@ pub data Summary is Json {
   is_ex_coupon: Bool,
 }
 
-// What a Summary is made from. The coming coupon is at most a year after settlement, so it takes
-// just two years of the bond's calendar.
+// What a Summary is made from. Its query brings the only two years of holidays that it needs, those
+// of settlement and the next. With `calendars.holidays_of`, a page would take another query for
+// each of its calendars, and read up to 301 years of each.
 data Standing is Row {
   id: Id<Trades>,
   reference: Text,
