@@ -41,19 +41,6 @@ pub fn hold(edit tx: Tx, code: Str) -> Listed? {
   tx.one<Listed>("select * from {Bonds.rows()} where code = {code} for key share")
 }
 
-// The terms of the bonds that name the calendar, by id. It reads them in batches, so that however
-// many there are, other requests get their turns.
-pub fn naming(edit tx: Tx, calendar: Str) -> Map<Int, Bond> {
-  var found = Map<Int, Bond>(), done = 0
-  loop {
-    batch = tx.all<Listed>("select * from {Bonds.rows()} where id > {done} order by id limit 1000")
-    done = (batch.last() else return found).id.value
-    for bond in batch {
-      if bond.terms.value.calendar == calendar { found[bond.id.value] = bond.terms.value }
-    }
-  }
-}
-
 data NewBond is Json { code: Code, terms: Flat<Bond> }
 
 fn add_bond(_: Clerk, edit tx: Tx, _query: NoQuery, new: NewBond) -> Created<Listed> {

@@ -4,13 +4,13 @@ import error
 import server/db { Tx }
 import server/http
 import ./access { Clerk }
+import ./affected
 import ./bond { Code }
 import ./calendar_lock
 import ./calendar_queue
 import ./calendar_year { CalendarYear, Correction }
 import ./calendars { Calendar }
 import ./inputs { NoQuery }
-import ./ledger
 import ./stamp { Stamp }
 
 pub fn add_routes(edit router: http.Router<Text>) {
@@ -38,7 +38,7 @@ fn correct_year(
   if dates == error.found(holidays.by_year.get(year)) { return calendars.find(edit tx, code) }
 
   holidays.by_year[year] = dates
-  if ledger.first_affected(edit tx, code, year, holidays) is some(id) {
+  if affected.first_trade(edit tx, code, year, holidays) is some(id) {
     fail error.conflict(
       "trade {id} would settle on a holiday or accrue another amount, so move or cancel it first",
       code: "trade_affected",

@@ -1,4 +1,4 @@
-// Saves and reads trades. No other module can reach their tables.
+// Saves and reads trades. No other module can write to their tables.
 import error
 import format { Flat }
 import json { Json }
@@ -33,7 +33,7 @@ Amendments is tables.Shared { name = "amendment" }
 type Cancellations {}
 Cancellations is tables.Shared { name = "cancellation" }
 
-type Entries {}
+pub type Entries {}
 Entries is tables.Shared { name = "entry" }
 
 // ## Writing
@@ -84,6 +84,9 @@ pub fn bond_of(edit tx: Tx, id: Int) -> Bond {
 }
 
 // ## Reading
+
+pub fn all_trades() -> sql.Rows<Trades> { Trades.rows().read_only() }
+pub fn all_entries() -> sql.Rows<Entries> { Entries.rows().read_only() }
 
 // A trade as it stands. `net_accrued` is the sum of its entries.
 pub data Summary is Json {
@@ -171,45 +174,6 @@ pub fn list(edit tx: Tx, reference: Str?, wanted: db.PageRequest) -> Page<Summar
   if reference is some(text) { rows = rows.where("reference = {text}") }
   page = tx.page<Standing>(rows, "id", wanted)
   Page { items: page.items.map(standing => standing.summary()), next: page.next }
-}
-
-data InBond is Row { id: Int, bond_id: Int }
-data Live is Row { trade: InBond, terms: Terms, amount: Money }
-
-// The first live trade that's affected if the calendar had these holidays, which differ from
-// its own only in `year`. That year can matter to trades that settle in it, or in the one before.
-// Each query reads one table by its key. Given a join, Postgres may read all of the bonds, or all
-// of a bond's trades, for every batch.
-pub fn first_affected(edit tx: Tx, calendar: Str, year: Int, holidays: Holidays) -> Int? {
-  named = bonds.naming(edit tx, calendar)
-  var done = 0
-  loop {
-    batch = tx.all<InBond>(
-      "select id, bond_id from {Trades.rows()} where id > {done} order by id limit 1000"
-    )
-    done = (try batch.last()).id
-    for live in live_among(edit tx, batch.filter(trade => named.has(trade.bond_id)), year) {
-      bond = named.get(live.trade.bond_id) else panic("the batch was filtered by its bonds")
-      if accrual.is_affected(bond, holidays, live.terms, live.amount) { return live.trade.id }
-    }
-  }
-}
-
-// Those of the trades that are live, and settle in that year or the one before, in order. A trade
-// is live if its last entry is an accrual, which then has its terms and its balance.
-fn live_among(edit tx: Tx, trades: [InBond], year: Int) -> List<Live> {
-  if trades.is_empty() { return [] }
-  (ids, bond_ids) = (trades.map(trade => trade.id), trades.map(trade => trade.bond_id))
-  tx.all<Live>("""
-    select given.*, latest.* from unnest({ids}::bigint[], {bond_ids}::bigint[]) given (id, bond_id)
-    cross join lateral (
-      select entry.kind, entry.quantity, entry.price, entry.settlement_date, entry.amount
-      from {Entries.rows()} where entry.trade_id = given.id
-      order by entry.number desc limit 1) latest
-    where latest.kind = 'accrual'
-      and extract(year from latest.settlement_date)::int between {year - 1} and {year}
-    order by given.id
-    """)
 }
 
 pub data NumberedAmendment is Json, Row { number: Int, terms: Flat<Terms>, stamp: Flat<Stamp> }

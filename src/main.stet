@@ -12,6 +12,7 @@ import server/session_sql
 import ./access { PersonName, Role }
 import ./accounts
 import ./admins
+import ./affected
 import ./audit
 import ./bonds
 import ./booking_keys
@@ -41,12 +42,12 @@ claim before ledger.update inside db.change { access.Booker.admit returned _ }
 // A year is only replaced under its calendar's lock, once no trade was found that those dates
 // affect.
 claim before calendars.replace_year(_, code, year, dates, _) inside db.change {
-  any ledger.first_affected(_, checked, checked_year, holidays) returned none {
+  any affected.first_trade(_, checked, checked_year, holidays) returned none {
     checked == code and checked_year == year and holidays.by_year.get(year) == dates
   }
 }
 
-claim before ledger.first_affected(_, code, _, _) inside db.change {
+claim before affected.first_trade(_, code, _, _) inside db.change {
   any calendar_lock.take_alone(_, locked) returned _ { locked == code }
 }
 
