@@ -45,9 +45,9 @@ fn bonds_naming(edit tx: Tx, calendar: Str) -> Map<Int, Bond> {
 // can be affected, as `accrual.outlasts_other_corrections` proves.
 //
 // The ledger's summaries go by a trade's amendments, its cancellation and the sum of its entries.
-// That's three lookups for each trade, so this reads just its last entry. A trade is live if that's
-// an accrual, which then has its terms and its balance. `history.outlasts_correction` proves that
-// this is enough.
+// That takes Postgres about twice as long, so this reads just the last entry. A trade is live if
+// that's an accrual, which then has its terms and its balance. `history.outlasts_correction` proves
+// that this is enough.
 fn live_among(edit tx: Tx, trades: [InBond], year: Int) -> List<Live> {
   if trades.is_empty() { return [] }
   (ids, bond_ids) = (trades.map(trade => trade.id), trades.map(trade => trade.bond_id))
@@ -63,7 +63,7 @@ fn live_among(edit tx: Tx, trades: [InBond], year: Int) -> List<Live> {
     """)
 }
 
-// Other requests on the same core wait while a batch is checked, so it can't be much larger.
+// Other requests on the same core wait while a batch is checked, so it's kept small.
 const batch_size: Sql = "1000"
 
 // Reads rows in order of id, a batch at a time.

@@ -23,6 +23,8 @@ pub fn admin_settings(name: Str, password: Str) -> List<Text> {
   ["ADMIN_NAME={name}", "ADMIN_PASSWORD={password}"]
 }
 
+// ## People
+
 pub fn password_of(name: Str) -> Text { "the password of {name}" }
 
 pub fn try_password(name: Str, password: Str) -> Reply {
@@ -42,6 +44,16 @@ pub fn hire(name: Str, role: Str) -> TestClient {
   signed_in(name)
 }
 
+// Returns a new key's id, and a client that sends the key.
+pub fn issue_key() -> (Text, TestClient) {
+  body = json.object().put("label", "booking system").put("password", password_of("admin")).finish()
+  reply = signed_in("admin").post("/keys", body)
+  client = as_user("booking system").with_header("authorization", "Bearer {reply.text_at("key")}")
+  (reply.text_at("id"), client)
+}
+
+// ## Requests
+
 pub fn send_bond(client: TestClient, bond: BondBody) -> Reply { client.post("/bonds", bond.json()) }
 
 pub fn send_trade(client: TestClient, trade: TradeBody) -> Reply {
@@ -58,14 +70,6 @@ pub fn open_desk() -> TestClient {
 // Returns the trade's path.
 pub fn book_sample(booker: TestClient) -> Text {
   "/trades/{send_trade(booker, sample_trade).int_at("id")}"
-}
-
-// Returns a new key's id, and a client that sends the key.
-pub fn issue_key() -> (Text, TestClient) {
-  body = json.object().put("label", "booking system").put("password", password_of("admin")).finish()
-  reply = signed_in("admin").post("/keys", body)
-  client = as_user("booking system").with_header("authorization", "Bearer {reply.text_at("key")}")
-  (reply.text_at("id"), client)
 }
 
 pub fn correct(client: TestClient, holidays: [Text], year: Int = 2027, code: Str = "GB") -> Reply {
@@ -100,6 +104,8 @@ pub fn move_to(client: TestClient, day: Str) -> Reply {
   client.post("/trades/1/amendments", json.object().put("settlement_date", day).finish())
 }
 
+// ## Replies
+
 // The status, and a refusal's code if it has one.
 pub fn outcome(reply: Reply) -> Text {
   if reply.status() < 400 or not reply.body.contains(`"code"`) { return "{reply.status()}" }
@@ -116,6 +122,8 @@ pub fn net_accrued(reply: Reply) -> Text {
 pub fn listed_texts(reply: Reply, field: Str) -> List<Text> {
   List.filled_by(reply.int_at("items.size"), at => reply.text_at("items.{at}.{field}"))
 }
+
+// ## The database
 
 // The first column of each row that the query finds.
 pub fn stored(query: Sql) -> List<Text> {

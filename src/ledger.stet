@@ -117,6 +117,7 @@ data Standing is Row {
   holidays_next_year: List<Date>?,
 }
 
+// `affected.live_among` finds a trade's latest terms another way, and says why.
 fn standings() -> sql.Rows<Standing> {
   """
     select trade.id, trade.reference, bond.code, bond.coupon_rate, bond.frequency, bond.day_count,

@@ -103,12 +103,10 @@ fn amend(
   claim if succeeds { History.amend returned _ }
 
   (bond, stamp) = (ledger.bond_of(edit tx, id), stamp_by(booker))
-  ledger.update(
-    edit tx,
-    id,
-    bond,
-    history => history.amend(changes, history.after_last_entry(stamp)),
-  )
+  ledger.update(edit tx, id, bond, history => {
+    history.amend(changes, history.after_last_entry(stamp))
+  })
+
   Created(ledger.summary(edit tx, id))
 }
 
