@@ -6,7 +6,7 @@ import urllib.request
 from decimal import Decimal
 
 PORTS = [int(os.environ["PORT"]), int(os.environ["PORT"]) + 1]
-PASSWORD = "a password for this test"
+PASSWORD = "choose a long password"  # As in README.md.
 USUAL_EIGHT = [f"2027-{day}" for day in ["01-01", "03-26", "03-29", "05-03", "05-31", "08-30", "12-27", "12-28"]]
 opener = urllib.request.build_opener(urllib.request.ProxyHandler({}))
 
